@@ -1,0 +1,54 @@
+// Notes, and the recording that turns key presses into a phrase. Times are in milliseconds.
+import ./scale { Key }
+
+// Keys that are struck together become a quick ripple, and a very long note is cut short.
+pub const shortest_note = 80
+pub const longest_note = 2000
+
+// If the player goes on for longer, the Maestro answers the last notes that he heard.
+pub const remembered_notes = 24
+
+// A lone tap has no tempo to go by, so it's given this length.
+const lone_note = 400
+
+pub type Length = Int where shortest_note <= it <= longest_note
+
+// A note's length runs until the next note starts, so the lengths of a phrase are its rhythm.
+pub data Note { degree: Int, length: Length }
+
+pub type Phrase = List<Note> where it.size >= 1 and it.all(note => 0 <= note.degree <= 7)
+
+pub fn last_degree(notes: [Note]) -> Int {
+  require notes.size >= 1
+
+  notes[notes.size - 1].degree
+}
+
+pub fn playable_length(time: Int) -> Length { time.clamp(shortest_note, longest_note) }
+
+// A phrase that's still being played. The length of its latest note isn't known yet.
+pub type Recording { earlier: List<Note>, pub readonly latest: Key, struck_at: Int }
+  claim @earlier.size < remembered_notes
+  claim every note in @earlier { 0 <= note.degree <= 7 }
+
+pub fn Recording.new(key: Key, now: Int) -> Recording {
+  Recording { earlier: [], latest: key, struck_at: now }
+}
+
+pub fn Recording.add(edit self, key: Key, now: Int) {
+  claim @latest == key
+
+  @earlier.push(Note { degree: @latest, length: playable_length(now - @struck_at) })
+  if @earlier.size == remembered_notes { _ = @earlier.remove(0) }
+  @latest = key
+  @struck_at = now
+}
+
+// People tap a last note and let it ring, so it counts as at least as long as any other.
+pub fn Recording.phrase(self, released_at: Int) -> Phrase {
+  claim last_degree(result) == @latest
+
+  ring: Int = @earlier.map(note => note.length).max() else lone_note
+  @earlier
+    + [Note { degree: @latest, length: playable_length(max(ring, released_at - @struck_at)) }]
+}
