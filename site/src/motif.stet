@@ -1,0 +1,100 @@
+// Finds a phrase's main motif, which is a small shape of steps and rhythm that comes back.
+import ./phrase { Note, Phrase }
+
+pub const longest_motif = 5
+
+// A longer phrase that repeats nothing is remembered by this many of its first notes.
+const opening_size = 4
+
+// The motif is the `size` notes from `start`, where it was last played. `earlier` has the start of
+// each time before that, in order.
+pub data Motif { start: Size, size: Size, earlier: List<Int> = [] }
+
+pub fn Motif.times_played(self) -> Int { @earlier.size + 1 }
+
+// Whether the motif lies within the phrase, and has a step in it if the phrase has any.
+pub fn Motif.fits(self, phrase: [Note]) -> Bool {
+  min(2, phrase.size) <= @size <= longest_motif and @start + @size <= phrase.size
+}
+
+// Picks the shape whose repeats account for the most steps. A tie goes to the longer shape, and
+// then to the one that came first.
+pub fn main_motif(phrase: Phrase) -> Motif {
+  claim result.fits(phrase)
+  claim really_repeats(result, phrase)
+
+  var best = opening(phrase), most_steps = 0
+  for size in reverse 2..=longest_motif {
+    invariant really_repeats(best, phrase)
+
+    for first in 0..=phrase.size - size {
+      invariant really_repeats(best, phrase)
+
+      motif = follow_repeats(phrase, first, size)
+      steps = motif.times_played() * (size - 1)
+      if is_noticeable(motif, phrase) and steps > most_steps {
+        best = motif
+        most_steps = steps
+      }
+    }
+  }
+
+  best
+}
+
+fn opening(phrase: Phrase) -> Motif {
+  Motif { start: 0, size: if phrase.size <= longest_motif { phrase.size } else { opening_size } }
+}
+
+// Two notes often come twice by chance, so a pair has to come three times, or be all there is.
+fn is_noticeable(motif: Motif, phrase: [Note]) -> Bool {
+  motif.times_played() >= if motif.size == 2 and phrase.size > 4 { 3 } else { 2 }
+}
+
+// Follows the shape at `first` through the phrase. Its repeats don't share any notes.
+fn follow_repeats(phrase: Phrase, first: Size, size: Size) -> Motif {
+  require first + size <= phrase.size
+  claim result.size == size and result.start + size <= phrase.size
+  claim really_repeats(result, phrase)
+
+  var motif = Motif { start: first, size }
+  for start in first + size..=phrase.size - size {
+    invariant same_steps(phrase, first, motif.start, size)
+    invariant every earlier in motif.earlier {
+      earlier + size <= motif.start and same_steps(phrase, first, earlier, size)
+    }
+
+    if start >= motif.start + size and is_repeat(phrase, first, start, size) {
+      motif.earlier.push(motif.start)
+      motif.start = start
+    }
+  }
+
+  motif
+}
+
+// A repeat may start on any degree. The pause after it is no part of its rhythm.
+fn is_repeat(phrase: Phrase, first: Int, second: Int, size: Int) -> Bool {
+  shift = phrase[second].degree - phrase[first].degree
+  for i in 1..size {
+    if phrase[second + i].degree != phrase[first + i].degree + shift { return false }
+    if not feel_alike(phrase[first + i - 1].length, phrase[second + i - 1].length) { return false }
+  }
+
+  true
+}
+
+// A beginner's timing is loose, so lengths only differ once one is half as long again.
+fn feel_alike(a: Int, b: Int) -> Bool { 2 * max(a, b) < 3 * min(a, b) }
+
+spec fn really_repeats(motif: Motif, phrase: [Note]) -> Bool {
+  every start in motif.earlier {
+    start + motif.size <= motif.start and same_steps(phrase, start, motif.start, motif.size)
+  }
+}
+
+spec fn same_steps(phrase: [Note], a: Int, b: Int, size: Int) -> Bool {
+  0 <= min(a, b) and max(a, b) + size <= phrase.size and every i in 0..size {
+    phrase[a + i].degree - phrase[a].degree == phrase[b + i].degree - phrase[b].degree
+  }
+}
