@@ -1,0 +1,56 @@
+// The two ways for a reply to end: a cadence that comes home, or a question that doesn't.
+import ./scale { is_home, octave }
+
+// A degree that the last echo of a motif can end on, and so where an ending sets out from.
+pub type Landing = Int where -5 <= it <= 5
+
+pub table Question | tune: [Int] {
+  up_to_sol        | [2, 3, 4]
+  around_to_re     | [2, 0, 1]
+  up_to_ti         | [4, 5, 6]
+  leap_to_la       | [3, 2, 5]
+}
+
+pub table question_after(question: Question) -> Question {
+  :up_to_sol    => :around_to_re
+  :around_to_re => :up_to_ti
+  :up_to_ti     => :leap_to_la
+  :leap_to_la   => :up_to_sol
+}
+
+// The way home from each degree of an octave. From next door it circles home first, so that the
+// arrival is heard as an ending.
+table way_home(degree: Int) -> List<Int> {
+  0    => [1, -1, 0]
+  1    => [-1, 0]
+  2    => [1, 0]
+  3    => [2, 1, 0]
+  4    => [5, 6, 7]
+  5    => [6, 7]
+  else => [8, 7]
+}
+
+pub fn cadence_from(landing: Landing) -> List<Int> {
+  claim 2 <= result.size <= 3 and is_home(result[result.size - 1])
+  claim every degree in result { -7 <= degree <= 7 }
+  claim (result[0] - landing).abs() <= 2
+
+  home_below = landing - landing.floor_mod(octave)
+  way_home(landing - home_below).map(degree => home_below + degree)
+}
+
+// Asks the question in whichever octave is nearer. Like a spoken one, it rises at the end.
+pub fn question_from(landing: Landing, question: Question) -> List<Int> {
+  claim result.size == 3 and not is_home(result[2]) and result[2] > result[1]
+  claim every degree in result { -7 <= degree <= 7 }
+  claim (result[0] - landing).abs() <= 3
+
+  drop = if question.tune[0] - landing > 3 { octave } else { 0 }
+  question.tune.map(degree => degree - drop)
+}
+
+// Wherever they're asked, two questions in a row never end on the same note of the scale.
+pub proof fn questions_are_fresh(question: Question, first: Landing, second: Landing) {
+  claim (question_from(first, question)[2] - question_from(second, question_after(question))[2]) % 7
+    != 0
+}
