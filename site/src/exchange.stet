@@ -1,0 +1,102 @@
+// Composes the Maestro's reply to a phrase. The rules of a reply are claims on `Exchange`, so there
+// is no way to make one that breaks them.
+import ./endings { Question, cadence_from, question_from }
+import ./motif { Motif, main_motif }
+import ./phrase { Note, Phrase, last_degree }
+import ./scale { highest_degree, is_home, lowest_degree }
+
+// A motif that's over within this many milliseconds is echoed three times, and any other twice.
+const brief_motif = 1300
+
+// The motif as it's played from note `start` of a reply, `drop` degrees lower than the player's.
+pub data Echo { start: Size, drop: Int }
+
+// A phrase and its reply. The reply is some echoes of the motif, and then an ending.
+pub type Exchange {
+  pub readonly call: Phrase,
+  pub readonly motif: Motif,
+  pub readonly reply: List<Note>,
+  pub readonly echoes: List<Echo>,
+  pub readonly ending_start: Size,
+}
+  // The reply opens with a run of the player's own notes, and repeats it lower each time.
+  claim min(2, @call.size) <= @motif.size and @motif.start + @motif.size <= @call.size
+  claim @echoes.size >= 2 and @echoes[0].start == 0 and @echoes[0].drop >= 1
+  claim every i in 1..@echoes.size { @echoes[i].drop > @echoes[i - 1].drop }
+  claim every echo in @echoes {
+    is_echoed(@call[@motif.start..@motif.start + @motif.size], @reply, echo)
+  }
+  // An unfinished phrase gets a settled ending, and a settled one gets a question.
+  claim @ending_start < @reply.size
+  claim is_home(last_degree(@reply)) == not is_home(last_degree(@call))
+  // No note is too low to hear or off the score, and he never hogs the stage.
+  claim every note in @reply { lowest_degree <= note.degree <= highest_degree }
+  claim @reply.size <= 13
+
+spec fn is_echoed(run: [Note], reply: [Note], echo: Echo) -> Bool {
+  echo.start + run.size <= reply.size and every i in 0..run.size {
+    reply[echo.start + i].degree == run[i].degree - echo.drop
+      and reply[echo.start + i].length == run[i].length
+  }
+}
+
+// `round` counts the exchanges before this one, so that the same phrase gets a different descent.
+// `question` is what he asks if the phrase has already come home.
+pub fn answer(call: Phrase, round: Size, question: Question) -> Exchange {
+  claim result.call == call
+
+  motif = main_motif(call)
+  run = call[motif.start..motif.start + motif.size]
+  (first, second, third) = descent(round)
+
+  var reply = lowered(run, first) + lowered(run, second)
+  var echoes: List<Echo> = [Echo { start: 0, drop: first }, Echo { start: run.size, drop: second }]
+  if is_brief(run) {
+    echoes.push(Echo { start: reply.size, drop: third })
+    reply.extend(lowered(run, third))
+  }
+
+  ending_start = reply.size
+  landing = last_degree(reply)
+  ending = if is_home(last_degree(call)) {
+    question_from(landing, question)
+  } else {
+    cadence_from(landing)
+  }
+
+  reply.extend(in_tempo(ending, run))
+  Exchange { call, motif, reply, echoes, ending_start }
+}
+
+// Whether it was the player who brought it home.
+pub fn Exchange.was_settled(self) -> Bool { is_home(last_degree(@call)) }
+
+// The call and then the reply, as they're heard.
+pub fn Exchange.notes(self) -> List<Note> { @call + @reply }
+
+// How many degrees each echo drops.
+fn descent(round: Size) -> (Int, Int, Int) {
+  match round % 3 {
+    0 => (1, 2, 3)
+    1 => (2, 3, 4)
+    else => (1, 3, 5)
+  }
+}
+
+fn is_brief(run: [Note]) -> Bool {
+  run.size <= 3 and run.sum(note => note.length) <= brief_motif
+}
+
+fn lowered(run: [Note], drop: Int) -> List<Note> {
+  run.map(note => Note { ..note, degree: note.degree - drop })
+}
+
+// An ending moves at the pace of the motif's quickest note, and lingers on its last.
+fn in_tempo(ending: [Int], run: [Note]) -> List<Note> {
+  quickest: Int = run.map(note => note.length).min() else panic("a motif has at least one note")
+  pulse = quickest.clamp(180, 500)
+  List.filled_by(ending.size, i => Note {
+    degree: ending[i],
+    length: if i == ending.size - 1 { 3 * pulse } else { pulse },
+  })
+}
