@@ -1,0 +1,146 @@
+// Whose turn it is, and what has been played so far. Times are in milliseconds.
+import ./endings { Question, question_after }
+import ./exchange { Exchange, answer }
+import ./phrase { Note, Recording, last_degree }
+import ./scale { Key }
+
+// The Maestro bows for this long before he replies.
+const bow_time = 700
+
+pub type Voice = player | maestro
+
+// A note that's to be sounded now.
+pub data Cue { voice: Voice, note: Note }
+
+// What's holding a key down. Two fingers can hold the same key.
+pub type Finger = pointer(id: Int) | keyboard(code: Text) | unseen
+pub data Touch { finger: Finger, key: Key }
+
+// If the Maestro gave way, `cut_at` is how many notes of his reply he had played.
+pub data Round { exchange: Exchange, cut_at: Int? = none }
+
+// A replay is one round played again, and an encore is all of them.
+pub type Occasion = reply | replay | encore
+
+// `played` counts the notes of the round that have begun, from the first of its call.
+pub data Performance { occasion: Occasion, round: Size, played: Size, due: Int }
+
+pub type Turn = waiting | listening(Recording) | performing(Performance)
+
+pub type Duet {
+  pub readonly turn: Turn = :waiting,
+  pub readonly rounds: List<Round> = [],
+  pub readonly held: List<Touch> = [],
+  pub readonly released_at: Int = 0,
+  next_question: Question = :up_to_sol,
+}
+  // While any key is down, the turn is the player's.
+  claim @held.is_empty() or @turn is :listening(_)
+  claim if @turn is :performing(performance) { performance.round < @rounds.size }
+
+pub fn Duet.new() -> Duet { Duet {} }
+
+pub fn Duet.press(edit self, finger: Finger, key: Key, now: Int) {
+  // Whatever the Maestro was doing, he yields.
+  claim @turn is :listening(recording) and recording.latest == key
+  claim not @held.is_empty()
+
+  if edit @turn is :listening(recording) {
+    recording.add(key, now)
+  } else {
+    @stop()
+    @turn = :listening(Recording(key, now))
+  }
+
+  @held.retain(touch => touch.finger != finger)
+  @held.push(Touch { finger, key })
+}
+
+pub fn Duet.release(edit self, finger: Finger, now: Int) {
+  if not @held.any(touch => touch.finger == finger) { return }
+  @held.retain(touch => touch.finger != finger)
+  @released_at = now
+}
+
+// Ends a performance, or abandons the phrase that's being played.
+pub fn Duet.stop(edit self) {
+  if @turn is :performing(performance) and performance.occasion == :reply {
+    edit round = @rounds[performance.round]
+    heard: Int = performance.played - round.exchange.call.size
+    if heard < round.exchange.reply.size { round.cut_at = heard }
+  }
+
+  @held.clear()
+  @turn = :waiting
+}
+
+// Plays again from the start of a round, unless the player is in the middle of a phrase.
+pub fn Duet.play_again(edit self, round: Size, occasion: Occasion, now: Int) {
+  claim if old @turn is :listening(_) { identical(self, old self) }
+
+  if @turn is :listening(_) or round >= @rounds.size { return }
+  @stop()
+  @turn = :performing(Performance { occasion, round, played: 0, due: now })
+}
+
+// When `advance` next has something to do. A phrase is over after a silence of `pause`.
+pub fn Duet.next_due(self, pause: Int) -> Int? {
+  match @turn {
+    :waiting => none
+    :listening(_) => if @held.is_empty() { @released_at + pause } else { none }
+    :performing(performance) => performance.due
+  }
+}
+
+// Does the next thing that's due. Every note that the Maestro plays is a result of this.
+pub fn Duet.advance(edit self, now: Int, pause: Int) -> Cue? {
+  spec has_paused = (old @held).is_empty() and now >= old @released_at + pause
+
+  // He never plays over the player, and never takes the turn before a full pause.
+  claim if old @turn is not :performing(_) { result is none }
+  claim if old @turn is :listening(_) and not has_paused { identical(self, old self) }
+
+  // After a full pause he always answers, and it's the phrase that ended on the last key pressed.
+  claim if old @turn is :listening(recording) and has_paused {
+    @turn is :performing(reply)
+      and reply.round == old @rounds.size
+      and last_degree(@rounds[reply.round].exchange.call) == recording.latest
+  }
+
+  if now < try @next_due(pause) { return none }
+  match @turn {
+    :waiting => none
+    :listening(recording) => {
+      @begin_reply(copy recording, now)
+      none
+    }
+    :performing(performance) => @play_next(copy performance, now)
+  }
+}
+
+fn Duet.begin_reply(edit self, recording: Recording, now: Int) {
+  require @held.is_empty()
+
+  round = @rounds.size
+  exchange = answer(recording.phrase(@released_at), round, @next_question)
+  if exchange.was_settled() { @next_question = question_after(@next_question) }
+  played = exchange.call.size
+  @rounds.push(Round { exchange })
+  @turn = :performing(Performance { occasion: :reply, round, played, due: now + bow_time })
+}
+
+fn Duet.play_next(edit self, performance: Performance, now: Int) -> Cue? {
+  require @held.is_empty()
+
+  exchange = @rounds[performance.round].exchange
+  played = performance.played
+  note = exchange.notes().get(played) else {
+    next = performance.round + 1
+    @turn = :waiting
+    if performance.occasion == :encore { @play_again(next, :encore, now) }
+    return none
+  }
+
+  @turn = :performing(Performance { ..performance, played: played + 1, due: now + note.length })
+  Cue { voice: if played < exchange.call.size { :player } else { :maestro }, note }
+}
