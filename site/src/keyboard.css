@@ -1,0 +1,56 @@
+.keyboard {
+  display: grid;
+  grid-template-columns: repeat(8, minmax(0, 1fr));
+  gap: clamp(2px, 0.5vw, 6px);
+  width: min(100%, 52rem);
+  margin-inline: auto;
+  border-top: 5px solid var(--maestro);
+  touch-action: none;
+  user-select: none;
+  -webkit-user-select: none;
+}
+
+.piano-key {
+  display: flex;
+  flex-direction: column;
+  align-items: center;
+  justify-content: end;
+  gap: 0.15rem;
+  height: clamp(6rem, 15dvh, 9rem);
+  padding: 0 0 1rem;
+  border-radius: 0 0 10px 10px;
+  background: linear-gradient(#0004, transparent 14%), var(--ivory, #fffaf0);
+  box-shadow: inset 0 -7px #0002;
+  color: var(--ink);
+  transform-origin: top;
+  transition: background-color 300ms, color 300ms, scale 80ms;
+  -webkit-tap-highlight-color: transparent;
+}
+
+.piano-key.home {
+  --ivory: #f7e2b0;
+}
+
+.piano-key.down {
+  --ivory: var(--player);
+  color: white;
+  box-shadow: inset 0 -2px #0003;
+  scale: 1 0.97;
+  transition-duration: 0s;
+}
+
+span {
+  font: italic 1.4rem / 1.15 var(--font-heading);
+}
+
+kbd {
+  border: 1px solid #0003;
+  background: none;
+  color: inherit;
+}
+
+@media (hover: none) {
+  kbd {
+    display: none;
+  }
+}

@@ -1,0 +1,64 @@
+// The eight keys, for a mouse, fingers and the computer's keyboard.
+import icons { Icon }
+import ./scale { Key, is_home, syllable }
+import ./session
+
+const letters: List<Text> = ["A", "S", "D", "F", "G", "H", "J", "K"]
+
+// Keys go by where they are on the keyboard, so they lie in a row in any layout.
+fn key_for(code: Str) -> Key? {
+  for key in 0..8 {
+    if code == "Key{letters[key]}" or code == "Digit{key + 1}" { return key }
+  }
+
+  none
+}
+
+pub fn key_down(event: KeyEvent) {
+  // A Mac doesn't report a key that's let go while Command is down.
+  if event.meta { session.release_all() }
+  if event.meta or event.ctrl or event.alt { return }
+  key = key_for(event.code) else return
+  hold(event, key)
+}
+
+pub fn key_up(event: KeyEvent) { session.release(:keyboard(event.code)) }
+
+fn hold(event: KeyEvent, key: Key) {
+  event.prevent_default()
+  if not event.repeat { session.press(:keyboard(event.code), key) }
+}
+
+pub view Keyboard() {
+  <div class="keyboard" role="group" aria-label="Keys">
+    for key in 0..8 { <PianoKey degree={key}/> }
+  </div>
+}
+
+view PianoKey(degree: Key) {
+  // A screen reader or a voice command sends a click with no press before it.
+  fn tap_if_unpressed(event: PointerEvent) {
+    if event.click_count > 0 or event.touch { return }
+    session.press(:unseen, degree)
+    session.release(:unseen)
+  }
+
+  <button
+    class="plain piano-key"
+    class.home={is_home(degree)}
+    class.down={session.duet.held.any(touch => touch.key == degree)}
+    aria-label={if degree == 7 { "high do" } else { syllable(degree) }}
+    on.pointerdown={if event.button == 0 { session.press(:pointer(event.id), degree) }}
+    on.pointerup={session.release(:pointer(event.id))}
+    on.pointerleave={session.release(:pointer(event.id))}
+    on.pointercancel={session.release(:pointer(event.id))}
+    on.keydown={if event.key is "Enter" | " " { hold(event, degree) }}
+    on.keyup={if event.key == " " { event.prevent_default() }}
+    on.click={tap_if_unpressed(event)}
+    on.contextmenu={event.prevent_default()}
+  >
+    if is_home(degree) { <Icon name={icons.house}/> }
+    <span>{syllable(degree)}</span>
+    <kbd>{letters[degree]}</kbd>
+  </button>
+}

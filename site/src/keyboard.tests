@@ -1,0 +1,39 @@
+import test_tabs { css, open_tab }
+
+with test_tabs
+
+const down = css(".piano-key.down span")
+
+test "letters and digits hold their keys down" {
+  tab = open_tab("/")
+  tab.key_down("d")
+  tab.key_down("7")
+  expect tab.texts(down) == ["mi", "ti"]
+  tab.key_up("d")
+  expect tab.texts(down) == ["ti"]
+}
+
+test "a shortcut of the browser's isn't a note" {
+  tab = open_tab("/")
+  tab.key_down("ctrl")
+  tab.key_down("d")
+  expect tab.count(down) == 0
+}
+
+test "a mouse that slides off a key lets it go" {
+  tab = open_tab("/")
+  tab.hover("fa")
+  tab.pointer_down()
+  expect tab.texts(down) == ["fa"]
+  tab.point_at(css("h1"), 5.0, 5.0)
+  expect tab.count(down) == 0
+}
+
+test "an interrupted touch lets go of every key" {
+  tab = open_tab("/")
+  tab.finger_down("re", 20.0, 40.0)
+  tab.finger_down("la", 20.0, 40.0, finger: 2)
+  expect tab.texts(down) == ["re", "la"]
+  tab.cancel_touch()
+  expect tab.count(down) == 0
+}
