@@ -1,4 +1,11 @@
+import ./duet { Duet }
 import ./keyboard { Keyboard }
+import ./sound { Sound, Synthesizer }
+
+with Sound = Synthesizer {}
+
+// However a key comes to be pressed, the Maestro is hushed first.
+claim before Duet.press() { Synthesizer.hush_clarinet called }
 
 view Page() {
   <main class="dark" on.keydown={keyboard.key_down(event)} on.keyup={keyboard.key_up(event)}>

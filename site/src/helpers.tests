@@ -1,4 +1,6 @@
+import test_tabs { BrowserTab, wait }
 import ./phrase { Note }
+import ./sound { Sound }
 
 // Makes notes that all last 300 milliseconds.
 pub fn even_notes(degrees: [Int]) -> List<Note> {
@@ -10,3 +12,24 @@ pub fn timed_notes(degrees: [Int], lengths: [Int]) -> List<Note> {
 }
 
 pub fn degrees_of(notes: [Note]) -> List<Int> { notes.map(note => note.degree) }
+
+// Taps each letter's key, 300 milliseconds apart. A space is a rest.
+pub fn play_letters(tab: BrowserTab, letters: Str) {
+  for letter in letters.chars {
+    if letter != ' ' { tab.press("{letter}") }
+    wait(300ms)
+  }
+}
+
+pub data Silence {}
+
+pub Silence is Sound {
+  fn play_harp(self, _pitch: Int) {}
+  fn play_clarinet(self, _pitch: Int, _length: Int) {}
+  fn hush_clarinet(self) {}
+  fn wake(self) {}
+}
+
+pub fn harp_pitches() -> List<Int> { Sound.play_harp.calls.map(call => call.args.pitch) }
+
+pub fn clarinet_pitches() -> List<Int> { Sound.play_clarinet.calls.map(call => call.args.pitch) }

@@ -36,9 +36,17 @@ pub view Keyboard() {
 }
 
 view PianoKey(degree: Key) {
+  var was_pressed = false
+
+  fn press(event: PointerEvent) {
+    if event.button != 0 { return }
+    @was_pressed = true
+    session.press(:pointer(event.id), degree)
+  }
+
   // A screen reader or a voice command sends a click with no press before it.
-  fn tap_if_unpressed(event: PointerEvent) {
-    if event.click_count > 0 or event.touch { return }
+  fn tap_if_unpressed() {
+    if replace(edit @was_pressed, false) { return }
     session.press(:unseen, degree)
     session.release(:unseen)
   }
@@ -48,13 +56,13 @@ view PianoKey(degree: Key) {
     class.home={is_home(degree)}
     class.down={session.duet.held.any(touch => touch.key == degree)}
     aria-label={if degree == 7 { "high do" } else { syllable(degree) }}
-    on.pointerdown={if event.button == 0 { session.press(:pointer(event.id), degree) }}
+    on.pointerdown={press(event)}
     on.pointerup={session.release(:pointer(event.id))}
     on.pointerleave={session.release(:pointer(event.id))}
     on.pointercancel={session.release(:pointer(event.id))}
     on.keydown={if event.key is "Enter" | " " { hold(event, degree) }}
     on.keyup={if event.key == " " { event.prevent_default() }}
-    on.click={tap_if_unpressed(event)}
+    on.click={tap_if_unpressed()}
     on.contextmenu={event.prevent_default()}
   >
     if is_home(degree) { <Icon name={icons.house}/> }

@@ -1,6 +1,7 @@
 // The page's state, and the clock that moves the duet along.
-import ./duet { Duet, Finger }
-import ./scale { Key }
+import ./duet { Cue, Duet, Finger }
+import ./scale { Key, Mood }
+import ./sound { Sound }
 
 const pause = 1200
 
@@ -10,12 +11,28 @@ live next_due = @duet.next_due(pause)
 
 fn now() -> Int { Clock.monotonic_micros() / 1000 }
 
-pub fn press(finger: Finger, key: Key) { @duet.press(finger, key, now()) }
+pub fn press(finger: Finger, key: Key) {
+  Sound.hush_clarinet()
+  Sound.play_harp(Mood.sunny.pitch(key))
+  @duet.press(finger, key, now())
+}
 
-pub fn release(finger: Finger) { @duet.release(finger, now()) }
+pub fn release(finger: Finger) {
+  // A phone allows sound only once the first finger has lifted.
+  if not @duet.held.is_empty() { Sound.wake() }
+  @duet.release(finger, now())
+}
 
 pub fn release_all() {
   for touch in copy @duet.held { release(touch.finger) }
+}
+
+fn play(cue: Cue) {
+  pitch = Mood.sunny.pitch(cue.note.degree)
+  match cue.voice {
+    :player => Sound.play_harp(pitch)
+    :maestro => Sound.play_clarinet(pitch, cue.note.length)
+  }
 }
 
 task keep_time {
@@ -23,7 +40,7 @@ task keep_time {
 
   while @next_due is some(due) {
     await sleep(Duration.from_ms(max(due - now(), 1)))
-    _ = @duet.advance(now(), pause)
+    if @duet.advance(now(), pause) is some(cue) { play(cue) }
   }
 }
 
