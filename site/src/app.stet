@@ -1,5 +1,6 @@
 import ./duet { Duet }
 import ./keyboard { Keyboard }
+import ./score { Score }
 import ./sound { Sound, Synthesizer }
 
 with Sound = Synthesizer {}
@@ -10,6 +11,7 @@ claim before Duet.press() { Synthesizer.hush_clarinet called }
 view Page() {
   <main class="dark" on.keydown={keyboard.key_down(event)} on.keyup={keyboard.key_up(event)}>
     <h1>"After You, Maestro"</h1>
+    <Score/>
     <Keyboard/>
   </main>
 }

@@ -22,21 +22,23 @@ pub data Round { exchange: Exchange, cut_at: Int? = none }
 // A replay is one round played again, and an encore is all of them.
 pub type Occasion = reply | replay | encore
 
-// `played` counts the notes of the round that have begun, from the first of its call.
-pub data Performance { occasion: Occasion, round: Size, played: Size, due: Int }
+// `played` counts the notes of the current round that have begun, from the first of its call.
+pub data Performance { occasion: Occasion, played: Size, due: Int }
 
 pub type Turn = waiting | listening(Recording) | performing(Performance)
 
 pub type Duet {
   pub readonly turn: Turn = :waiting,
   pub readonly rounds: List<Round> = [],
+  // The round that's being played, or else the last one that was.
+  pub readonly current: Size = 0,
   pub readonly held: List<Touch> = [],
   pub readonly released_at: Int = 0,
   next_question: Question = :up_to_sol,
 }
   // While any key is down, the turn is the player's.
   claim @held.is_empty() or @turn is :listening(_)
-  claim if @turn is :performing(performance) { performance.round < @rounds.size }
+  claim if @turn is :performing(_) { @current < @rounds.size }
 
 pub fn Duet.new() -> Duet { Duet {} }
 
@@ -65,7 +67,7 @@ pub fn Duet.release(edit self, finger: Finger, now: Int) {
 // Ends a performance, or abandons the phrase that's being played.
 pub fn Duet.stop(edit self) {
   if @turn is :performing(performance) and performance.occasion == :reply {
-    edit round = @rounds[performance.round]
+    edit round = @rounds[@current]
     heard: Int = performance.played - round.exchange.call.size
     if heard < round.exchange.reply.size { round.cut_at = heard }
   }
@@ -80,7 +82,8 @@ pub fn Duet.play_again(edit self, round: Size, occasion: Occasion, now: Int) {
 
   if @turn is :listening(_) or round >= @rounds.size { return }
   @stop()
-  @turn = :performing(Performance { occasion, round, played: 0, due: now })
+  @current = round
+  @turn = :performing(Performance { occasion, played: 0, due: now })
 }
 
 // When `advance` next has something to do. A phrase is over after a silence of `pause`.
@@ -102,9 +105,9 @@ pub fn Duet.advance(edit self, now: Int, pause: Int) -> Cue? {
 
   // After a full pause he always answers, and it's the phrase that ended on the last key pressed.
   claim if old @turn is :listening(recording) and has_paused {
-    @turn is :performing(reply)
-      and reply.round == old @rounds.size
-      and last_degree(@rounds[reply.round].exchange.call) == recording.latest
+    @turn is :performing(_)
+      and @current == old @rounds.size
+      and last_degree(@rounds[@current].exchange.call) == recording.latest
   }
 
   if now < try @next_due(pause) { return none }
@@ -121,26 +124,44 @@ pub fn Duet.advance(edit self, now: Int, pause: Int) -> Cue? {
 fn Duet.begin_reply(edit self, recording: Recording, now: Int) {
   require @held.is_empty()
 
-  round = @rounds.size
-  exchange = answer(recording.phrase(@released_at), round, @next_question)
+  @current = @rounds.size
+  exchange = answer(recording.phrase(@released_at), @current, @next_question)
   if exchange.was_settled() { @next_question = question_after(@next_question) }
   played = exchange.call.size
   @rounds.push(Round { exchange })
-  @turn = :performing(Performance { occasion: :reply, round, played, due: now + bow_time })
+  @turn = :performing(Performance { occasion: :reply, played, due: now + bow_time })
 }
 
 fn Duet.play_next(edit self, performance: Performance, now: Int) -> Cue? {
   require @held.is_empty()
 
-  exchange = @rounds[performance.round].exchange
   played = performance.played
-  note = exchange.notes().get(played) else {
-    next = performance.round + 1
+  cue = @rounds[@current].cue(played) else {
     @turn = :waiting
-    if performance.occasion == :encore { @play_again(next, :encore, now) }
+    if performance.occasion == :encore { @play_again(@current + 1, :encore, now) }
     return none
   }
 
-  @turn = :performing(Performance { ..performance, played: played + 1, due: now + note.length })
-  Cue { voice: if played < exchange.call.size { :player } else { :maestro }, note }
+  due = now + cue.note.length
+  @turn = :performing(Performance { ..performance, played: played + 1, due })
+  cue
+}
+
+fn Round.cue(self, position: Int) -> Cue? {
+  note = try @exchange.notes().get(position)
+  Cue { voice: if position < @exchange.call.size { :player } else { :maestro }, note }
+}
+
+// The note that's being performed. It's none during the bow before a reply.
+pub fn Duet.sounding(self) -> Cue? {
+  :performing(performance) = @turn else return none
+  cue = try @rounds[@current].cue(performance.played - 1)
+  if performance.occasion == :reply and cue.voice == :player { none } else { cue }
+}
+
+// How many notes of the current round have been heard, counting its call.
+pub fn Duet.notes_heard(self) -> Int {
+  if @turn is :performing(performance) { return performance.played }
+  round = @rounds.get(@current) else return 0
+  round.exchange.call.size + (round.cut_at else round.exchange.reply.size)
 }

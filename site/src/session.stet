@@ -3,7 +3,7 @@ import ./duet { Cue, Duet, Finger }
 import ./scale { Key, Mood }
 import ./sound { Sound }
 
-const pause = 1200
+pub const pause = 1200
 
 pub var duet = Duet()
 

@@ -1,0 +1,35 @@
+import ./endings { Question }
+import ./exchange { answer }
+import ./helpers { even_notes, timed_notes }
+import ./phrase { Length }
+import ./scale { Key }
+
+test "a longer note is wider, and each starts where the last one ends" {
+  marks = engrave_call(timed_notes([0, 4, 2], [100, 350, 2000])).marks
+  expect marks.map(mark => mark.left.to_fixed(1)) == ["1.5", "5.5", "13.5"]
+  expect marks.map(mark => mark.width.to_fixed(1)) == ["4.0", "8.0", "16.8"]
+}
+
+test "brackets span their own notes, and clear the highest" {
+  sheet = engrave(answer(even_notes([7, 0, 2, 1, 5, 3, 5, 4, 4]), 0, :up_to_sol))
+  spanned = sheet.brackets.map(bracket => {
+    under = sheet.marks.filter(mark => 0.0 < mark.left + 0.1 - bracket.left < bracket.width)
+    under.map(mark => mark.degree)
+  })
+
+  expect spanned == [[0, 2, 1], [3, 5, 4], [2, 4, 3], [1, 3, 2], [0, 2, 1], [-1, 0]]
+  expect sheet.brackets.map(bracket => bracket.top) == [2, 5, 4, 3, 2, 0]
+}
+
+test "any call and its reply stay on their own sides" (
+  keys: List<(Key, Length)>,
+  last: Key,
+  round: u8,
+  question: Question,
+) {
+  call = keys.map(((degree, length)) => Note { degree, length }) + even_notes([last])
+  for i, mark in engrave(answer(call, round, question)).marks {
+    (from, to) = if i < call.size { (0.0, bar_line) } else { (bar_line, 100.0) }
+    expect from < mark.left < mark.left + mark.width < to
+  }
+}

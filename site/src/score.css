@@ -1,0 +1,169 @@
+.score {
+  /* The height of one degree. There are fifteen, with room above them for brackets. */
+  --step: clamp(10px, 1.75dvh, 18px);
+  position: relative;
+  padding: 0.5rem 0.75rem 0.75rem;
+  border-radius: 8px;
+  background: var(--paper);
+  box-shadow: inset 0 0 50px #b88a3c30;
+  color: var(--ink);
+}
+
+.example {
+  opacity: 0.5;
+}
+
+.staff {
+  position: relative;
+  height: calc(15 * var(--step) + 36px);
+  margin-left: 2.25rem;
+  background: linear-gradient(#33222b0f 1px, transparent 0) 0 36px / 100% var(--step);
+}
+
+.home-line, .note, .bracket {
+  position: absolute;
+  top: calc(36px + (7 - var(--degree)) * var(--step));
+}
+
+.home-line {
+  width: 100%;
+  border-top: 1px solid #33222b55;
+}
+
+.home-line span {
+  position: absolute;
+  right: 100%;
+  translate: -5px -58%;
+  color: var(--faded-ink);
+  font: italic 0.85rem var(--font-heading);
+}
+
+.bar-line {
+  position: absolute;
+  height: 100%;
+  border-left: 3px double #33222b55;
+  font-size: 0.65rem;
+  font-weight: 700;
+  letter-spacing: 0.12em;
+  text-transform: uppercase;
+}
+
+.bar-line span {
+  position: absolute;
+  bottom: -0.4rem;
+}
+
+.bar-line span:first-child { right: 0.7rem; color: var(--player); }
+.bar-line span:last-child { left: 0.6rem; color: var(--maestro); }
+
+/* Whatever has the motif's shape is gold, on both sides of the bar line. */
+.role-motif, .role-borrowed, .role-echo { --fill: var(--gold); --line: var(--deep-gold); --text: var(--ink); }
+.role-plain { --fill: var(--player); --line: var(--player); --text: white; }
+.role-ending { --fill: var(--maestro); --line: var(--maestro); --text: white; }
+
+.note {
+  container-type: inline-size;
+  translate: 0 -50%;
+}
+
+.note span {
+  display: block;
+  height: 18px;
+  margin-inline: 1px;
+  border: 1px solid var(--line);
+  border-radius: 9px;
+  background: var(--fill);
+  color: var(--text);
+  font-size: 12px;
+  font-weight: 600;
+  line-height: 15px;
+  text-align: center;
+  transition: scale 200ms, box-shadow 400ms;
+}
+
+.unheard span {
+  border-style: dashed;
+  background: var(--paper);
+  color: var(--line);
+}
+
+.sounding span {
+  box-shadow: 0 0 0 5px color-mix(in srgb, var(--fill) 40%, transparent);
+  scale: 1.15;
+  transition-duration: 40ms;
+}
+
+.bracket {
+  container-type: inline-size;
+  height: 6px;
+  translate: 0 -19px;
+  color: var(--line);
+}
+
+.bracket::before {
+  content: "";
+  position: absolute;
+  inset: 0 2px;
+  border: 2px solid;
+  border-bottom: 0;
+  border-radius: 3px 3px 0 0;
+}
+
+.bracket.role-motif::before {
+  border-top-style: dotted;
+}
+
+.bracket span {
+  position: absolute;
+  bottom: 100%;
+  left: 50%;
+  translate: -50% -1px;
+  font: italic 600 15px / 1.15 var(--font-heading);
+  white-space: nowrap;
+}
+
+.short {
+  display: none;
+}
+
+@container (width < 84px) {
+  .long { display: none; }
+  .bracket .short { display: block; font-size: 13px; }
+}
+
+@container (width < 23px) {
+  .note span { height: 12px; font-size: 0; }
+}
+
+.pause {
+  position: absolute;
+  top: calc(36px + 2.5 * var(--step));
+  right: 0;
+  color: var(--faded-ink);
+  font: italic clamp(0.95rem, 2vw, 1.2rem) var(--font-heading);
+  text-align: center;
+}
+
+.meter {
+  width: 8rem;
+  height: 4px;
+  margin: 0.5rem auto;
+  background: #33222b20;
+}
+
+.meter div {
+  height: 100%;
+  background: var(--maestro);
+  transform-origin: left;
+  animation: fill linear;
+}
+
+@keyframes fill {
+  from { scale: 0 1; }
+}
+
+@media (width < 40rem) {
+  .score { padding-inline: 0.4rem; }
+  .staff { margin-left: 0.8rem; }
+  .home-line span { translate: 2px -50%; rotate: 180deg; writing-mode: vertical-rl; }
+}

@@ -1,0 +1,80 @@
+// The sheet of paper that shows a phrase, its reply, and the brackets over both.
+import ./engraving { Bracket, Mark, Sheet, bar_line, engrave, engrave_call }
+import ./exchange { answer }
+import ./phrase { Note }
+import ./scale { syllable }
+import ./session
+
+const example =
+  answer([2, 3, 4, 3, 4, 5].map(degree => Note { degree, length: 300 }), 0, :up_to_sol)
+
+pub view Score() {
+  <section class="score" aria-label="Score">
+    if session.duet.turn is :listening(recording) {
+      <Staff sheet={engrave_call(recording.phrase(session.duet.released_at))}/>
+      <PauseMeter/>
+    } else if session.duet.rounds.get(session.duet.current) is some(round) {
+      <Staff
+        sheet={engrave(round.exchange)}
+        heard={session.duet.notes_heard()}
+        key={session.duet.current}
+      />
+    } else {
+      <div class="example"><Staff sheet={engrave(example)}/></div>
+    }
+  </section>
+}
+
+// The notes after the first `heard` are hollow.
+view Staff(sheet: Sheet, heard: Int = Int.max_value()) {
+  <div class="staff">
+    for degree in [7, 0, -7] {
+      <div class="home-line" style.--degree={degree} aria-hidden="true"><span>"home"</span></div>
+    }
+    <div class="bar-line" style.left="{bar_line}%" aria-hidden="true">
+      <span>"You"</span>
+      <span>"Maestro"</span>
+    </div>
+    for i, mark in sheet.marks key i {
+      is_sounding = i == heard - 1 and session.duet.sounding() is not none
+      <NoteHead mark={mark} is_heard={i < heard} is_sounding={is_sounding}/>
+    }
+    for i, bracket in sheet.brackets key i { <Brace bracket={bracket}/> }
+  </div>
+}
+
+view NoteHead(mark: Mark, is_heard: Bool, is_sounding: Bool) {
+  <div
+    class="note role-{mark.role.name}"
+    class.unheard={not is_heard}
+    class.sounding={is_sounding}
+    style.left="{mark.left}%"
+    style.width="{mark.width}%"
+    style.--degree={mark.degree}
+  >
+    <span>{syllable(mark.degree)}</span>
+  </div>
+}
+
+view Brace(bracket: Bracket) {
+  <div
+    class="bracket role-{bracket.role.name}"
+    style.left="{bracket.left}%"
+    style.width="{bracket.width}%"
+    style.--degree={bracket.top}
+  >
+    <span class="long">{bracket.label}</span>
+    <span class="short">{bracket.short_label}</span>
+  </div>
+}
+
+view PauseMeter() {
+  <div class="pause" style.left="{bar_line}%">
+    "Pause, and he’ll answer."
+    <div class="meter">
+      if session.duet.held.is_empty() {
+        <div key={session.duet.released_at} style.animation-duration="{session.pause}ms"></div>
+      }
+    </div>
+  </div>
+}
