@@ -14,7 +14,7 @@
   --maestro: #a32c48;
 }
 
-body {
+html, body, main {
   background: var(--house);
 }
 

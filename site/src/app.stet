@@ -2,6 +2,7 @@ import ./duet { Duet }
 import ./keyboard { Keyboard }
 import ./score { Score }
 import ./sound { Sound, Synthesizer }
+import ./stage { Stage }
 
 with Sound = Synthesizer {}
 
@@ -10,7 +11,7 @@ claim before Duet.press() { Synthesizer.hush_clarinet called }
 
 view Page() {
   <main class="dark" on.keydown={keyboard.key_down(event)} on.keyup={keyboard.key_up(event)}>
-    <h1>"After You, Maestro"</h1>
+    <Stage/>
     <Score/>
     <Keyboard/>
   </main>

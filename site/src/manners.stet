@@ -1,0 +1,52 @@
+// How the two figures stand, and what the Maestro says.
+import ./duet { Duet, Voice }
+
+pub type Pose = bowing | listening | playing
+
+// The exchanges at which a bow becomes too low for what's on the figure's head.
+pub const cap_falls_at = 5
+pub const wig_falls_at = 8
+
+// What he says while he waits, after each number of exchanges.
+const invitations: List<Text> = [
+  "After you.",
+  "No, no. After you.",
+  "Please, I insist.",
+  "I wouldn’t dream of going first.",
+  "You are too kind. Do go on.",
+  "Your cap, dear colleague. No matter!",
+  "I can go lower, you know.",
+  "What a handsome floor this is.",
+  "We shall not speak of the wig.",
+  "After you. My back insists.",
+  "I may need help getting up.",
+  "After you… Maestro.",
+]
+
+// The angle of a bow, in millionths of a degree. It closes in on 130 degrees, where a nose would
+// meet the floor, so there's always a little further to go.
+pub fn bow_depth(exchanges: Size) -> Int {
+  claim 0 < result <= 130_000_000
+
+  130_000_000 - 500_000_000 / (exchanges + 4)
+}
+
+pub proof fn each_bow_is_lower(exchanges: Size) {
+  claim if exchanges < 10_000 { bow_depth(exchanges + 1) > bow_depth(exchanges) }
+}
+
+pub fn pose_of(voice: Voice, duet: Duet) -> Pose {
+  soloist = if duet.turn is :listening(_) { some(Voice.player) } else { duet.sounding()?.voice }
+  if soloist is none { :bowing } else if soloist == voice { :playing } else { :listening }
+}
+
+pub fn remark(duet: Duet) -> Text {
+  match duet.turn {
+    :waiting => invitations[min(duet.rounds.size, invitations.size - 1)]
+    :listening(_) if duet.rounds.last()?.cut_at is not none => "Oh, pardon me! After you."
+    :listening(_) => "I am all ears."
+    :performing(performance) if performance.occasion != :reply => "Once more, with feeling."
+    :performing(_) if duet.rounds[duet.current].exchange.was_settled() => "Home! But may I ask…"
+    :performing(_) => "Allow me to see it home."
+  }
+}

@@ -1,0 +1,51 @@
+import test_tabs { BrowserTab, css, open_tab, wait }
+import ./helpers { Silence, play_letters }
+import ./sound { Sound }
+
+with test_tabs, Sound = Silence {}
+
+// The player's pose, the Maestro's, and what he says.
+fn scene(tab: BrowserTab) -> Text {
+  poses = ["player", "maestro"].flat_map(
+    who => ["bowing", "listening", "playing"].filter(pose => tab.count(css(".{who}.{pose}")) == 1)
+  )
+  "{poses.join(", ")}: {tab.texts(css(".remark")).join("")}"
+}
+
+test "he listens, bows, plays, and bows again" {
+  tab = open_tab("/")
+  expect scene(tab) == "bowing, bowing: After you."
+  play_letters(tab, "gd")
+  expect scene(tab) == "playing, listening: I am all ears."
+  wait(1s)
+  expect scene(tab) == "bowing, bowing: Allow me to see it home."
+  wait(1s)
+  expect scene(tab) == "listening, playing: Allow me to see it home."
+  wait(10s)
+  expect scene(tab) == "bowing, bowing: No, no. After you."
+}
+
+test "he begs your pardon when you come in" {
+  tab = open_tab("/")
+  play_letters(tab, "sa")
+  wait(2s)
+  expect scene(tab) == "listening, playing: Home! But may I ask…"
+  tab.key_down("d")
+  expect scene(tab) == "playing, listening: Oh, pardon me! After you."
+}
+
+test "both heads sink with each exchange, until the cap and then the wig fall off" {
+  tab = open_tab("/")
+  tab.set_reduced_motion(true)
+  var before = tab.bounding_boxes(css(".shut-eye"))
+  for exchange in 1..=12 {
+    tab.press("d")
+    wait(10s)
+    eyes = tab.bounding_boxes(css(".shut-eye"))
+    expect eyes[0].y > before[0].y + 1.0 and eyes[1].y > before[1].y + 1.0
+    expect (tab.count(css(".fallen .cap")) == 1) == (exchange >= 5)
+    expect (tab.count(css(".fallen .wig")) == 1) == (exchange >= 8)
+    expect tab.count(css(".rose")) == min(exchange, 10)
+    before = eyes
+  }
+}
