@@ -120,6 +120,7 @@
   translate: -50% -1px;
   font: italic 600 15px / 1.15 var(--font-heading);
   white-space: nowrap;
+  text-shadow: 2px 0 2px var(--paper), -2px 0 2px var(--paper), 0 0 3px var(--paper);
 }
 
 .short {
@@ -162,7 +163,33 @@
   from { scale: 0 1; }
 }
 
+/* Its height is fixed, so that the keys never move under a finger. */
+.comment {
+  height: 2.6em;
+  margin-top: 0.6rem;
+  font: 15px / 1.25 var(--font-heading);
+  text-align: center;
+}
+
+.comment strong {
+  display: block;
+  font-size: 1.08em;
+}
+
+/* The player's notes never go below home, which leaves that corner free. */
+@media (width >= 64rem) {
+  .comment {
+    position: absolute;
+    top: calc(36px + 9.2 * var(--step));
+    left: 4rem;
+    width: calc(43% - 4rem);
+    margin: 0;
+    text-align: left;
+  }
+}
+
 @media (width < 40rem) {
+  .comment { height: 3.8em; font-size: min(14px, 3.7vw); }
   .score { padding-inline: 0.4rem; }
   .staff { margin-left: 0.8rem; }
   .home-line span { translate: 2px -50%; rotate: 180deg; writing-mode: vertical-rl; }

@@ -1,4 +1,5 @@
 // The sheet of paper that shows a phrase, its reply, and the brackets over both.
+import ./commentary { comment_on }
 import ./engraving { Bracket, Mark, Sheet, bar_line, engrave, engrave_call }
 import ./exchange { answer }
 import ./phrase { Note }
@@ -9,6 +10,8 @@ const example =
   answer([2, 3, 4, 3, 4, 5].map(degree => Note { degree, length: 300 }), 0, :up_to_sol)
 
 pub view Score() {
+  live comment = comment_on(session.duet)
+
   <section class="score" aria-label="Score">
     if session.duet.turn is :listening(recording) {
       <Staff sheet={engrave_call(recording.phrase(session.duet.released_at))}/>
@@ -22,6 +25,10 @@ pub view Score() {
     } else {
       <div class="example"><Staff sheet={engrave(example)}/></div>
     }
+    <p class="comment" role="status">
+      <strong>{@comment.headline}</strong>
+      <span>{@comment.detail}</span>
+    </p>
   </section>
 }
 

@@ -1,0 +1,54 @@
+// Says in plain words what's happening, and what to try next.
+import ./duet { Duet, Round }
+import ./exchange { Exchange }
+import ./phrase { Note, last_degree }
+import ./scale { Key, is_home, syllable }
+
+pub data Comment { headline: Text, detail: Text }
+
+pub fn comment_on(duet: Duet) -> Comment {
+  if duet.turn is :listening(recording) { return while_playing(recording.latest) }
+  round = duet.rounds.get(duet.current) else return Comment {
+    headline: "Play a few notes, then pause.",
+    detail: "The Maestro borrows a shape from your tune and answers with it lower down, as in this example.",
+  }
+
+  Comment { headline: outcome(round), detail: borrowing(round.exchange) }
+}
+
+fn while_playing(latest: Key) -> Comment {
+  if is_home(latest) {
+    Comment { headline: "You’re home.", detail: "Stop here and he’ll ask you a new question." }
+  } else {
+    Comment {
+      headline: "You’re on {syllable(latest)}, away from home.",
+      detail: "Stop here and he’ll finish it, or end on do to bring it home yourself.",
+    }
+  }
+}
+
+fn outcome(round: Round) -> Text {
+  exchange = round.exchange
+  if round.cut_at is not none {
+    "He gave way before he could finish."
+  } else if exchange.was_settled() {
+    "You came home, so he leaves a question on {syllable(last_degree(exchange.reply))}."
+  } else {
+    "You stopped on {syllable(last_degree(exchange.call))}, so he brings it home."
+  }
+}
+
+fn borrowing(exchange: Exchange) -> Text {
+  motif = exchange.motif
+  shape = spell(exchange.call[motif.start..motif.start + motif.size])
+  drops = exchange.echoes.map(echo => "{echo.drop}").join(", then ")
+  moves = "He moves “{shape}” down {drops} steps."
+  match motif.times_played() {
+    1 if motif.size == 1 => "{moves} Give him a few more notes to work with."
+    1 => "{moves} Try playing a little shape twice, and he’ll spot it."
+    2 => "{moves} He heard you play that shape twice."
+    times => "{moves} He heard you play that shape {times} times."
+  }
+}
+
+fn spell(notes: [Note]) -> Text { notes.map(note => syllable(note.degree)).join(" ") }

@@ -1,0 +1,41 @@
+import test_tabs { css, open_tab, wait }
+import ./helpers { Silence, play_letters }
+import ./sound { Sound }
+
+with test_tabs, Sound = Silence {}
+
+const lines = css(".comment > *")
+
+test "he finishes an unfinished phrase, as the page says he will" {
+  tab = open_tab("/")
+  expect tab.texts(lines)[0] == "Play a few notes, then pause."
+  play_letters(tab, "kasd dfg")
+  expect tab.texts(lines)[0] == "You’re on sol, away from home."
+  wait(10s)
+  expect tab.texts(lines) == [
+    "You stopped on sol, so he brings it home.",
+    "He moves “mi fa sol” down 1, then 2, then 3 steps. He heard you play that shape twice.",
+  ]
+}
+
+test "he questions a settled phrase, as the page says he will" {
+  tab = open_tab("/")
+  play_letters(tab, "gdsa")
+  expect tab.texts(lines) == ["You’re home.", "Stop here and he’ll ask you a new question."]
+  wait(10s)
+  expect tab.texts(lines) == [
+    "You came home, so he leaves a question on sol.",
+    "He moves “sol mi re do” down 1, then 2 steps. Try playing a little shape twice, and he’ll spot it.",
+  ]
+}
+
+test "a lone note and a much repeated pair each get their own words" {
+  tab = open_tab("/")
+  play_letters(tab, "f")
+  wait(10s)
+  expect tab.texts(lines)[1].ends_with("Give him a few more notes to work with.")
+  play_letters(tab, "aagghhg")
+  wait(10s)
+  expect tab.texts(lines)[1]
+    == "He moves “la la” down 2, then 3, then 4 steps. He heard you play that shape 3 times."
+}
