@@ -1,3 +1,4 @@
+import ./controls { Controls }
 import ./duet { Duet }
 import ./keyboard { Keyboard }
 import ./score { Score }
@@ -14,5 +15,6 @@ view Page() {
     <Stage/>
     <Score/>
     <Keyboard/>
+    <Controls/>
   </main>
 }

@@ -1,5 +1,6 @@
 // Pitches are counted in degrees of the scale. Degree 0 is the home note, 7 is home an octave
 // higher, and -7 is home an octave lower.
+import json { Json }
 
 pub const octave = 7
 
@@ -20,6 +21,8 @@ pub table Mood | label: Str   | semitones: [Int] {
   wistful      | "Wistful"    | [0, 2, 3, 5, 7, 8, 10]
   mysterious   | "Mysterious" | [0, 1, 4, 5, 7, 8, 10]
 }
+
+pub Mood is Json
 
 pub fn is_home(degree: Int) -> Bool {
   claim if -7 <= degree <= 7 { result == (degree == -7 or degree == 0 or degree == 7) }

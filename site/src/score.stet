@@ -3,6 +3,7 @@ import ./commentary { comment_on }
 import ./engraving { Bracket, Mark, Sheet, bar_line, engrave, engrave_call }
 import ./exchange { answer }
 import ./phrase { Note }
+import ./preferences
 import ./scale { syllable }
 import ./session
 
@@ -80,7 +81,10 @@ view PauseMeter() {
     "Pause, and he’ll answer."
     <div class="meter">
       if session.duet.held.is_empty() {
-        <div key={session.duet.released_at} style.animation-duration="{session.pause}ms"></div>
+        <div
+          key={session.duet.released_at}
+          style.animation-duration="{preferences.patience.pause}ms"
+        ></div>
       }
     </div>
   </div>

@@ -1,19 +1,18 @@
 // The page's state, and the clock that moves the duet along.
 import ./duet { Cue, Duet, Finger }
-import ./scale { Key, Mood }
+import ./preferences
+import ./scale { Key }
 import ./sound { Sound }
-
-pub const pause = 1200
 
 pub var duet = Duet()
 
-live next_due = @duet.next_due(pause)
+live next_due = @duet.next_due(preferences.patience.pause)
 
 fn now() -> Int { Clock.monotonic_micros() / 1000 }
 
 pub fn press(finger: Finger, key: Key) {
   Sound.hush_clarinet()
-  Sound.play_harp(Mood.sunny.pitch(key))
+  Sound.play_harp(preferences.mood.pitch(key))
   @duet.press(finger, key, now())
 }
 
@@ -28,7 +27,7 @@ pub fn release_all() {
 }
 
 fn play(cue: Cue) {
-  pitch = Mood.sunny.pitch(cue.note.degree)
+  pitch = preferences.mood.pitch(cue.note.degree)
   match cue.voice {
     :player => Sound.play_harp(pitch)
     :maestro => Sound.play_clarinet(pitch, cue.note.length)
@@ -40,7 +39,7 @@ task keep_time {
 
   while @next_due is some(due) {
     await sleep(Duration.from_ms(max(due - now(), 1)))
-    if @duet.advance(now(), pause) is some(cue) { play(cue) }
+    if @duet.advance(now(), preferences.patience.pause) is some(cue) { play(cue) }
   }
 }
 

@@ -1,0 +1,26 @@
+import test_tabs { css, open_tab, wait }
+import ./helpers { Silence, clarinet_pitches, harp_pitches }
+import ./sound { Sound }
+
+with test_tabs, Sound = Silence {}
+
+test "a mood retunes both instruments, and outlasts a reload" {
+  tab = open_tab("/")
+  tab.click("Wistful")
+  tab.reload()
+  expect tab.texts(css("[aria-pressed=true]")) == ["Wistful", "Polite"]
+  tab.press("h")
+  wait(10s)
+  expect harp_pitches() == [73] and clarinet_pitches() == [72, 70, 68, 67, 65]
+}
+
+test "his patience sets how long a pause ends the phrase" {
+  (patience, pause) = each(("Eager", 700ms), ("Polite", 1200ms), ("Saintly", 2400ms))
+  tab = open_tab("/")
+  tab.press("h")
+  tab.click(patience)
+  wait(pause - 50ms)
+  expect tab.is_visible("I am all ears.")
+  wait(100ms)
+  expect tab.is_visible("Allow me to see it home.")
+}
