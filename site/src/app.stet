@@ -1,7 +1,10 @@
+import widgets/dialog
 import ./controls { Controls }
 import ./duet { Duet }
+import ./history { History }
 import ./keyboard { Keyboard }
 import ./score { Score }
+import ./session
 import ./sound { Sound, Synthesizer }
 import ./stage { Stage }
 
@@ -16,5 +19,7 @@ view Page() {
     <Score/>
     <Keyboard/>
     <Controls/>
+    if not session.duet.rounds.is_empty() { <History/> }
+    <dialog.ConfirmDialog/>
   </main>
 }

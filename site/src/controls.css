@@ -6,3 +6,7 @@
   gap: 0.75rem 2rem;
   margin-top: 0.4rem;
 }
+
+.actions button {
+  min-width: 6.5rem;
+}

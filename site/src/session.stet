@@ -1,10 +1,12 @@
 // The page's state, and the clock that moves the duet along.
-import ./duet { Cue, Duet, Finger }
+import ./duet { Cue, Duet, Finger, Occasion }
 import ./preferences
 import ./scale { Key }
 import ./sound { Sound }
 
 pub var duet = Duet()
+
+pub live is_players_turn = @duet.turn is :listening(_)
 
 live next_due = @duet.next_due(preferences.patience.pause)
 
@@ -24,6 +26,21 @@ pub fn release(finger: Finger) {
 
 pub fn release_all() {
   for touch in copy @duet.held { release(touch.finger) }
+}
+
+pub fn play_again(round: Size, occasion: Occasion) {
+  Sound.hush_clarinet()
+  @duet.play_again(round, occasion, now())
+}
+
+pub fn stop() {
+  Sound.hush_clarinet()
+  @duet.stop()
+}
+
+pub fn start_over() {
+  stop()
+  @duet = Duet()
 }
 
 fn play(cue: Cue) {

@@ -20,7 +20,7 @@ live latest_degree = match session.duet.turn {
 }
 
 pub view Stage() {
-  <header class="stage">
+  <header id="stage" class="stage">
     <div class="curtain left"></div>
     <div class="curtain right"></div>
     <hgroup>

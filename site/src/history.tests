@@ -1,0 +1,77 @@
+import test_tabs { BrowserTab, css, open_tab, wait }
+import ./helpers { Silence, clarinet_pitches, harp_pitches, play_letters }
+import ./sound { Sound }
+
+with test_tabs, Sound = Silence {}
+
+// The reply to "sol mi" is cut after two notes by "la", which is answered in full.
+fn after_two_exchanges() -> BrowserTab {
+  tab = open_tab("/")
+  play_letters(tab, "gd")
+  wait(2s)
+  tab.press("h")
+  wait(10s)
+  tab
+}
+
+test "each exchange is listed with who brought it home, and a sketch of its notes" {
+  tab = after_two_exchanges()
+  tab.press("k")
+  wait(10s)
+  expect tab.texts(css(".history li"))
+    == ["3. You bring it home", "2. He brings it home", "1. He gives way"]
+  tops = [1, 2, 3, 4, 5, 6].map(
+    n => tab.attribute(css(".history li:nth-child(2) rect:nth-child({n})"), "y") else ""
+  )
+
+  // The second exchange is "la", answered by "fa mi re ti do".
+  expect tops == ["-6", "-4", "-3", "-2", "0", "-1"]
+}
+
+test "an exchange is replayed whole, and then shows where he gave way" {
+  tab = after_two_exchanges()
+  tab.click("1. He gives way")
+  wait(10s)
+  expect harp_pitches()[3..] == [72, 69]
+  expect clarinet_pitches()[7..] == [70, 67, 69, 65, 67, 64, 67, 65]
+  expect tab.is_visible("He gave way before he could finish.")
+  expect tab.count(css(".unheard")) == 6 and tab.count(css(".history li")) == 2
+}
+
+test "an encore plays every exchange in order" {
+  tab = after_two_exchanges()
+  tab.click("Encore")
+  wait(20s)
+  expect harp_pitches()[3..] == [72, 69, 74]
+  expect clarinet_pitches()[7..] == [70, 67, 69, 65, 67, 64, 67, 65, 70, 69, 67, 64, 65]
+}
+
+test "an encore gives way to a key, and to Stop" {
+  tab = after_two_exchanges()
+  tab.click("Encore")
+  wait(700ms)
+  hushes = Sound.hush_clarinet.calls.size
+  if each(true, false) { tab.key_down("a") } else { tab.click("Stop") }
+  wait(20s)
+  expect clarinet_pitches()[7..] == [70] and Sound.hush_clarinet.calls.size == hushes + 1
+}
+
+test "nothing can be replayed over the player's phrase" {
+  tab = after_two_exchanges()
+  tab.press("a")
+  expect tab.is_disabled("Encore") and tab.is_disabled("1. He gives way")
+}
+
+test "starting over asks first, and silences a reply that's under way" {
+  tab = after_two_exchanges()
+  tab.click("Start over")
+  tab.click("Cancel")
+  expect tab.count(css(".history li")) == 2
+  tab.press("d")
+  wait(1500ms)
+  tab.click("Start over")
+  tab.click("New duet")
+  wait(10s)
+  expect clarinet_pitches().size == 7 and tab.count(css(".history li")) == 0
+  expect tab.is_visible("After you.") and tab.is_disabled("Encore")
+}
