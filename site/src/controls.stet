@@ -7,6 +7,13 @@ import ./session
 pub view Controls() {
   <div class="controls">
     <div class="row actions">
+      <button
+        class="primary"
+        aria-disabled={session.is_players_turn}
+        on.click={session.show_idea()}
+      >
+        <Icon name={icons.lightbulb}/>"Show me one"
+      </button>
       <EncoreButton/>
     </div>
     <Choices label="Mood">

@@ -2,13 +2,12 @@
 import ./commentary { comment_on }
 import ./engraving { Bracket, Mark, Sheet, bar_line, engrave, engrave_call }
 import ./exchange { answer }
-import ./phrase { Note }
+import ./ideas { ideas }
 import ./preferences
 import ./scale { syllable }
 import ./session
 
-const example =
-  answer([2, 3, 4, 3, 4, 5].map(degree => Note { degree, length: 300 }), 0, :up_to_sol)
+const example = answer(ideas[0], 0, :up_to_sol)
 
 pub view Score() {
   live comment = comment_on(session.duet)

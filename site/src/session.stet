@@ -1,10 +1,12 @@
 // The page's state, and the clock that moves the duet along.
 import ./duet { Cue, Duet, Finger, Occasion }
+import ./ideas { ideas }
 import ./preferences
 import ./scale { Key }
 import ./sound { Sound }
 
 pub var duet = Duet()
+var ideas_shown = 0
 
 pub live is_players_turn = @duet.turn is :listening(_)
 
@@ -13,6 +15,11 @@ live next_due = @duet.next_due(preferences.patience.pause)
 fn now() -> Int { Clock.monotonic_micros() / 1000 }
 
 pub fn press(finger: Finger, key: Key) {
+  if show_idea.running { stop() }
+  strike(finger, key)
+}
+
+fn strike(finger: Finger, key: Key) {
   Sound.hush_clarinet()
   Sound.play_harp(preferences.mood.pitch(key))
   @duet.press(finger, key, now())
@@ -34,6 +41,7 @@ pub fn play_again(round: Size, occasion: Occasion) {
 }
 
 pub fn stop() {
+  show_idea.stop()
   Sound.hush_clarinet()
   @duet.stop()
 }
@@ -41,6 +49,23 @@ pub fn stop() {
 pub fn start_over() {
   stop()
   @duet = Duet()
+}
+
+// Plays a phrase on the keys. It runs on through the pause, so that a key that's pressed then
+// begins a phrase of the player's own.
+pub action show_idea() {
+  skip if running
+
+  if @is_players_turn { return }
+  idea = ideas[@ideas_shown % ideas.size]
+  @ideas_shown += 1
+  for note in idea {
+    strike(:unseen, note.degree)
+    await sleep(Duration.from_ms(note.length))
+    release(:unseen)
+  }
+
+  await until not @is_players_turn
 }
 
 fn play(cue: Cue) {
