@@ -31,6 +31,11 @@
   --ivory: #f7e2b0;
 }
 
+.piano-key.shown {
+  --ivory: #f2a9b6;
+  transition-duration: 0s;
+}
+
 .piano-key.down {
   --ivory: var(--player);
   color: white;

@@ -1,9 +1,16 @@
 // The eight keys, for a mouse, fingers and the computer's keyboard.
 import icons { Icon }
-import ./scale { Key, is_home, syllable }
+import ./scale { Key, is_home, octave, syllable }
 import ./session
 
 const letters: List<Text> = ["A", "S", "D", "F", "G", "H", "J", "K"]
+
+// The key that would play the note that's being performed, an octave higher if need be.
+live shown_key = session.duet.sounding().map(cue => within_reach(cue.note.degree))
+
+fn within_reach(degree: Int) -> Int {
+  if degree < 0 { degree + octave } else { degree }
+}
 
 // Keys go by where they are on the keyboard, so they lie in a row in any layout.
 fn key_for(code: Str) -> Key? {
@@ -55,6 +62,7 @@ view PianoKey(degree: Key) {
     class="plain piano-key"
     class.home={is_home(degree)}
     class.down={session.duet.held.any(touch => touch.key == degree)}
+    class.shown={@shown_key == Int(degree)}
     aria-label={if degree == 7 { "high do" } else { syllable(degree) }}
     on.pointerdown={press(event)}
     on.pointerup={session.release(:pointer(event.id))}

@@ -1,4 +1,4 @@
-import test_tabs { css, open_tab }
+import test_tabs { css, open_tab, wait }
 
 with test_tabs
 
@@ -36,4 +36,17 @@ test "an interrupted touch lets go of every key" {
   expect tab.texts(down) == ["re", "la"]
   tab.cancel_touch()
   expect tab.count(down) == 0
+}
+
+test "the keys light up with his reply, even where it goes below them" {
+  tab = open_tab("/")
+  tab.press("s")
+  wait(2s)
+  for name in ["do", "ti", "la", "ti", "do"] {
+    expect tab.name_of(css(".piano-key.shown")) == name
+    wait(400ms)
+  }
+
+  wait(1s)
+  expect tab.count(css(".piano-key.shown")) == 0
 }
