@@ -12,6 +12,8 @@
   --deep-gold: #875806;
   --player: #17707a;
   --maestro: #a32c48;
+  --velvet: #33202f;
+  --lit-velvet: #52354b;
 }
 
 html, body, main {

@@ -41,13 +41,14 @@ fn outcome(round: Round) -> Text {
 fn borrowing(exchange: Exchange) -> Text {
   motif = exchange.motif
   shape = spell(exchange.call[motif.start..motif.start + motif.size])
-  drops = exchange.echoes.map(echo => "{echo.drop}").join(", then ")
-  moves = "He moves “{shape}” down {drops} steps."
+  drops = exchange.echoes.map(echo => "{echo.drop}")
+  last = drops.size - 1
+  echoes = "He echoes “{shape}” {drops[..last].join(", ")} and {drops[last]} steps lower."
   match motif.times_played() {
-    1 if motif.size == 1 => "{moves} Give him a few more notes to work with."
-    1 => "{moves} Try playing a little shape twice, and he’ll spot it."
-    2 => "{moves} He heard you play that shape twice."
-    times => "{moves} He heard you play that shape {times} times."
+    1 if motif.size == 1 => "{echoes} Give him a few more notes to work with."
+    1 => "{echoes} Repeat a little shape, and he’ll spot it."
+    2 => "{echoes} He heard you play that shape twice."
+    times => "{echoes} He heard you play that shape {times} times."
   }
 }
 

@@ -14,7 +14,7 @@ test "he finishes an unfinished phrase, as the page says he will" {
   wait(10s)
   expect tab.texts(lines) == [
     "You stopped on sol, so he brings it home.",
-    "He moves “mi fa sol” down 1, then 2, then 3 steps. He heard you play that shape twice.",
+    "He echoes “mi fa sol” 1, 2 and 3 steps lower. He heard you play that shape twice.",
   ]
 }
 
@@ -25,7 +25,7 @@ test "he questions a settled phrase, as the page says he will" {
   wait(10s)
   expect tab.texts(lines) == [
     "You came home, so he leaves a question on sol.",
-    "He moves “sol mi re do” down 1, then 2 steps. Try playing a little shape twice, and he’ll spot it.",
+    "He echoes “sol mi re do” 1 and 2 steps lower. Repeat a little shape, and he’ll spot it.",
   ]
 }
 
@@ -37,5 +37,5 @@ test "a lone note and a much repeated pair each get their own words" {
   play_letters(tab, "aagghhg")
   wait(10s)
   expect tab.texts(lines)[1]
-    == "He moves “la la” down 2, then 3, then 4 steps. He heard you play that shape 3 times."
+    == "He echoes “la la” 2, 3 and 4 steps lower. He heard you play that shape 3 times."
 }

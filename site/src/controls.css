@@ -10,3 +10,11 @@
 .actions button {
   min-width: 6.5rem;
 }
+
+.segmented, .actions button:not(.primary) {
+  background: var(--velvet);
+}
+
+.controls [aria-pressed="true"], .actions button:not(.primary):hover {
+  background: var(--lit-velvet);
+}

@@ -12,7 +12,7 @@ pub view Controls() {
         aria-disabled={session.is_players_turn}
         on.click={session.show_idea()}
       >
-        <Icon name={icons.lightbulb}/>"Show me one"
+        <Icon name={icons.lightbulb}/>"Show me how"
       </button>
       <EncoreButton/>
     </div>

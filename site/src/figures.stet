@@ -54,7 +54,7 @@ pub view Maestro(pose: Pose, has_wig: Bool) {
       </g>
     </g>
     if not has_wig {
-      <g transform="translate(76 -2) rotate(40)"><g class="fallen"><Wig/></g></g>
+      <g transform="translate(76 8) rotate(48)"><g class="fallen"><Wig/></g></g>
     }
   </g>
 }

@@ -28,16 +28,17 @@ li {
 
 li button {
   display: grid;
+  grid-template-columns: 1fr;
   gap: 0.3rem;
   width: 100%;
   padding: 0.6rem 0.75rem;
   border-radius: 6px;
-  background: #2e1c2a;
+  background: var(--velvet);
   color: var(--paper);
 }
 
-li button:hover:enabled {
-  background: #40283a;
+li button:hover {
+  background: var(--lit-velvet);
 }
 
 li span {

@@ -11,18 +11,18 @@ test "an idea is played on the keys and answered, and the next is another"
     with test_tabs, Sound = Silence {} {
   tab = open_tab("/")
   example = tab.texts(css(".note"))
-  tab.click("Show me one")
+  tab.click("Show me how")
   expect tab.texts(css(".piano-key.down span")) == ["mi"]
   wait(15s)
   expect harp_pitches() == [69, 70, 72, 70, 72, 74] and tab.texts(css(".note")) == example
-  tab.click("Show me one")
+  tab.click("Show me how")
   wait(15s)
   expect tab.texts(css(".history li")) == ["2. You bring it home", "1. He brings it home"]
 }
 
 test "an idea gives way to the player, even during its pause" with test_tabs, Sound = Silence {} {
   tab = open_tab("/")
-  tab.click("Show me one")
+  tab.click("Show me how")
   wait(each(600ms, 2600ms))
   tab.press("h")
   wait(15s)
@@ -34,7 +34,7 @@ test "starting over ends an idea" with test_tabs, Sound = Silence {} {
   tab = open_tab("/")
   tab.press("h")
   wait(10s)
-  tab.click("Show me one")
+  tab.click("Show me how")
   tab.click("Start over")
   tab.click("New duet")
   wait(15s)

@@ -10,7 +10,7 @@
 }
 
 .example {
-  opacity: 0.5;
+  opacity: 0.75;
 }
 
 .staff {
