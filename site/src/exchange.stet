@@ -44,6 +44,7 @@ spec fn is_echoed(run: [Note], reply: [Note], echo: Echo) -> Bool {
 // `question` is what he asks if the phrase has already come home.
 pub fn answer(call: Phrase, round: Size, question: Question) -> Exchange {
   claim result.call == call
+  claim never panics
 
   motif = main_motif(call)
   run = call[motif.start..motif.start + motif.size]

@@ -1,0 +1,29 @@
+import test_tabs { css, open_tab, wait }
+import ./helpers { play_letters }
+
+with test_tabs
+
+test "on any screen, the keys stay in view and still, and no two labels collide" {
+  set_time_limit(120s)
+  (width, height) = each((360, 680), (390, 800), (700, 900), (1024, 700), (1366, 650))
+  tab = open_tab("/")
+  tab.resize(width, height)
+  keys = tab.bounding_box(css(".keyboard"))
+  expect keys.y + keys.height <= F64(height)
+
+  for letters in ["aagghhg", "k", "ggggg", "asdasdasdasdasdasdasdasdasd", "f"] {
+    play_letters(tab, letters)
+    wait(10s)
+    expect tab.bounding_box(css(".keyboard")) == keys
+    expect not tab.overflows_horizontally(css("html"))
+    labels = tab.bounding_boxes(css(".bracket span, .comment > *"))
+    for i, label in labels {
+      expect labels[..i].all(other => not other.overlaps(label)) and not label.overlaps(keys)
+    }
+  }
+}
+
+test "nothing that's pressed at random breaks the page" {
+  set_time_limit(120s)
+  open_tab("/").run_random_steps(80)
+}
