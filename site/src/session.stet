@@ -21,8 +21,10 @@ pub fn press(finger: Finger, key: Key) {
 
 fn strike(finger: Finger, key: Key) {
   Sound.hush_clarinet()
-  Sound.play_harp(preferences.mood.pitch(key))
+
+  // The very first note is slow to start, so it's timed before it's sounded.
   @duet.press(finger, key, now())
+  Sound.play_harp(preferences.mood.pitch(key))
 }
 
 pub fn release(finger: Finger) {

@@ -66,7 +66,9 @@ fn open_hall() -> Hall {
   input = GainNode(context)
   limiter = DynamicsCompressorNode(context, threshold: -12)
   echo = ConvolverNode(context, buffer: fading_noise(context))
-  chain([input, limiter, context.destination])
+
+  // This leaves room for all eight keys at once.
+  chain([input, limiter, GainNode(context, gain: 0.8), context.destination])
   chain([
     input,
     echo,
