@@ -19,6 +19,7 @@ test "his patience sets how long a pause ends the phrase" {
   tab = open_tab("/")
   tab.press("h")
   tab.click(patience)
+  expect (tab.attribute(css(".meter div"), "style") else "").contains(" {pause.ms()}ms")
   wait(pause - 50ms)
   expect tab.is_visible("I am all ears.")
   wait(100ms)

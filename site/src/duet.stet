@@ -110,6 +110,18 @@ pub fn Duet.advance(edit self, now: Int, pause: Int) -> Cue? {
       and last_degree(@rounds[@current].exchange.call) == recording.latest
   }
 
+  // What's performed is the round's own notes, in order, and none of them early.
+  claim if old @turn is :performing(performance) {
+    next = (old @rounds)[old @current].exchange.notes().get(performance.played)
+    if now >= performance.due and next is not none {
+      result?.note == next
+        and @turn is :performing(after)
+        and after.played == performance.played + 1
+    } else {
+      result is none
+    }
+  }
+
   if now < try @next_due(pause) { return none }
   match @turn {
     :waiting => none

@@ -40,3 +40,12 @@ test "starting over ends an idea" with test_tabs, Sound = Silence {} {
   wait(15s)
   expect tab.is_visible("After you.") and harp_pitches() == [74, 69]
 }
+
+test "an idea doesn't break into the player's phrase" with test_tabs, Sound = Silence {} {
+  tab = open_tab("/")
+  tab.focus("Show me how")
+  tab.press("h")
+  tab.press("enter")
+  wait(15s)
+  expect harp_pitches() == [74]
+}

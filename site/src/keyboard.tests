@@ -50,3 +50,10 @@ test "the keys light up with his reply, even where it goes below them" {
   wait(1s)
   expect tab.count(css(".piano-key.shown")) == 0
 }
+
+test "Command lets go of a key, whose release a Mac would never report" {
+  tab = open_tab("/")
+  tab.key_down("d")
+  tab.key_down("meta")
+  expect tab.count(down) == 0
+}

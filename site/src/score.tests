@@ -44,3 +44,12 @@ test "the reply fills in as it sounds, until a new phrase takes its place" {
   tab.press("j")
   expect tab.texts(css(".note")) == ["ti"]
 }
+
+test "on a phone, the brackets say the same in fewer letters" {
+  tab = open_tab("/")
+  tab.resize(390, 800)
+  play_letters(tab, "gd")
+  wait(10s)
+  expect tab.bounding_boxes(css(".bracket span")).all(label => label.width < 70.0)
+  expect tab.texts(css(".bracket")) == ["borrowed", "↓1", "↓2", "↓3", "home"]
+}
