@@ -27,3 +27,10 @@ test "nothing that's pressed at random breaks the page" {
   set_time_limit(120s)
   open_tab("/").run_random_steps(80)
 }
+
+test "a phone on its side still shows the keys" {
+  tab = open_tab("/")
+  tab.resize(844, 390)
+  keys = tab.bounding_box(css(".keyboard"))
+  expect keys.y + keys.height <= 390.0
+}

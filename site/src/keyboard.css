@@ -1,10 +1,14 @@
 .keyboard {
+  /* On a very short screen, the stage and the score scroll behind the keys. */
+  position: sticky;
+  bottom: 0;
   display: grid;
   grid-template-columns: repeat(8, minmax(0, 1fr));
   gap: clamp(2px, 0.5vw, 6px);
   width: min(100%, 52rem);
   margin-inline: auto;
   border-top: 5px solid var(--maestro);
+  background: var(--house);
   touch-action: none;
   user-select: none;
   -webkit-user-select: none;

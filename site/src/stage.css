@@ -1,5 +1,5 @@
 .stage {
-  --height: clamp(9.5rem, 68dvh - 16.5rem, 22rem);
+  --height: clamp(9.5rem, min(68dvh - 16.5rem, 28vw), 22rem);
   position: relative;
   display: grid;
   grid-template-columns: 1fr min(46%, 2 * var(--height)) 1fr;
