@@ -29,7 +29,7 @@ These are proved, for every phrase and any order of presses:
 - **Every reply opens with a run of your own notes,** in the same rhythm, moved down by a whole number of degrees. It then comes again, lower still. The run has at least two notes if your phrase has. (exchange.stet)
 - **A phrase that ends away from home gets a reply that ends on it,** and one that ends at home gets a reply that doesn't. (exchange.stet)
 - Every phrase has a reply, of at most 13 notes, and none is more than an octave below the keys. (exchange.stet)
-- **He yields.** Pressing a key makes it your turn, and it stays yours while any key is down and for a full pause afterward. He starts no note during your turn (duet.stet), and every press first tells his clarinet to hush (app.stet, which relies on Stet's experimental model of a page).
+- **He yields.** Pressing a key makes it your turn, and it stays yours while any key is down and for a full pause afterward, unless you start over. He starts no note during your turn (duet.stet), and every press first tells his clarinet to hush (app.stet, which relies on Stet's experimental model of a page).
 - When he's next asked after that pause, he begins a reply, and its notes come in the order he wrote them. (duet.stet)
 - Whatever is reported as a repeat of the motif has the same steps. (motif.stet)
 - Each of his four questions ends on a rise, and on a different note from the one before it in his list. (endings.stet)

@@ -45,7 +45,8 @@ pub fn Duet.new() -> Duet { Duet {} }
 pub fn Duet.press(edit self, finger: Finger, key: Key, now: Int) {
   // Whatever the Maestro was doing, he yields.
   claim @turn is :listening(recording) and recording.latest == key
-  claim not @held.is_empty()
+  claim @held.has(Touch { finger, key })
+  claim every touch in old @held { touch.finger == finger or @held.has(touch) }
 
   if edit @turn is :listening(recording) {
     recording.add(key, now)
@@ -59,6 +60,11 @@ pub fn Duet.press(edit self, finger: Finger, key: Key, now: Int) {
 }
 
 pub fn Duet.release(edit self, finger: Finger, now: Int) {
+  // Lifting a finger starts the pause afresh, and leaves the turn and the other fingers alone.
+  claim if (old @held).any(touch => touch.finger == finger) { @released_at == now }
+  claim identical(@turn, old @turn)
+  claim every touch in old @held { touch.finger == finger or @held.has(touch) }
+
   if not @held.any(touch => touch.finger == finger) { return }
   @held.retain(touch => touch.finger != finger)
   @released_at = now
