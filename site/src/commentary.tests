@@ -39,3 +39,25 @@ test "a lone note and a much repeated pair each get their own words" {
   expect tab.texts(lines)[1]
     == "He echoes “la la” 2, 3 and 4 steps lower. He heard you play that shape 3 times."
 }
+
+test "the cuckoo's call, played twice, is bracketed, counted and echoed" {
+  tab = open_tab("/")
+  play_letters(tab, "gd gd sa")
+  wait(10s)
+  expect tab.texts(css(".note.role-motif")) == ["sol", "mi"]
+  expect tab.texts(css(".note.role-motif ~ .note.role-borrowed")) == ["sol", "mi"]
+  expect tab.texts(css(".note.role-echo")).join(" ") == "fa re mi do re ti"
+  expect tab.texts(css(".note.role-ending")).join(" ") == "mi fa sol"
+  expect tab.texts(lines)[1]
+    == "He echoes “sol mi” 1, 2 and 3 steps lower. He heard you play that shape twice."
+}
+
+test "a pair that's played twice is heard in a phrase of five notes" {
+  tab = open_tab("/")
+  play_letters(tab, "asasd")
+  wait(10s)
+  expect tab.texts(css(".note.role-echo")).join(" ") == "ti do la ti sol la"
+  expect tab.texts(css(".note.role-ending")).join(" ") == "ti do"
+  expect tab.texts(lines)[1]
+    == "He echoes “do re” 1, 2 and 3 steps lower. He heard you play that shape twice."
+}

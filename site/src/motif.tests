@@ -29,6 +29,17 @@ test "a pair that comes twice counts only if it's the whole phrase" {
   expect main_motif(even_notes([4, 2, 7, 4, 2, 3])) == Motif { start: 0, size: 4 }
 }
 
+test "a pair that's played again at once is the motif, wherever it comes" {
+  expect main_motif(even_notes([0, 1, 0, 1, 2])) == Motif { start: 2, size: 2, earlier: [0] }
+  expect main_motif(even_notes([0, 5, 3, 5, 3, 2])) == Motif { start: 3, size: 2, earlier: [1] }
+  expect main_motif(even_notes([0, 1, 2, 1, 2])) == Motif { start: 3, size: 2, earlier: [1] }
+}
+
+test "of two pairs that tie, he takes the first" {
+  expect main_motif(even_notes([4, 2, 4, 2, 0, 3, 0, 3]))
+    == Motif { start: 2, size: 2, earlier: [0] }
+}
+
 test "a short phrase that repeats nothing is its own motif" {
   expect main_motif(even_notes([3])) == Motif { start: 0, size: 1 }
   expect main_motif(even_notes([0, 1, 2, 3, 4])) == Motif { start: 0, size: 5 }
