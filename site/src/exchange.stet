@@ -1,7 +1,7 @@
 // Composes the Maestro's reply to a phrase. The rules of a reply are claims on `Exchange`, so there
 // is no way to make one that breaks them.
 import ./endings { Question, cadence_from, question_from }
-import ./motif { Motif, main_motif }
+import ./motif { Motif, has_run_twice_in_a_row, main_motif }
 import ./phrase { Note, Phrase, last_degree }
 import ./scale { highest_degree, is_home, lowest_degree }
 
@@ -26,6 +26,8 @@ pub type Exchange {
   claim every echo in @echoes {
     is_echoed(@call[@motif.start..@motif.start + @motif.size], @reply, echo)
   }
+  // A player who plays a shape twice in a row is never told that nothing repeated.
+  claim if has_run_twice_in_a_row(@call) { @motif.times_played() >= 2 }
   // An unfinished phrase gets a settled ending, and a settled one gets a question.
   claim @ending_start < @reply.size
   claim is_home(last_degree(@reply)) == not is_home(last_degree(@call))

@@ -22,6 +22,7 @@ pub fn Motif.fits(self, phrase: [Note]) -> Bool {
 pub fn main_motif(phrase: Phrase) -> Motif {
   claim result.fits(phrase)
   claim really_repeats(result, phrase)
+  claim if has_run_twice_in_a_row(phrase) { result.times_played() >= 2 }
 
   var best = opening(phrase), most_steps = 0
   for size in reverse 2..=longest_motif {
@@ -86,6 +87,23 @@ fn is_repeat(phrase: Phrase, first: Int, second: Int, size: Int) -> Bool {
 
 // A beginner's timing is loose, so lengths only differ once one is half as long again.
 fn feel_alike(a: Int, b: Int) -> Bool { 2 * max(a, b) < 3 * min(a, b) }
+
+// Whether two to five notes are played again at once, on the same keys and in much the same rhythm.
+pub spec fn has_run_twice_in_a_row(phrase: [Note]) -> Bool {
+  any size in 2..=5 {
+    any start in 0..phrase.size { is_twice_in_a_row(phrase, start, size) }
+  }
+}
+
+spec fn is_twice_in_a_row(phrase: [Note], start: Int, size: Int) -> Bool {
+  0 <= start
+    and start + 2 * size <= phrase.size
+    and every i in start..start + size { phrase[i].degree == phrase[i + size].degree }
+    and every i in start..start + size - 1 {
+      2 * phrase[i].length < 3 * phrase[i + size].length
+        and 2 * phrase[i + size].length < 3 * phrase[i].length
+    }
+}
 
 spec fn really_repeats(motif: Motif, phrase: [Note]) -> Bool {
   every start in motif.earlier {
