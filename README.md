@@ -17,7 +17,10 @@ It's a web page, written in Stet, that synthesizes its own sound. Stet's pages a
 
 ## Where the brief was silent
 
-- The motif is the shape of two to five notes whose repeats cover the most steps. A repeat may start on any degree, and its rhythm may be loose. If nothing repeats, he borrows all of a short phrase, or the first four notes of a longer one.
+- The motif is the shape of two to five notes whose repeats cover the most steps. A tie goes to the longer shape, and then to the one that was played first.
+- A repeat may start on any degree, and its rhythm may be loose: two notes are alike until one lasts half as long again as the other. So 200 ms matches 299, but not 300. Each repeat is compared with the first playing, and the length of the shape's last note doesn't count.
+- A pair of notes counts if it's played again at once on the same keys, anywhere in the phrase. It also counts if it comes three times, or twice in a phrase of just four notes. Any other pair that comes twice may be chance, and he passes over it.
+- If he finds no repeat, he borrows all of a short phrase, or the first four notes of a longer one.
 - A lone note has no steps, but he still answers it, with that note moved lower.
 - Of a very long phrase, he answers the last 24 notes.
 - Yielding comes before finishing, so a reply that you interrupt may never get home. A replay plays all of it.
@@ -31,6 +34,7 @@ These are proved, for every phrase and any order of presses:
 - Every phrase has a reply, of at most 13 notes, and none is more than an octave below the keys. (exchange.stet)
 - **He yields.** Pressing a key makes it your turn, and it stays yours while any key is down and for a full pause afterward, unless you start over. He starts no note during your turn (duet.stet), and every press first tells his clarinet to hush (app.stet, which relies on Stet's experimental model of a page).
 - When he's next asked after that pause, he begins a reply, and its notes come in the order he wrote them. (duet.stet)
+- **If the notes that he answers have two to five notes played twice in a row,** on the same keys and in a like rhythm, he finds a repeated motif. It may be another shape than that one. (exchange.stet)
 - Whatever is reported as a repeat of the motif has the same steps. (motif.stet)
 - Each of his four questions ends on a rise, and on a different note from the one before it in his list. (endings.stet)
 - The angle of the bow grows with each of the first 10,000 exchanges. (manners.stet)

@@ -27,9 +27,20 @@ pub fn main_motif(phrase: Phrase) -> Motif {
   var best = opening(phrase), most_steps = 0
   for size in reverse 2..=longest_motif {
     invariant really_repeats(best, phrase)
+    invariant best.times_played() >= 2 or most_steps == 0
+    invariant best.times_played() >= 2 or every longer in size + 1..=longest_motif {
+      every start in 0..phrase.size { not is_twice_in_a_row(phrase, start, longer) }
+    }
 
     for first in 0..=phrase.size - size {
       invariant really_repeats(best, phrase)
+      invariant best.times_played() >= 2 or most_steps == 0
+      invariant best.times_played() >= 2 or every longer in size + 1..=longest_motif {
+        every start in 0..phrase.size { not is_twice_in_a_row(phrase, start, longer) }
+      }
+
+      invariant best.times_played() >= 2
+        or every start in 0..first { not is_twice_in_a_row(phrase, start, size) }
 
       motif = follow_repeats(phrase, first, size)
       steps = motif.times_played() * (size - 1)
@@ -47,9 +58,14 @@ fn opening(phrase: Phrase) -> Motif {
   Motif { start: 0, size: if phrase.size <= longest_motif { phrase.size } else { opening_size } }
 }
 
-// Two notes often come twice by chance, so a pair has to come three times, or be all there is.
+// Two notes often come twice by chance, so such a pair has to be all there is, or be played again
+// at once on the same keys.
 fn is_noticeable(motif: Motif, phrase: [Note]) -> Bool {
-  motif.times_played() >= if motif.size == 2 and phrase.size > 4 { 3 } else { 2 }
+  if motif.size == 2 and phrase.size > 4 and motif.earlier is [first] {
+    return motif.start == first + 2 and phrase[motif.start].degree == phrase[first].degree
+  }
+
+  motif.times_played() >= 2
 }
 
 // Follows the shape at `first` through the phrase. Its repeats don't share any notes.
@@ -57,12 +73,21 @@ fn follow_repeats(phrase: Phrase, first: Size, size: Size) -> Motif {
   require first + size <= phrase.size
   claim result.size == size and result.start + size <= phrase.size
   claim really_repeats(result, phrase)
+  claim if size >= 2 and is_twice_in_a_row(phrase, first, size) { is_noticeable(result, phrase) }
 
   var motif = Motif { start: first, size }
   for start in first + size..=phrase.size - size {
     invariant same_steps(phrase, first, motif.start, size)
     invariant every earlier in motif.earlier {
       earlier + size <= motif.start and same_steps(phrase, first, earlier, size)
+    }
+
+    invariant if is_twice_in_a_row(phrase, first, size) {
+      match motif.earlier {
+        [] => motif.start == first and start == first + size
+        [only] => only == first and motif.start == first + size
+        else => true
+      }
     }
 
     if start >= motif.start + size and is_repeat(phrase, first, start, size) {

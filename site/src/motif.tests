@@ -24,15 +24,34 @@ test "loose timing is forgiven, but another rhythm is another shape" {
   expect main_motif(timed_notes(degrees, [200, 400, 300, 200, 200, 300])).earlier == []
 }
 
-test "a pair that comes twice counts only if it's the whole phrase" {
+test "a pair that comes twice counts on any keys if it's the whole phrase" {
   expect main_motif(even_notes([4, 2, 4, 2])) == Motif { start: 2, size: 2, earlier: [0] }
+  expect main_motif(even_notes([4, 2, 3, 1])) == Motif { start: 2, size: 2, earlier: [0] }
+}
+
+test "in a longer phrase, a pair that comes again later or on other keys may be chance" {
   expect main_motif(even_notes([4, 2, 7, 4, 2, 3])) == Motif { start: 0, size: 4 }
+  expect main_motif(even_notes([4, 2, 3, 1, 7])) == Motif { start: 0, size: 5 }
 }
 
 test "a pair that's played again at once is the motif, wherever it comes" {
   expect main_motif(even_notes([0, 1, 0, 1, 2])) == Motif { start: 2, size: 2, earlier: [0] }
   expect main_motif(even_notes([0, 5, 3, 5, 3, 2])) == Motif { start: 3, size: 2, earlier: [1] }
   expect main_motif(even_notes([0, 1, 2, 1, 2])) == Motif { start: 3, size: 2, earlier: [1] }
+}
+
+test "a pair's rhythm may be as loose as any other repeat's, and no looser" {
+  degrees = [4, 2, 4, 2, 1, 0]
+  expect main_motif(timed_notes(degrees, [200, 900, 299, 100, 300, 900])).earlier == [0]
+  expect main_motif(timed_notes(degrees, [200, 300, each(300, 600), 300, 300, 600]))
+    == Motif { start: 0, size: 4 }
+}
+
+test "a pair that's played again at once loses to a shape that covers more steps" {
+  expect main_motif(even_notes([4, 2, 4, 2, 0, 4, 2, 4, 2, 0]))
+    == Motif { start: 5, size: 5, earlier: [0] }
+  expect main_motif(even_notes([7, 2, 7, 2, 0, 0, 4, 4, 5, 5]))
+    == Motif { start: 8, size: 2, earlier: [4, 6] }
 }
 
 test "of two pairs that tie, he takes the first" {
