@@ -1,3 +1,4 @@
+import random
 import ./helpers { even_notes, timed_notes }
 import ./scale { Key }
 
@@ -77,4 +78,64 @@ test "a short shape that keeps coming back beats a longer one that came twice" {
 test "any four notes that are played twice are the motif" (a: Key, b: Key, c: Key, d: Key) {
   expect main_motif(even_notes([a, b, c, d, a, b, c, d]))
     == Motif { start: 4, size: 4, earlier: [0] }
+}
+
+// README.md's rule, slowly, with none of motif.stet's code. It lists every repeated shape that
+// counts, and picks the best. A pair that's played again at once counts only if `hears_pairs`.
+fn model_motif(phrase: [Note], hears_pairs: Bool = true) -> Motif? {
+  var shapes = List<Motif>()
+  for size in 2..=5 {
+    for first in 0..=phrase.size - size {
+      shape = phrase[first..first + size]
+      var starts: List<Int> = [first]
+      for start in first..=phrase.size - size {
+        is_apart = starts.all(other => other + size <= start)
+        if is_apart and sound_alike(shape, phrase[start..start + size]) { starts.push(start) }
+      }
+
+      is_at_once = starts == [first, first + 2] and phrase[first + 2].degree == shape[0].degree
+      is_enough = size > 2 or starts.size > 2 or phrase.size == 4 or (hears_pairs and is_at_once)
+      last = starts.size - 1
+      if last >= 1 and is_enough {
+        shapes.push(Motif { start: starts[last], size, earlier: starts[..last] })
+      }
+    }
+  }
+
+  shapes.sort_by(
+    shape => ((shape.earlier.size + 1) * (1 - shape.size), -shape.size, shape.earlier[0])
+  )
+  shapes.first()
+}
+
+fn sound_alike(a: [Note], b: [Note]) -> Bool {
+  for i in 0..a.size - 1 {
+    if a[i + 1].degree - a[i].degree != b[i + 1].degree - b[i].degree { return false }
+    (x, y) = (F64(a[i].length), F64(b[i].length))
+    if x >= 1.5 * y or y >= 1.5 * x { return false }
+  }
+
+  true
+}
+
+// Few keys make repeats likely. Of the lengths, only neighbors are alike.
+fn random_phrase(seed: u32) -> List<Note> {
+  var rng = random.new(seed), phrase = List<Note>()
+  (keys, lengths) = (2 + rng.below(7), 1 + rng.below(4))
+  for _ in 0..=rng.below(24) {
+    phrase.push(Note { degree: rng.below(keys), length: [200, 299, 440, 650][rng.below(lengths)] })
+  }
+
+  phrase
+}
+
+test "the main motif is the one that a slow model picks" (seed: u32) {
+  phrase = random_phrase(seed)
+  unrepeated = Motif { start: 0, size: if phrase.size > 5 { 4 } else { phrase.size } }
+  expect main_motif(phrase) == (model_motif(phrase) else unrepeated)
+}
+
+test "a pair that's played again at once displaces no other repeat" (seed: u32) {
+  phrase = random_phrase(seed)
+  if model_motif(phrase, hears_pairs: false) is some(motif) { expect main_motif(phrase) == motif }
 }
