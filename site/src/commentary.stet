@@ -46,7 +46,7 @@ fn borrowing(exchange: Exchange) -> Text {
   echoes = "He echoes “{shape}” {drops[..last].join(", ")} and {drops[last]} steps lower."
   match motif.times_played() {
     1 if motif.size == 1 => "{echoes} Give him a few more notes to work with."
-    1 => "{echoes} Repeat a little shape, and he’ll spot it."
+    1 => "{echoes} Play a little shape twice in a row, and he’ll spot it."
     2 => "{echoes} He heard you play that shape twice."
     times => "{echoes} He heard you play that shape {times} times."
   }

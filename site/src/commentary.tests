@@ -1,5 +1,5 @@
 import test_tabs { css, open_tab, wait }
-import ./helpers { Silence, play_letters }
+import ./helpers { Silence, even_notes, play_letters, play_notes, timed_notes }
 import ./sound { Sound }
 
 with test_tabs, Sound = Silence {}
@@ -25,7 +25,7 @@ test "he questions a settled phrase, as the page says he will" {
   wait(10s)
   expect tab.texts(lines) == [
     "You came home, so he leaves a question on sol.",
-    "He echoes “sol mi re do” 1 and 2 steps lower. Repeat a little shape, and he’ll spot it.",
+    "He echoes “sol mi re do” 1 and 2 steps lower. Play a little shape twice in a row, and he’ll spot it.",
   ]
 }
 
@@ -60,4 +60,20 @@ test "a pair that's played twice is heard in a phrase of five notes" {
   expect tab.texts(css(".note.role-ending")).join(" ") == "ti do"
   expect tab.texts(lines)[1]
     == "He echoes “do re” 1, 2 and 3 steps lower. He heard you play that shape twice."
+}
+
+test "when he finds no repeat, he says how to make one" {
+  (notes, shape) = each(
+    (even_notes([4, 2]), "sol mi"),
+    (even_notes([0, 1, 2, 3, 4]), "do re mi fa sol"),
+    (even_notes([4, 2, 7, 4, 2, 3]), "sol mi do sol"),
+    (timed_notes([4, 2, 4, 2, 1, 0], [200, 300, 600, 300, 300, 300]), "sol mi sol mi"),
+  )
+
+  tab = open_tab("/")
+  play_notes(tab, notes)
+  wait(10s)
+  detail = tab.texts(lines)[1]
+  expect detail.starts_with("He echoes “{shape}” ")
+  expect detail.ends_with(" lower. Play a little shape twice in a row, and he’ll spot it.")
 }

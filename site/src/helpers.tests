@@ -21,6 +21,14 @@ pub fn play_letters(tab: BrowserTab, letters: Str) {
   }
 }
 
+// Taps each note's key, and waits for as long as the note lasts.
+pub fn play_notes(tab: BrowserTab, notes: [Note]) {
+  for note in notes {
+    tab.press("{note.degree + 1}")
+    wait(Duration.from_ms(note.length))
+  }
+}
+
 pub data Silence {}
 
 pub Silence is Sound {
