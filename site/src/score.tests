@@ -1,4 +1,4 @@
-import test_tabs { css, open_tab, wait }
+import test_tabs { BrowserTab, css, open_tab, wait }
 import ./helpers { Silence, play_letters }
 import ./sound { Sound }
 
@@ -52,4 +52,22 @@ test "on a phone, the brackets say the same in fewer letters" {
   wait(10s)
   expect tab.bounding_boxes(css(".bracket span")).all(label => label.width < 70.0)
   expect tab.texts(css(".bracket")) == ["borrowed", "↓1", "↓2", "↓3", "home"]
+}
+
+test "on a phone, “borrowed” is clear of the note after it and the bracket before it" {
+  (letters, borrowed) = each(("asdasdg", "do re mi"), ("dsasddd sss dgg", "re re re"))
+  tab = open_tab("/")
+  tab.resize(390, 800)
+  play_letters(tab, letters)
+  wait(10s)
+  expect tab.texts(css(".note.role-borrowed")).join(" ") == borrowed
+  expect_clear_labels(tab)
+}
+
+fn expect_clear_labels(tab: BrowserTab) {
+  expect tab.texts(css(".bracket.role-borrowed")) == ["borrowed"]
+  drawn = tab.bounding_boxes(css(".note span, .bracket"))
+  for label in tab.bounding_boxes(css(".bracket span")).filter(box => box.width > 0.0) {
+    expect drawn.filter(other => other.overlaps(label)) == []
+  }
 }
