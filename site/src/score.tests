@@ -1,5 +1,7 @@
+import random
 import test_tabs { BrowserTab, css, open_tab, wait }
-import ./helpers { Silence, play_letters }
+import ./helpers { Silence, play_letters, play_notes, timed_notes }
+import ./phrase { Note }
 import ./sound { Sound }
 
 with test_tabs, Sound = Silence {}
@@ -64,10 +66,58 @@ test "on a phone, “borrowed” is clear of the note after it and the bracket b
   expect_clear_labels(tab)
 }
 
+test "whatever is played, on any screen, every label is clear and on the paper" {
+  set_time_limit(300s)
+  var rng = random.new(each(0..4))
+  tab = open_tab("/")
+  for _ in 0..6 {
+    shape = random_notes(edit rng, 1 + rng.below(5))
+    lead = random_notes(edit rng, rng.below(8))
+    play_notes(tab, lead + shape + shape + random_notes(edit rng, rng.below(8)))
+    wait(20s)
+    expect_clear_labels_at_any_width(tab)
+  }
+}
+
+test "labels are clear over the narrowest brackets" {
+  set_time_limit(120s)
+  notes = each(
+    // A quick ending, after slow echoes that are higher than it.
+    timed_notes([0, 3, 1, 7, 2], [80, 1000, 1000, 1000, 1000]),
+    timed_notes([0, 3, 1, 5, 4], [80, 1000, 1000, 1000, 1000]),
+    // A quick pair at each end of a slow phrase, and then beside a much wider playing of itself.
+    timed_notes([6, 5, 6, 5, 7, 0, 3, 3, 1], [80, 80, 80, 80, 1000, 1000, 1000, 1000, 1000]),
+    timed_notes([0, 0, 1, 3, 6, 2, 7, 1, 5, 0, 7, 5, 7, 6, 7, 6], [80; 16]),
+    timed_notes([4, 2, 4, 2, 3], [110, 1000, 80, 80, 1000]),
+  )
+
+  tab = open_tab("/")
+  play_notes(tab, notes)
+  wait(20s)
+  expect_clear_labels_at_any_width(tab)
+}
+
+fn random_notes(edit rng: random.Rng, count: Int) -> List<Note> {
+  List.filled_by(count, _ => Note { degree: rng.below(8), length: [80, 300, 1000][rng.below(3)] })
+}
+
+fn expect_clear_labels_at_any_width(tab: BrowserTab) {
+  for width in [320, 390, 560, 1366] {
+    tab.resize(width, if width == 320 { 560 } else { 800 })
+    expect_clear_labels(tab)
+  }
+}
+
 fn expect_clear_labels(tab: BrowserTab) {
   expect tab.texts(css(".bracket.role-borrowed")) == ["borrowed"]
-  drawn = tab.bounding_boxes(css(".note span, .bracket"))
-  for label in tab.bounding_boxes(css(".bracket span")).filter(box => box.width > 0.0) {
+  paper = tab.bounding_box(css(".score"))
+  brackets = tab.bounding_boxes(css(".bracket"))
+  var drawn = brackets + tab.bounding_boxes(css(".note span"))
+  for i, label in tab.bounding_boxes(css(".bracket span")) {
+    if label.width == 0.0 { continue }  // A narrow dotted bracket has no words.
     expect drawn.filter(other => other.overlaps(label)) == []
+    expect label.x < brackets[i].x + brackets[i].width / 2.0 < label.x + label.width
+    expect paper.x < label.x and label.x + label.width < paper.x + paper.width and paper.y < label.y
+    drawn.push(label)
   }
 }
