@@ -11,7 +11,7 @@ It's a web page, written in Stet, that synthesizes its own sound. Stet's pages a
 ## Playing
 
 - Click or touch the eight keys, or use the row from **A** to **K**, or **1** to **8**. Both ends are home.
-- On the score, gold notes have your motif's shape and red ones are his own ending. Brackets say what he borrowed and how far he moved it. Hollow notes haven't been played.
+- On the score, gold notes have your motif's shape and red ones are his own ending. Brackets say what he borrowed and how far he moved it. Their labels keep clear of the notes and of other brackets, so over a narrow bracket, "borrowed" stands on a stem above your highest note. Hollow notes haven't been played.
 - **Show me how** plays a phrase for you. **Encore** replays the whole duet, and each exchange can be replayed from the list below it.
 - **Mood** changes the scale, and **His patience** sets how long a pause ends your phrase. These two are remembered. The duet lasts until you reload.
 
@@ -39,7 +39,7 @@ These are proved, for every phrase and any order of presses:
 - Each of his four questions ends on a rise, and on a different note from the one before it in his list. (endings.stet)
 - The angle of the bow grows with each of the first 10,000 exchanges. (manners.stet)
 
-These are only tested: that presses, releases and the clock reach those rules; that your notes and rhythm are recorded as you played them; which shape is picked as the main motif; that he goes through his questions in turn; the pitches and lengths that are sent to the synthesizer; and what's drawn and said, including the brackets and the bows.
+These are only tested: that presses, releases and the clock reach those rules; that your notes and rhythm are recorded as you played them; which shape is picked as the main motif; that he goes through his questions in turn; the pitches and lengths that are sent to the synthesizer; and what's drawn and said, including the brackets and the bows. That labels keep clear is measured at four widths from 320 to 1366, in just the font that the tests' browser has.
 
 No test listens to the synthesizer. Its pitches, its level and its hush were measured once in Chromium, and nobody has yet judged it by ear.
 

@@ -6,6 +6,9 @@ import ./phrase { Note }
 pub const bar_line = 43.0
 const margin = 1.5
 
+// The echoes leave this much for the ending, so that its label fits on the narrowest phone.
+const ending_room = 10.0
+
 // Percent for each millisecond, when there's room.
 const roomy_scale = 0.016
 
@@ -18,11 +21,17 @@ pub data Bracket { role: Role, left: F64, width: F64, top: Int, label: Text, sho
 
 pub data Sheet { marks: List<Mark>, brackets: List<Bracket> = [] }
 
+// The highest degree on the player's side.
+pub fn Sheet.call_top(self) -> Int {
+  call = @marks.filter(mark => mark.left < bar_line)
+  call.map(mark => mark.degree).max() else panic("a call has at least one note")
+}
+
 pub fn engrave_call(call: [Note]) -> Sheet { Sheet { marks: call_marks(call, roomy_scale) } }
 
 pub fn engrave(exchange: Exchange) -> Sheet {
   // The two sides share a scale if they can, so that an echo looks just like its motif.
-  scale = scale_to_fit(exchange.reply, 100.0 - bar_line, roomy_scale)
+  scale = reply_scale(exchange)
   var sheet = Sheet {
     marks: call_marks(exchange.call, scale) + lay_out(exchange.reply, bar_line, scale),
   }
@@ -68,6 +77,12 @@ fn Sheet.bracket(edit self, role: Role, start: Int, size: Int, label: Str, short
 
 fn call_marks(call: [Note], largest_scale: F64) -> List<Mark> {
   lay_out(call, 0.0, scale_to_fit(call, bar_line, largest_scale))
+}
+
+fn reply_scale(exchange: Exchange) -> F64 {
+  width = 100.0 - bar_line
+  echoes = exchange.reply[..exchange.ending_start]
+  scale_to_fit(exchange.reply, width, scale_to_fit(echoes, width - ending_room, roomy_scale))
 }
 
 fn scale_to_fit(notes: [Note], width: F64, largest: F64) -> F64 {

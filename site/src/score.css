@@ -114,10 +114,12 @@
 }
 
 .bracket span {
+  /* A label is centered if it fits. If not it spills to the right, away from the brackets before. */
+  --indent: max(0px, 50cqw - 50%);
   position: absolute;
   bottom: 100%;
-  left: 50%;
-  translate: -50% -1px;
+  left: 0;
+  translate: var(--indent) -1px;
   font: italic 600 15px / 1.15 var(--font-heading);
   white-space: nowrap;
   text-shadow: 2px 0 2px var(--paper), -2px 0 2px var(--paper), 0 0 3px var(--paper);
@@ -130,6 +132,28 @@
 @container (width < 84px) {
   .long { display: none; }
   .bracket .short { display: block; font-size: 13px; }
+}
+
+/* Here "borrowed" may be wider than its bracket. So it stands on a stem, above all of the player's
+   notes and brackets, and stops short of the bar line. */
+@container (width < 66px) {
+  .role-borrowed .short, .bracket.role-borrowed::after {
+    --stem: calc((var(--call-top) - var(--degree)) * var(--step) + 5px);
+  }
+
+  .role-borrowed .short {
+    margin-bottom: var(--stem);
+    translate: min(var(--indent), var(--widths-to-bar-line) * 100cqw - 100% - 2px) 0;
+  }
+
+  .bracket.role-borrowed::after {
+    content: "";
+    position: absolute;
+    bottom: 100%;
+    left: calc(50% - 1px);
+    height: var(--stem);
+    border-left: 2px solid;
+  }
 }
 
 @container (width < 23px) {

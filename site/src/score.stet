@@ -46,7 +46,9 @@ view Staff(sheet: Sheet, heard: Int = Int.max_value()) {
       is_sounding = i == heard - 1 and session.duet.sounding() is not none
       <NoteHead mark={mark} is_heard={i < heard} is_sounding={is_sounding}/>
     }
-    for i, bracket in sheet.brackets key i { <Brace bracket={bracket}/> }
+    for i, bracket in sheet.brackets key i {
+      <Brace bracket={bracket} call_top={sheet.call_top()}/>
+    }
   </div>
 }
 
@@ -63,12 +65,14 @@ view NoteHead(mark: Mark, is_heard: Bool, is_sounding: Bool) {
   </div>
 }
 
-view Brace(bracket: Bracket) {
+view Brace(bracket: Bracket, call_top: Int) {
   <div
     class="bracket role-{bracket.role.name}"
     style.left="{bracket.left}%"
     style.width="{bracket.width}%"
     style.--degree={bracket.top}
+    style.--call-top={call_top}
+    style.--widths-to-bar-line={(bar_line - bracket.left) / bracket.width}
   >
     <span class="long">{bracket.label}</span>
     <span class="short">{bracket.short_label}</span>
