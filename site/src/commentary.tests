@@ -77,3 +77,19 @@ test "when he finds no repeat, he says how to make one" {
   expect detail.starts_with("He echoes “{shape}” ")
   expect detail.ends_with(" lower. Play a little shape twice in a row, and he’ll spot it.")
 }
+
+test "the longest advice stays on the paper, on any screen" {
+  set_time_limit(120s)
+  tab = open_tab("/")
+  play_notes(tab, timed_notes([4, 4, 4, 4, each(0, 4)], [100, 200, 400, 800, 300]))
+  wait(20s)
+  expect tab.texts(lines)[1].ends_with("he’ll spot it.")
+  spilled = [320, 360, 375, 390, 639, 640, 660, 700, 1024, 1366].filter(width => {
+    tab.resize(width, 700)
+    paper = tab.bounding_box(css(".score"))
+    advice = tab.bounding_box(css(".comment span"))
+    advice.y + advice.height > paper.y + paper.height
+  })
+
+  expect spilled == []
+}

@@ -191,7 +191,7 @@
 .comment {
   height: 2.6em;
   margin-top: 0.6rem;
-  font: 15px / 1.25 var(--font-heading);
+  font: min(15px, 2.15vw) / 1.25 var(--font-heading);
   text-align: center;
 }
 
