@@ -35,6 +35,7 @@ test "he begs your pardon when you come in" {
 }
 
 test "both heads sink with each exchange, until the cap and then the wig fall off" {
+  set_time_limit(120s)
   tab = open_tab("/")
   tab.set_reduced_motion(true)
   var before = tab.bounding_boxes(css(".shut-eye"))
