@@ -1,7 +1,7 @@
 // Whose turn it is, and what has been played so far. Times are in milliseconds.
 import ./endings { Question, question_after }
 import ./exchange { Exchange, answer }
-import ./phrase { Note, Recording, last_degree }
+import ./phrase { Note, Press, Recording, is_as_played, last_degree }
 import ./scale { Key }
 
 // The Maestro bows for this long before he replies.
@@ -47,6 +47,12 @@ pub fn Duet.press(edit self, finger: Finger, key: Key, now: Int) {
   claim @turn is :listening(recording) and recording.latest == key
   claim @held.has(Touch { finger, key })
   claim every touch in old @held { touch.finger == finger or @held.has(touch) }
+
+  // The press joins the phrase that's being played, or else begins a new one.
+  claim @turn is :listening(recording) and match old @turn {
+    :listening(before) => recording.presses == before.presses + [Press { key, at: now }]
+    else => recording.presses == [Press { key, at: now }]
+  }
 
   if edit @turn is :listening(recording) {
     recording.add(key, now)
@@ -109,11 +115,12 @@ pub fn Duet.advance(edit self, now: Int, pause: Int) -> Cue? {
   claim if old @turn is not :performing(_) { result is none }
   claim if old @turn is :listening(_) and not has_paused { identical(self, old self) }
 
-  // After a full pause he always answers, and it's the phrase that ended on the last key pressed.
+  // After a full pause he always answers, and what he answers is what was played.
   claim if old @turn is :listening(recording) and has_paused {
     @turn is :performing(_)
       and @current == old @rounds.size
       and last_degree(@rounds[@current].exchange.call) == recording.latest
+      and is_as_played(@rounds[@current].exchange.call, recording.presses)
   }
 
   // What's performed is the round's own notes, in order, and none of them early.
