@@ -1,7 +1,7 @@
 // Composes the Maestro's reply to a phrase. The rules of a reply are claims on `Exchange`, so there
 // is no way to make one that breaks them.
 import ./endings { Question, cadence_from, question_from }
-import ./motif { Motif, has_run_twice_in_a_row, main_motif }
+import ./motif { Motif, has_run_twice_in_a_row, main_motif, really_repeats }
 import ./phrase { Note, Phrase, last_degree }
 import ./scale { highest_degree, is_home, lowest_degree }
 
@@ -26,6 +26,8 @@ pub type Exchange {
   claim every echo in @echoes {
     is_echoed(@call[@motif.start..@motif.start + @motif.size], @reply, echo)
   }
+  // Whatever is reported as a repeat has the motif's steps, and a like rhythm.
+  claim really_repeats(@motif, @call)
   // A player who plays a shape twice in a row is never told that nothing repeated.
   claim if has_run_twice_in_a_row(@call) { @motif.times_played() >= 2 }
   // An unfinished phrase gets a settled ending, and a settled one gets a question.
@@ -96,6 +98,9 @@ fn lowered(run: [Note], drop: Int) -> List<Note> {
 
 // An ending moves at the pace of the motif's quickest note, and lingers on its last.
 fn in_tempo(ending: [Int], run: [Note]) -> List<Note> {
+  require run.size >= 1
+  claim never panics
+
   quickest: Int = run.map(note => note.length).min() else panic("a motif has at least one note")
   pulse = quickest.clamp(180, 500)
   List.filled_by(ending.size, i => Note {

@@ -23,6 +23,7 @@ pub fn main_motif(phrase: Phrase) -> Motif {
   claim result.fits(phrase)
   claim really_repeats(result, phrase)
   claim if has_run_twice_in_a_row(phrase) { result.times_played() >= 2 }
+  claim never panics
 
   var best = opening(phrase), most_steps = 0
   for size in reverse 2..=longest_motif {
@@ -77,11 +78,7 @@ fn follow_repeats(phrase: Phrase, first: Size, size: Size) -> Motif {
 
   var motif = Motif { start: first, size }
   for start in first + size..=phrase.size - size {
-    invariant same_steps(phrase, first, motif.start, size)
-    invariant every earlier in motif.earlier {
-      earlier + size <= motif.start and same_steps(phrase, first, earlier, size)
-    }
-
+    invariant motif.playing(0) == first and really_repeats(motif, phrase)
     invariant if is_twice_in_a_row(phrase, first, size) {
       match motif.earlier {
         [] => motif.start == first and start == first + size
@@ -101,6 +98,9 @@ fn follow_repeats(phrase: Phrase, first: Size, size: Size) -> Motif {
 
 // A repeat may start on any degree. The pause after it is no part of its rhythm.
 fn is_repeat(phrase: Phrase, first: Int, second: Int, size: Int) -> Bool {
+  require 0 <= first <= second and second + size <= phrase.size
+  claim result == is_same_shape(phrase, first, second, size)
+
   shift = phrase[second].degree - phrase[first].degree
   for i in 1..size {
     if phrase[second + i].degree != phrase[first + i].degree + shift { return false }
@@ -130,14 +130,30 @@ spec fn is_twice_in_a_row(phrase: [Note], start: Int, size: Int) -> Bool {
     }
 }
 
-spec fn really_repeats(motif: Motif, phrase: [Note]) -> Bool {
-  every start in motif.earlier {
-    start + motif.size <= motif.start and same_steps(phrase, start, motif.start, motif.size)
-  }
+// Where the motif's nth playing starts, counting from 0.
+pub spec fn Motif.playing(self, n: Int) -> Int {
+  if 0 <= n < @earlier.size { @earlier[n] } else { @start }
 }
 
-spec fn same_steps(phrase: [Note], a: Int, b: Int, size: Int) -> Bool {
-  0 <= min(a, b) and max(a, b) + size <= phrase.size and every i in 0..size {
-    phrase[a + i].degree - phrase[a].degree == phrase[b + i].degree - phrase[b].degree
-  }
+// Whether the motif's playings come in order, share no notes, and each sound like the first.
+pub spec fn really_repeats(motif: Motif, phrase: [Note]) -> Bool {
+  opaque
+
+  every n in 0..motif.earlier.size { motif.playing(n) + motif.size <= motif.playing(n + 1) }
+    and every n in 0..=motif.earlier.size {
+      is_same_shape(phrase, motif.playing(0), motif.playing(n), motif.size)
+    }
+}
+
+// Whether the `size` notes from `a` and from `b` have the same steps, and a like rhythm.
+spec fn is_same_shape(phrase: [Note], a: Int, b: Int, size: Int) -> Bool {
+  0 <= min(a, b)
+    and max(a, b) + size <= phrase.size
+    and every i in 0..size {
+      phrase[a + i].degree - phrase[a].degree == phrase[b + i].degree - phrase[b].degree
+    }
+    and every i in 0..size - 1 {
+      2 * phrase[a + i].length < 3 * phrase[b + i].length
+        and 2 * phrase[b + i].length < 3 * phrase[a + i].length
+    }
 }
