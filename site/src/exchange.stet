@@ -1,7 +1,7 @@
 // Composes the Maestro's reply to a phrase. The rules of a reply are claims on `Exchange`, so there
 // is no way to make one that breaks them.
 import ./endings { Question, cadence_from, question_from }
-import ./motif { Motif, has_run_twice_in_a_row, main_motif, really_repeats }
+import ./motif { Motif, has_run_twice_in_a_row, is_main_motif, main_motif, really_repeats }
 import ./phrase { Note, Phrase, last_degree }
 import ./scale { highest_degree, is_home, lowest_degree }
 
@@ -26,6 +26,8 @@ pub type Exchange {
   claim every echo in @echoes {
     is_echoed(@call[@motif.start..@motif.start + @motif.size], @reply, echo)
   }
+  // That run is the main motif, which no other repeated shape beats.
+  claim is_main_motif(@motif, @call)
   // Whatever is reported as a repeat has the motif's steps, and a like rhythm.
   claim really_repeats(@motif, @call)
   // A player who plays a shape twice in a row is never told that nothing repeated.

@@ -1,6 +1,8 @@
 // Finds a phrase's main motif, which is a small shape of steps and rhythm that comes back.
 import ./phrase { Note, Phrase }
 
+part proofs/motif
+
 pub const longest_motif = 5
 
 // A longer phrase that repeats nothing is remembered by this many of its first notes.
@@ -22,29 +24,22 @@ pub fn Motif.fits(self, phrase: [Note]) -> Bool {
 pub fn main_motif(phrase: Phrase) -> Motif {
   claim result.fits(phrase)
   claim really_repeats(result, phrase)
+  claim is_main_motif(result, phrase)
   claim if has_run_twice_in_a_row(phrase) { result.times_played() >= 2 }
   claim never panics
 
   var best = opening(phrase), most_steps = 0
-  for size in reverse 2..=longest_motif {
-    invariant really_repeats(best, phrase)
-    invariant best.times_played() >= 2 or most_steps == 0
-    invariant best.times_played() >= 2 or every longer in size + 1..=longest_motif {
-      every start in 0..phrase.size { not is_twice_in_a_row(phrase, start, longer) }
-    }
+  for size in reverse 2..longest_motif + 1 {
+    invariant most_steps == steps_covered(best) and is_candidate(best, phrase)
+    invariant is_best_so_far(best, phrase, size - 1, 0)
 
-    for first in 0..=phrase.size - size {
-      invariant really_repeats(best, phrase)
-      invariant best.times_played() >= 2 or most_steps == 0
-      invariant best.times_played() >= 2 or every longer in size + 1..=longest_motif {
-        every start in 0..phrase.size { not is_twice_in_a_row(phrase, start, longer) }
-      }
-
-      invariant best.times_played() >= 2
-        or every start in 0..first { not is_twice_in_a_row(phrase, start, size) }
+    for first in 0..phrase.size - size + 1 {
+      invariant most_steps == steps_covered(best) and is_candidate(best, phrase)
+      invariant is_best_so_far(best, phrase, size, first)
 
       motif = follow_repeats(phrase, first, size)
       steps = motif.times_played() * (size - 1)
+      proof best_after_trying(best, motif, phrase)
       if is_noticeable(motif, phrase) and steps > most_steps {
         best = motif
         most_steps = steps
@@ -52,6 +47,7 @@ pub fn main_motif(phrase: Phrase) -> Motif {
     }
   }
 
+  proof hears_a_run_played_twice(best, phrase)
   best
 }
 
@@ -62,6 +58,10 @@ fn opening(phrase: Phrase) -> Motif {
 // Two notes often come twice by chance, so such a pair has to be all there is, or be played again
 // at once on the same keys.
 fn is_noticeable(motif: Motif, phrase: [Note]) -> Bool {
+  claim if 2 <= motif.size <= 5 and really_repeats(motif, phrase) {
+    result == counts_as_repeated(motif, phrase)
+  }
+
   if motif.size == 2 and phrase.size > 4 and motif.earlier is [first] {
     return motif.start == first + 2 and phrase[motif.start].degree == phrase[first].degree
   }
@@ -71,21 +71,15 @@ fn is_noticeable(motif: Motif, phrase: [Note]) -> Bool {
 
 // Follows the shape at `first` through the phrase. Its repeats don't share any notes.
 fn follow_repeats(phrase: Phrase, first: Size, size: Size) -> Motif {
-  require first + size <= phrase.size
+  require size >= 2 and first + size <= phrase.size
   claim result.size == size and result.start + size <= phrase.size
   claim really_repeats(result, phrase)
-  claim if size >= 2 and is_twice_in_a_row(phrase, first, size) { is_noticeable(result, phrase) }
+  claim result.playing(0) == first and skips_no_playing(result, phrase, phrase.size)
 
   var motif = Motif { start: first, size }
   for start in first + size..=phrase.size - size {
     invariant motif.playing(0) == first and really_repeats(motif, phrase)
-    invariant if is_twice_in_a_row(phrase, first, size) {
-      match motif.earlier {
-        [] => motif.start == first and start == first + size
-        [only] => only == first and motif.start == first + size
-        else => true
-      }
-    }
+    invariant skips_no_playing(motif, phrase, start)
 
     if start >= motif.start + size and is_repeat(phrase, first, start, size) {
       motif.earlier.push(motif.start)
@@ -156,4 +150,52 @@ spec fn is_same_shape(phrase: [Note], a: Int, b: Int, size: Int) -> Bool {
       2 * phrase[a + i].length < 3 * phrase[b + i].length
         and 2 * phrase[b + i].length < 3 * phrase[a + i].length
     }
+}
+
+// Whether the motif is the one that README.md asks for. A rival may be any shape, with any choice
+// of its playings, so this says nothing about how to search.
+pub spec fn is_main_motif(motif: Motif, phrase: [Note]) -> Bool {
+  opaque
+
+  is_candidate(motif, phrase) and every rival: Motif {
+    if counts_as_repeated(rival, phrase) { not beats(rival, motif) }
+  }
+}
+
+// A motif is a repeated shape with all of its playings, or else the phrase's opening.
+spec fn is_candidate(motif: Motif, phrase: [Note]) -> Bool {
+  if motif.earlier.is_empty() {
+    motif.start == 0 and motif.size == if phrase.size <= 5 { phrase.size } else { 4 }
+  } else {
+    counts_as_repeated(motif, phrase) and skips_no_playing(motif, phrase, phrase.size)
+  }
+}
+
+spec fn counts_as_repeated(motif: Motif, phrase: [Note]) -> Bool {
+  2 <= motif.size <= 5
+    and motif.earlier.size >= 1
+    and really_repeats(motif, phrase)
+    and if motif.size == 2 and motif.earlier.size == 1 {
+      phrase.size == 4
+        or (motif.start == motif.playing(0) + 2 and is_twice_in_a_row(phrase, motif.playing(0), 2))
+    }
+}
+
+// Whether the shape is heard nowhere between the motif's playings, nor after them and before `end`.
+spec fn skips_no_playing(motif: Motif, phrase: [Note], end: Int) -> Bool {
+  every n in 0..=motif.earlier.size {
+    next = if n < motif.earlier.size { motif.playing(n + 1) } else { end }
+    every start in motif.playing(n) + motif.size..next {
+      not is_same_shape(phrase, motif.playing(0), start, motif.size)
+    }
+  }
+}
+
+spec fn beats(a: Motif, b: Motif) -> Bool {
+  if steps_covered(a) != steps_covered(b) { return steps_covered(a) > steps_covered(b) }
+  if a.size != b.size { a.size > b.size } else { a.playing(0) < b.playing(0) }
+}
+
+spec fn steps_covered(motif: Motif) -> Int {
+  if motif.earlier.is_empty() { 0 } else { (motif.earlier.size + 1) * (motif.size - 1) }
 }
