@@ -29,6 +29,78 @@ pub fn Sheet.call_top(self) -> Int {
 
 pub fn engrave_call(call: [Note]) -> Sheet { Sheet { marks: call_marks(call, roomy_scale) } }
 
+// The notes from `start` up to `end` of an exchange, counting from the first of its call.
+data Span { role: Role, start: Int, end: Int, label: Text, short_label: Text }
+
+// What each bracket spans, from left to right.
+fn spans_of(exchange: Exchange) -> List<Span> {
+  spec motif = exchange.motif
+  spec playings = motif.earlier.size + 1
+  spec last = playings + exchange.echoes.size
+
+  // There's one for each playing of the motif, of which he borrows the last.
+  claim result.size == last + 1
+  claim every n in 0..playings {
+    result[n].start == motif.playing(n)
+      and result[n].end == motif.playing(n) + motif.size
+      and result[n].role == if n == playings - 1 { Role.borrowed } else { Role.motif }
+  }
+
+  // The rest cover the reply with no gap: one for each echo, and then one for the ending.
+  claim every i, echo in exchange.echoes {
+    span = result[playings + i]
+    span.role == :echo
+      and span.start == exchange.call.size + echo.start
+      and span.end == span.start + motif.size
+      and span.end == result[playings + i + 1].start
+  }
+
+  claim result[last].role == :ending
+    and result[last].end == exchange.call.size + exchange.reply.size
+
+  // No bracket is empty or runs off the notes, and no note is under two.
+  claim every span in result {
+    0 <= span.start < span.end <= exchange.call.size + exchange.reply.size
+  }
+
+  claim every i in 1..result.size { result[i - 1].end <= result[i].start }
+
+  size = exchange.motif.size
+  earlier = exchange.motif.earlier.map(start => Span {
+    role: :motif,
+    start,
+    end: start + size,
+    label: "your motif",
+    short_label: "",
+  })
+
+  borrowed = Span {
+    role: :borrowed,
+    start: exchange.motif.start,
+    end: exchange.motif.start + size,
+    label: "borrowed",
+    short_label: "borrowed",
+  }
+
+  echoes = exchange.echoes.map(echo => Span {
+    role: :echo,
+    start: exchange.call.size + echo.start,
+    end: exchange.call.size + echo.start + size,
+    label: echo.drop.with_noun("step", "steps") + " lower",
+    short_label: "↓{echo.drop}",
+  })
+
+  ending = Span {
+    role: :ending,
+    start: exchange.call.size + exchange.ending_start,
+    end: exchange.call.size + exchange.reply.size,
+    label: if exchange.was_settled() { "new question" } else { "way home" },
+    short_label: if exchange.was_settled() { "ask" } else { "home" },
+  }
+
+  earlier + [borrowed] + echoes + [ending]
+}
+
 pub fn engrave(exchange: Exchange) -> Sheet {
   // The two sides share a scale if they can, so that an echo looks just like its motif.
   scale = reply_scale(exchange)
@@ -36,35 +108,20 @@ pub fn engrave(exchange: Exchange) -> Sheet {
     marks: call_marks(exchange.call, scale) + lay_out(exchange.reply, bar_line, scale),
   }
 
-  size = exchange.motif.size
-  for start in exchange.motif.earlier { sheet.bracket(:motif, start, size, "your motif", "") }
-  sheet.bracket(:borrowed, exchange.motif.start, size, "borrowed", "borrowed")
-
-  for echo in exchange.echoes {
-    label = echo.drop.with_noun("step", "steps") + " lower"
-    sheet.bracket(:echo, exchange.call.size + echo.start, size, label, "↓{echo.drop}")
-  }
-
-  ending = exchange.call.size + exchange.ending_start
-  (long, short) = if exchange.was_settled() {
-    ("new question", "ask")
-  } else {
-    ("way home", "home")
-  }
-
-  sheet.bracket(:ending, ending, sheet.marks.size - ending, long, short)
+  for span in spans_of(exchange) { sheet.bracket(span) }
   sheet
 }
 
-fn Sheet.bracket(edit self, role: Role, start: Int, size: Int, label: Str, short_label: Str) {
+fn Sheet.bracket(edit self, take span: Span) {
+  Span { role, start, end, label, short_label } = take span
   var top = @marks[start].degree
-  for i in start..start + size {
+  for i in start..end {
     @marks[i].role = role
     top = max(top, @marks[i].degree)
   }
 
   left = @marks[start].left
-  last = @marks[start + size - 1]
+  last = @marks[end - 1]
   @brackets.push(Bracket {
     role,
     left,

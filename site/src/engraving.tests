@@ -1,6 +1,6 @@
 import ./endings { Question }
 import ./exchange { answer }
-import ./helpers { even_notes, timed_notes }
+import ./helpers { degrees_of, even_notes, timed_notes }
 import ./phrase { Length }
 import ./scale { Key }
 
@@ -32,4 +32,35 @@ test "any call and its reply stay on their own sides" (
     (from, to) = if i < call.size { (0.0, bar_line) } else { (bar_line, 100.0) }
     expect from < mark.left < mark.left + mark.width < to
   }
+}
+
+// This reads the sheet as a player would, by what lies under each bracket.
+test "each echo's bracket holds the borrowed notes, as far down as it says" (
+  keys: List<(Key, Length)>,
+  last: Key,
+  round: u8,
+  question: Question,
+) {
+  call = keys.map(((degree, length)) => Note { degree, length }) + even_notes([last])
+  exchange = answer(call, round, question)
+  sheet = engrave(exchange)
+  expect sheet.marks.map(mark => mark.degree) == degrees_of(call + exchange.reply)
+
+  var borrowed = List<Int>(), bracketed = 0
+  for bracket in sheet.brackets {
+    under =
+      sheet.marks.filter(mark => 0.0 < mark.left + mark.width / 2.0 - bracket.left < bracket.width)
+    degrees = under.map(mark => mark.degree)
+    expect under.all(mark => mark.role == bracket.role) and degrees.max() == bracket.top
+    bracketed += under.size
+    if bracket.role == :borrowed { borrowed = degrees }
+    if bracket.role == :echo {
+      drop = borrowed[0] - degrees[0]
+      expect degrees == borrowed.map(degree => degree - drop)
+      expect bracket.label.starts_with("{drop} step") and bracket.short_label == "↓{drop}"
+    }
+  }
+
+  expect bracketed == sheet.marks.count(mark => mark.role != :plain)
+  expect sheet.marks[call.size..].all(mark => mark.role is :echo | :ending)
 }

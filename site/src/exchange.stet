@@ -32,6 +32,10 @@ pub type Exchange {
   claim really_repeats(@motif, @call)
   // A player who plays a shape twice in a row is never told that nothing repeated.
   claim if has_run_twice_in_a_row(@call) { @motif.times_played() >= 2 }
+  // The echoes follow one another, and an ending of two or three notes comes right after them.
+  claim every i, echo in @echoes { echo.start == i * @motif.size }
+  claim @echoes.size <= 3 and @ending_start == @echoes.size * @motif.size
+  claim 2 <= @reply.size - @ending_start <= 3
   // An unfinished phrase gets a settled ending, and a settled one gets a question.
   claim @ending_start < @reply.size
   claim is_home(last_degree(@reply)) == not is_home(last_degree(@call))
