@@ -13,6 +13,10 @@ with Sound = Synthesizer {}
 // However a key comes to be pressed, the Maestro is hushed first.
 claim before Duet.press() { Synthesizer.hush_clarinet called }
 
+// Nothing else can play the clarinet, or take a note from the duet and drop it.
+claim never uses Sound.play_clarinet except [session.tick]
+claim never uses Duet.advance except [session.tick]
+
 view Page() {
   <main class="dark" on.keydown={keyboard.key_down(event)} on.keyup={keyboard.key_up(event)}>
     <Stage/>

@@ -39,6 +39,10 @@ pub type Duet {
   // While any key is down, the turn is the player's.
   claim @held.is_empty() or @turn is :listening(_)
   claim if @turn is :performing(_) { @current < @rounds.size }
+  // A reply doesn't play the call again.
+  claim if @turn is :performing(performance) and performance.occasion == :reply {
+    performance.played >= @rounds[@current].exchange.call.size
+  }
 
 pub fn Duet.new() -> Duet { Duet {} }
 
@@ -90,6 +94,7 @@ pub fn Duet.stop(edit self) {
 
 // Plays again from the start of a round, unless the player is in the middle of a phrase.
 pub fn Duet.play_again(edit self, round: Size, occasion: Occasion, now: Int) {
+  proved require occasion != :reply
   claim if old @turn is :listening(_) { identical(self, old self) }
 
   if @turn is :listening(_) or round >= @rounds.size { return }
@@ -117,8 +122,10 @@ pub fn Duet.advance(edit self, now: Int, pause: Int) -> Cue? {
 
   // After a full pause he always answers, and what he answers is what was played.
   claim if old @turn is :listening(recording) and has_paused {
-    @turn is :performing(_)
+    @turn is :performing(reply)
       and @current == old @rounds.size
+      and reply.occasion == :reply
+      and reply.played == @rounds[@current].exchange.call.size
       and last_degree(@rounds[@current].exchange.call) == recording.latest
       and is_as_played(@rounds[@current].exchange.call, recording.presses)
   }
@@ -130,8 +137,28 @@ pub fn Duet.advance(edit self, now: Int, pause: Int) -> Cue? {
       result?.note == next
         and @turn is :performing(after)
         and after.played == performance.played + 1
+        and after.occasion == performance.occasion
+        and @current == old @current
     } else {
       result is none
+    }
+  }
+
+  // Asking early skips nothing, and each note gets its whole length.
+  claim if old @turn is :performing(performance) and now < performance.due {
+    identical(self, old self)
+  }
+
+  claim if result is some(cue) {
+    @turn is :performing(after) and after.due == now + cue.note.length
+  }
+
+  // The reply's notes are his, and the call's are the player's.
+  claim if old @turn is :performing(performance) and result is some(cue) {
+    exchange = @rounds[@current].exchange
+    match cue.voice {
+      :player => exchange.call.get(performance.played) == cue.note
+      :maestro => exchange.reply.get(performance.played - exchange.call.size) == cue.note
     }
   }
 
@@ -159,6 +186,7 @@ fn Duet.begin_reply(edit self, recording: Recording, now: Int) {
 
 fn Duet.play_next(edit self, performance: Performance, now: Int) -> Cue? {
   require @held.is_empty()
+  proved require @turn is :performing(current) and current == performance
 
   played = performance.played
   cue = @rounds[@current].cue(played) else {

@@ -1,8 +1,8 @@
 // The page's state, and the clock that moves the duet along.
-import ./duet { Cue, Duet, Finger, Occasion }
+import ./duet { Duet, Finger, Occasion }
 import ./ideas { ideas }
 import ./preferences
-import ./scale { Key }
+import ./scale { Key, Mood }
 import ./sound { Sound }
 
 pub var duet = Duet()
@@ -38,6 +38,8 @@ pub fn release_all() {
 }
 
 pub fn play_again(round: Size, occasion: Occasion) {
+  proved require occasion != :reply
+
   Sound.hush_clarinet()
   @duet.play_again(round, occasion, now())
 }
@@ -70,7 +72,25 @@ pub action show_idea() {
   await until not @is_players_turn
 }
 
-fn play(cue: Cue) {
+// Moves the duet along, and sounds the note that's due, if there is one.
+fn tick() {
+  // His note goes to the clarinet and the player's to the harp, once, and nothing else does.
+  claim Duet.advance.calls.size == 1
+  claim if succeeds {
+    last Duet.advance returned cue
+      and Sound.play_clarinet.calls.size == (if cue?.voice == :maestro { 1 } else { 0 })
+      and Sound.play_harp.calls.size == (if cue?.voice == :player { 1 } else { 0 })
+  }
+
+  claim before Sound.play_clarinet(pitch, length) {
+    last Duet.advance returned some(cue)
+      and length == cue.note.length
+      and last Mood.pitch(_, degree) returned tuned
+      and degree == cue.note.degree
+      and pitch == tuned
+  }
+
+  cue = @duet.advance(now(), preferences.patience.pause) else return
   pitch = preferences.mood.pitch(cue.note.degree)
   match cue.voice {
     :player => Sound.play_harp(pitch)
@@ -83,7 +103,7 @@ task keep_time {
 
   while @next_due is some(due) {
     await sleep(Duration.from_ms(max(due - now(), 1)))
-    if @duet.advance(now(), preferences.patience.pause) is some(cue) { play(cue) }
+    tick()
   }
 }
 
