@@ -1,5 +1,5 @@
 // Whose turn it is, and what has been played so far. Times are in milliseconds.
-import ./endings { Question, question_after }
+import ./endings { Question, nth_question, question_after }
 import ./exchange { Exchange, answer }
 import ./phrase { Note, Press, Recording, is_as_played, last_degree }
 import ./scale { Key }
@@ -43,6 +43,32 @@ pub type Duet {
   claim if @turn is :performing(performance) and performance.occasion == :reply {
     performance.played >= @rounds[@current].exchange.call.size
   }
+  // He goes through his questions in turn, whatever comes between them.
+  claim @next_question == nth_question(questions_in(@rounds))
+  claim every i, round in @rounds {
+    if round.exchange.was_settled() {
+      last_degree(round.exchange.reply).floor_mod(7)
+        == nth_question(questions_in(@rounds[..i])).tune[2]
+    }
+  }
+
+spec fn questions_in(rounds: [Round]) -> Int { rounds.count(round => round.exchange.was_settled()) }
+
+// In any duet, a question ends on another note of the scale than each of the three before it.
+pub proof fn each_question_is_fresh(duet: Duet, earlier: Size, later: Size) {
+  require earlier < later < duet.rounds.size
+
+  spec first = duet.rounds[earlier].exchange
+  spec second = duet.rounds[later].exchange
+  claim if first.was_settled()
+      and second.was_settled()
+      and questions_in(duet.rounds[earlier + 1..later]) <= 2 {
+    last_degree(first.reply).floor_mod(7) != last_degree(second.reply).floor_mod(7)
+  }
+
+  prove duet.rounds[..later]
+    == duet.rounds[..earlier] + [duet.rounds[earlier]] + duet.rounds[earlier + 1..later]
+}
 
 pub fn Duet.new() -> Duet { Duet {} }
 

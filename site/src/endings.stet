@@ -18,6 +18,16 @@ pub table question_after(question: Question) -> Question {
   :leap_to_la   => :up_to_sol
 }
 
+// The question that he asks once he has asked `n` others.
+pub spec fn nth_question(n: Int) -> Question {
+  match n.floor_mod(4) {
+    0 => :up_to_sol
+    1 => :around_to_re
+    2 => :up_to_ti
+    else => :leap_to_la
+  }
+}
+
 // The way home from each degree of an octave. From next door it circles home first, so that the
 // arrival is heard as an ending.
 table way_home(degree: Int) -> List<Int> {
@@ -44,6 +54,7 @@ pub fn question_from(landing: Landing, question: Question) -> List<Int> {
   claim result.size == 3 and not is_home(result[2]) and result[2] > result[1]
   claim every degree in result { -7 <= degree <= 7 }
   claim (result[0] - landing).abs() <= 3
+  claim result[2].floor_mod(7) == question.tune[2]
 
   drop = if question.tune[0] - landing > 3 { octave } else { 0 }
   question.tune.map(degree => degree - drop)

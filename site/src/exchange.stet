@@ -36,9 +36,10 @@ pub type Exchange {
   claim every i, echo in @echoes { echo.start == i * @motif.size }
   claim @echoes.size <= 3 and @ending_start == @echoes.size * @motif.size
   claim 2 <= @reply.size - @ending_start <= 3
-  // An unfinished phrase gets a settled ending, and a settled one gets a question.
+  // An unfinished phrase gets a settled ending, and a settled one gets a question, which rises.
   claim @ending_start < @reply.size
   claim is_home(last_degree(@reply)) == not is_home(last_degree(@call))
+  claim if is_home(last_degree(@call)) { last_degree(@reply) > @reply[@reply.size - 2].degree }
   // No note is too low to hear or off the score, and he never hogs the stage.
   claim every note in @reply { lowest_degree <= note.degree <= highest_degree }
   claim @reply.size <= 13
@@ -54,6 +55,7 @@ spec fn is_echoed(run: [Note], reply: [Note], echo: Echo) -> Bool {
 // `question` is what he asks if the phrase has already come home.
 pub fn answer(call: Phrase, round: Size, question: Question) -> Exchange {
   claim result.call == call
+  claim if result.was_settled() { last_degree(result.reply).floor_mod(7) == question.tune[2] }
   claim never panics
 
   motif = main_motif(call)
