@@ -51,6 +51,12 @@ pub type Duet {
         == nth_question(questions_in(@rounds[..i])).tune[2]
     }
   }
+  // An exchange is never lost or rewritten, and only `advance` adds one.
+  claim every pub method {
+    @rounds.size >= old @rounds.size
+      and every i, round in old @rounds { @rounds[i].exchange == round.exchange }
+  }
+  claim every pub method except [advance] { @rounds.size == old @rounds.size }
 
 spec fn questions_in(rounds: [Round]) -> Int { rounds.count(round => round.exchange.was_settled()) }
 
@@ -155,6 +161,10 @@ pub fn Duet.advance(edit self, now: Int, pause: Int) -> Cue? {
       and last_degree(@rounds[@current].exchange.call) == recording.latest
       and is_as_played(@rounds[@current].exchange.call, recording.presses)
   }
+
+  // Each answer counts as one exchange, even if it's cut short later. A replay doesn't count.
+  claim @rounds.size
+    == old @rounds.size + if old @turn is :listening(_) and has_paused { 1 } else { 0 }
 
   // What's performed is the round's own notes, in order, and none of them early.
   claim if old @turn is :performing(performance) {

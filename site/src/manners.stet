@@ -25,14 +25,16 @@ const invitations: List<Text> = [
 
 // The angle of a bow, in millionths of a degree. It closes in on 130 degrees, where a nose would
 // meet the floor, so there's always a little further to go.
-pub fn bow_depth(exchanges: Size) -> Int {
+pub fn bow_depth(duet: Duet) -> Int {
   claim 0 < result <= 130_000_000
 
-  130_000_000 - 500_000_000 / (exchanges + 4)
+  130_000_000 - 500_000_000 / (duet.rounds.size + 4)
 }
 
-pub proof fn each_bow_is_lower(exchanges: Size) {
-  claim if exchanges < 10_000 { bow_depth(exchanges + 1) > bow_depth(exchanges) }
+// duet.stet claims that each answer adds one round, and that nothing else changes their number.
+pub proof fn each_bow_is_lower(before: Duet, after: Duet) {
+  claim if before.rounds.size < after.rounds.size <= 10_000 { bow_depth(after) > bow_depth(before) }
+  claim if before.rounds.size <= after.rounds.size { bow_depth(after) >= bow_depth(before) }
 }
 
 pub fn pose_of(voice: Voice, duet: Duet) -> Pose {

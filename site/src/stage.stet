@@ -31,7 +31,7 @@ pub view Stage() {
       viewBox="-250 -224 500 250"
       role="img"
       aria-label="You and the Maestro, after {@exchanges.with_noun("exchange", "exchanges")}"
-      style.--bow="{F64(bow_depth(@exchanges)) / 1_000_000.0}deg"
+      style.--bow="{F64(bow_depth(session.duet)) / 1_000_000.0}deg"
       style.--sway="{@sway}deg"
     >
       <g transform="translate(-128 0)">

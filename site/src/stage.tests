@@ -50,3 +50,30 @@ test "both heads sink with each exchange, until the cap and then the wig fall of
     before = eyes
   }
 }
+
+test "a reply that's cut short deepens the bow, an encore doesn't, and a new duet begins afresh" {
+  set_time_limit(120s)
+  tab = open_tab("/")
+  expect bow_angle(tab) == "5"
+  play_letters(tab, "gd")
+  wait(2s)
+  expect bow_angle(tab) == "30"
+  tab.press("h")
+  wait(10s)
+  expect tab.is_visible("1. He gives way") and bow_angle(tab) == "47"
+  tab.click("Encore")
+  wait(1s)
+  expect bow_angle(tab) == "47"
+  wait(20s)
+  expect bow_angle(tab) == "47"
+  tab.click("Start over")
+  tab.click("New duet")
+  expect bow_angle(tab) == "5"
+}
+
+// The angle that the figures are drawn with, to the nearest degree.
+fn bow_angle(tab: BrowserTab) -> Text? {
+  style = try tab.attribute(css(".stage > svg"), "style")
+  (angle, _) = (try style.cut_text("--bow:").1).cut_text("deg")
+  (try angle.trim().to_float()).to_fixed(0)
+}
