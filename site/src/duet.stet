@@ -51,6 +51,10 @@ pub type Duet {
         == nth_question(questions_in(@rounds[..i])).tune[2]
     }
   }
+  // Only a press adds to the player's phrase, and only `advance` or `stop` ends it.
+  claim every pub method except [press, advance, stop] {
+    if old @turn is :listening(_) { identical(@turn, old @turn) }
+  }
   // An exchange is never lost or rewritten, and only `advance` adds one.
   claim every pub method {
     @rounds.size >= old @rounds.size
@@ -83,6 +87,7 @@ pub fn Duet.press(edit self, finger: Finger, key: Key, now: Int) {
   claim @turn is :listening(recording) and recording.latest == key
   claim @held.has(Touch { finger, key })
   claim every touch in old @held { touch.finger == finger or @held.has(touch) }
+  claim every touch in @held { touch == Touch { finger, key } or (old @held).has(touch) }
 
   // The press joins the phrase that's being played, or else begins a new one.
   claim @turn is :listening(recording) and match old @turn {
@@ -107,6 +112,10 @@ pub fn Duet.release(edit self, finger: Finger, now: Int) {
   claim identical(@turn, old @turn)
   claim every touch in old @held { touch.finger == finger or @held.has(touch) }
 
+  // No key sticks, and a finger that wasn't down doesn't keep him waiting.
+  claim every touch in @held { touch.finger != finger and (old @held).has(touch) }
+  claim if not (old @held).any(touch => touch.finger == finger) { identical(self, old self) }
+
   if not @held.any(touch => touch.finger == finger) { return }
   @held.retain(touch => touch.finger != finger)
   @released_at = now
@@ -114,6 +123,8 @@ pub fn Duet.release(edit self, finger: Finger, now: Int) {
 
 // Ends a performance, or abandons the phrase that's being played.
 pub fn Duet.stop(edit self) {
+  claim @turn is :waiting
+
   if @turn is :performing(performance) and performance.occasion == :reply {
     edit round = @rounds[@current]
     heard: Int = performance.played - round.exchange.call.size
@@ -128,6 +139,11 @@ pub fn Duet.stop(edit self) {
 pub fn Duet.play_again(edit self, round: Size, occasion: Occasion, now: Int) {
   proved require occasion != :reply
   claim if old @turn is :listening(_) { identical(self, old self) }
+  claim if old @turn is not :listening(_) and round < @rounds.size {
+    @current == round
+      and @turn is :performing(again)
+      and again == Performance { occasion, played: 0, due: now }
+  }
 
   if @turn is :listening(_) or round >= @rounds.size { return }
   @stop()
@@ -137,6 +153,9 @@ pub fn Duet.play_again(edit self, round: Size, occasion: Occasion, now: Int) {
 
 // When `advance` next has something to do. A phrase is over after a silence of `pause`.
 pub fn Duet.next_due(self, pause: Int) -> Int? {
+  // The page's timer is only off when he has nothing to answer, or a key is down.
+  claim (result is none) == (@turn is :waiting or not @held.is_empty())
+
   match @turn {
     :waiting => none
     :listening(_) => if @held.is_empty() { @released_at + pause } else { none }

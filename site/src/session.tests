@@ -1,4 +1,5 @@
-import test_tabs { open_tab, wait }
+import random
+import test_tabs { BrowserTab, open_tab, wait }
 import ./helpers { Silence, clarinet_pitches, harp_pitches, play_letters }
 
 with test_tabs, Sound = Silence {}
@@ -48,4 +49,57 @@ test "leaving the window lets go of a key" {
   tab.show()
   wait(10s)
   expect clarinet_pitches() == [72, 70, 69, 67, 65]
+}
+
+// F major, from an octave below the keys.
+const pitches = [53, 55, 57, 58, 60, 62, 64, 65, 67, 69, 70, 72, 74, 76, 77]
+
+fn degrees_heard(heard: [Int]) -> List<Int> {
+  heard.map(pitch => (pitches.find(pitch) else panic("{pitch} isn't in the scale")) - 7)
+}
+
+// Plays the keys in an uneven rhythm, often holding several at once, and then lets them all go.
+fn play_loosely(tab: BrowserTab, keys: [Int], edit rng: random.Rng) {
+  var down = Set<Int>()
+  for key in keys {
+    if not down.add(key) { tab.key_up("{key + 1}") }
+    tab.key_down("{key + 1}")
+    wait([0ms, 150ms, 400ms, 3s][rng.below(4)])
+    if rng.below(2) == 0 {
+      _ = down.swap_remove(key)
+      tab.key_up("{key + 1}")
+    }
+  }
+
+  for key in down { tab.key_up("{key + 1}") }
+}
+
+// This goes by the keys and the notes alone, and knows nothing of the code between them.
+test "the brief's three rules hold in a duet of held keys, interruptions and encores" (seed: u32) {
+  set_time_limit(120s)
+  var rng = random.new(seed)
+  tab = open_tab("/")
+  for _ in 0..4 {
+    keys = List.filled_by(2 + rng.below(6), _ => Int(rng.below(8)))
+    (plucked, blown) = (harp_pitches().size, clarinet_pitches().size)
+    play_loosely(tab, keys, edit rng)
+
+    // He has been silent since the first key, and stays so through his pause and his bow.
+    wait(1890ms)
+    expect degrees_heard(harp_pitches()[plucked..]) == keys and clarinet_pitches().size == blown
+    wait(20ms)
+    expect clarinet_pitches().size == blown + 1
+    if rng.below(3) == 0 { continue }
+
+    wait(30s)
+    reply = degrees_heard(clarinet_pitches()[blown..])
+    steps = List.filled_by(keys.size - 1, i => (keys[i], keys[i + 1]))
+    expect steps.any(((from, to)) => from > reply[0] and to - from == reply[1] - reply[0])
+    expect (reply[reply.size - 1] % 7 == 0) == (keys[keys.size - 1] % 7 != 0)
+    expect harp_pitches().size == plucked + keys.size
+    if rng.below(2) == 0 {
+      tab.press_in("Encore", "enter")
+      wait(Duration.from_ms(rng.below(8000)))
+    }
+  }
 }
