@@ -64,11 +64,12 @@ fn stop_breath() {
 fn open_hall() -> Hall {
   context = AudioContext()
   input = GainNode(context)
-  limiter = DynamicsCompressorNode(context, threshold: -12)
   echo = ConvolverNode(context, buffer: fading_noise(context))
 
-  // This leaves room for all eight keys at once.
-  chain([input, limiter, GainNode(context, gain: 0.8), context.destination])
+  // One note passes untouched, and eight keys at once are held down. That takes a sharp knee and a
+  // quick attack, since a compressor's usual ones let a chord's first peak through.
+  limiter = DynamicsCompressorNode(context, threshold: -6, knee: 3, ratio: 20, attack: 0.001)
+  chain([input, limiter, GainNode(context, gain: 0.66), context.destination])
   chain([
     input,
     echo,
