@@ -80,6 +80,9 @@ async function openTab(browser, url) {
   await send("Page.enable");
   await send("Page.addScriptToEvaluateOnNewDocument", { source });
   await send("Emulation.setScrollbarsHidden", { hidden: true });
+  await send("Emulation.setEmulatedMedia", {
+    features: [{ name: "prefers-reduced-motion", value: "reduce" }],
+  });
 
   return {
     // Runs a function in the page, where it sees in_page.js and its arguments, and nothing of ours.

@@ -98,6 +98,7 @@
   height: 6px;
   translate: 0 -19px;
   color: var(--line);
+  font: italic 600 15px / 1.15 var(--font-heading);
 }
 
 .bracket::before {
@@ -120,7 +121,6 @@
   bottom: 100%;
   left: 0;
   translate: var(--indent) -1px;
-  font: italic 600 15px / 1.15 var(--font-heading);
   white-space: nowrap;
   text-shadow: 2px 0 2px var(--paper), -2px 0 2px var(--paper), 0 0 3px var(--paper);
 }
@@ -129,14 +129,15 @@
   display: none;
 }
 
-@container (width < 84px) {
+/* A bracket is measured in its own font's figures, so that a wider font waits for a wider bracket. */
+@container (width < 12.5ch) {
   .long { display: none; }
-  .bracket .short { display: block; font-size: 13px; }
+  .bracket .short { display: block; font-size: min(13px, 3.75vw); }
 }
 
 /* Here "borrowed" may be wider than its bracket. So it stands on a stem, above all of the player's
    notes and brackets, and stops short of the bar line. */
-@container (width < 66px) {
+@container (width < 9ch) {
   .role-borrowed .short, .bracket.role-borrowed::after {
     --stem: calc((var(--call-top) - var(--degree)) * var(--step) + 5px);
   }
@@ -198,6 +199,11 @@
 .comment strong {
   display: block;
   font-size: 1.08em;
+}
+
+/* There's no line to spare here, so a wide font is set smaller. */
+@media (width < 52rem) {
+  .comment { font-size-adjust: ch-width 0.5; }
 }
 
 /* The player's notes never go below home, which leaves that corner free. */
