@@ -55,4 +55,16 @@ await withTab(async (tab) => {
 
     assert.deepEqual(heard.filter(({ level, nearby }) => !(level > 0.07 && level > nearby)), []);
   });
+
+  await test("his last note is held for its length, and then dies away", async () => {
+    // "La" is answered by four notes of 400 ms, and a last one of 1200.
+    const end = 400 + delayOfReply + 4 * 400 + 1200;
+    await tab.load();
+    const heard = await tab.run(async (end) => {
+      const sound = await record(8000, () => play([5], [400]).then(() => wait(7000)));
+      return { held: sound.level(65, end - 400, end - 300), after: sound.peak(end + 1000) };
+    }, end);
+
+    assert.ok(heard.held > 0.07 && heard.after < 0.001, JSON.stringify(heard));
+  });
 });
