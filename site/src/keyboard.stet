@@ -43,17 +43,21 @@ pub view Keyboard() {
 }
 
 view PianoKey(degree: Key) {
-  var was_pressed = false
+  var lifted_at: Moment? = none
 
   fn press(event: PointerEvent) {
-    if event.button != 0 { return }
-    @was_pressed = true
-    session.press(:pointer(event.id), degree)
+    if event.button == 0 { session.press(:pointer(event.id), degree) }
   }
 
-  // A screen reader or a voice command sends a click with no press before it.
+  fn lift(event: PointerEvent) {
+    session.release(:pointer(event.id))
+    @lifted_at = Clock.now()
+  }
+
+  // A screen reader or a voice command sends a click with no press before it. A pointer's own click
+  // comes just after it lifts, if it comes at all.
   fn tap_if_unpressed() {
-    if replace(edit @was_pressed, false) { return }
+    if @lifted_at.take() is some(lifted) and Clock.now() - lifted < 1s { return }
     session.press(:unseen, degree)
     session.release(:unseen)
   }
@@ -65,7 +69,7 @@ view PianoKey(degree: Key) {
     class.shown={@shown_key == Int(degree)}
     aria-label={if degree == 7 { "high do" } else { syllable(degree) }}
     on.pointerdown={press(event)}
-    on.pointerup={session.release(:pointer(event.id))}
+    on.pointerup={lift(event)}
     on.pointerleave={session.release(:pointer(event.id))}
     on.pointercancel={session.release(:pointer(event.id))}
     on.keydown={if event.key is "Enter" | " " { hold(event, degree) }}

@@ -57,3 +57,21 @@ test "Command lets go of a key, whose release a Mac would never report" {
   tab.key_down("meta")
   expect tab.count(down) == 0
 }
+
+test "a press that ended without a click doesn't swallow a screen reader's next one" {
+  tab = open_tab("/")
+  if each(true, false) {
+    tab.hover("fa")
+    tab.pointer_down()
+    tab.point_at(css("h1"), 5.0, 5.0)
+    tab.pointer_up()
+  } else {
+    tab.finger_down("fa", 20.0, 40.0)
+    tab.cancel_touch()
+  }
+
+  wait(2s)
+  expect tab.texts(css(".remark")) == ["Allow me to see it home."]
+  tab.fire_event("fa", "click")
+  expect tab.texts(css(".remark")) == ["Oh, pardon me! After you."]
+}
