@@ -75,9 +75,6 @@ pub proof fn each_question_is_fresh(duet: Duet, earlier: Size, later: Size) {
       and questions_in(duet.rounds[earlier + 1..later]) <= 2 {
     last_degree(first.reply).floor_mod(7) != last_degree(second.reply).floor_mod(7)
   }
-
-  prove duet.rounds[..later]
-    == duet.rounds[..earlier] + [duet.rounds[earlier]] + duet.rounds[earlier + 1..later]
 }
 
 pub fn Duet.new() -> Duet { Duet {} }

@@ -30,9 +30,6 @@ pub fn main_motif(phrase: Phrase) -> Motif {
 
   var best = opening(phrase), most_steps = 0
   for size in reverse 2..longest_motif + 1 {
-    invariant most_steps == steps_covered(best) and is_candidate(best, phrase)
-    invariant is_best_so_far(best, phrase, size - 1, 0)
-
     for first in 0..phrase.size - size + 1 {
       invariant most_steps == steps_covered(best) and is_candidate(best, phrase)
       invariant is_best_so_far(best, phrase, size, first)

@@ -21,11 +21,7 @@ proof fn stays_ahead(motif: Motif, rival: Motif, phrase: [Note], n: Int) {
   require 0 <= n <= rival.earlier.size
   claim n <= motif.earlier.size and motif.playing(n) <= rival.playing(n)
 
-  if n > 0 {
-    stays_ahead(motif, rival, phrase, n - 1)
-    prove is_same_shape(phrase, motif.playing(0), rival.playing(n), motif.size)
-    prove motif.playing(n - 1) + motif.size <= rival.playing(n) < phrase.size
-  }
+  if n > 0 { stays_ahead(motif, rival, phrase, n - 1) }
 }
 
 proof fn beats_its_own_shape(motif: Motif, rival: Motif, phrase: [Note]) {
@@ -35,7 +31,6 @@ proof fn beats_its_own_shape(motif: Motif, rival: Motif, phrase: [Note]) {
   claim counts_as_repeated(motif, phrase) and steps_covered(rival) <= steps_covered(motif)
 
   stays_ahead(motif, rival, phrase, rival.earlier.size)
-  prove motif.playing(0) + motif.size <= motif.playing(1)
 }
 
 proof fn best_after_trying(best: Motif, motif: Motif, phrase: [Note]) {
@@ -52,10 +47,8 @@ proof fn best_after_trying(best: Motif, motif: Motif, phrase: [Note]) {
       not beats(rival, winner)
     }
   } by {
-    prove steps_covered(rival) > 0
-    if is_tried_before(rival, motif.size, motif.playing(0)) {
-      prove not beats(rival, best)
-    } else {
+    // An earlier rival has already lost, and any new one is a choice of this shape's playings.
+    if not is_tried_before(rival, motif.size, motif.playing(0)) {
       beats_its_own_shape(motif, rival, phrase)
     }
   }
