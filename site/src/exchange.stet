@@ -82,10 +82,18 @@ pub fn answer(call: Phrase, round: Size, question: Question) -> Exchange {
 }
 
 // Whether it was the player who brought it home.
-pub fn Exchange.was_settled(self) -> Bool { is_home(last_degree(@call)) }
+pub fn Exchange.was_settled(self) -> Bool {
+  claim result == (@call[@call.size - 1].degree is 0 | 7)
+
+  is_home(last_degree(@call))
+}
 
 // The call and then the reply, as they're heard.
-pub fn Exchange.notes(self) -> List<Note> { @call + @reply }
+pub fn Exchange.notes(self) -> List<Note> {
+  claim result == @call + @reply
+
+  @call + @reply
+}
 
 // How many degrees each echo drops.
 fn descent(round: Size) -> (Int, Int, Int) {

@@ -20,6 +20,7 @@ pub type Phrase = List<Note> where it.size >= 1 and it.all(note => 0 <= note.deg
 
 pub fn last_degree(notes: [Note]) -> Int {
   require notes.size >= 1
+  claim notes.last()?.degree == result
 
   notes[notes.size - 1].degree
 }
