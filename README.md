@@ -4,8 +4,9 @@ A duet for a beginning improviser. Play a few notes and pause. The Maestro bows,
 
 It's a web page, written in Stet, that synthesizes its own sound. Stet's pages are experimental, and this one has only been tried in Chromium.
 
-    stet run --watch    # serves the page, with Node 22.15 or later
+    stet run --watch       # serves the page, with Node 22.15 or later
     stet test
+    stet test --scripts    # also listens to it, and needs the Liberation and DejaVu fonts
     stet prove
 
 ## Playing
@@ -27,25 +28,36 @@ It's a web page, written in Stet, that synthesizes its own sound. Stet's pages a
 
 ## Its rules
 
-These are proved, for every phrase and any order of presses:
+### Proved
 
-- **Every reply opens with a run of your own notes,** in the same rhythm, moved down by a whole number of degrees. It then comes again, lower still. The run has at least two notes if your phrase has. (exchange.stet)
-- **A phrase that ends away from home gets a reply that ends on it,** and one that ends at home gets a reply that doesn't. (exchange.stet)
+These hold for every phrase and any order of presses.
+
+- **He answers what you played:** the keys that you pressed in your turn, in order, up to the last 24. Each lasts until the next press, within 80 ms to 2 s, and the last is at least as long as any other. (phrase.stet, duet.stet)
+- **Every reply opens with a run of those notes,** in the same rhythm, moved down by a whole number of degrees. It comes two or three times with no gap, lower each time, and an ending of two or three notes follows at once. The run has at least two notes if your phrase has. (exchange.stet)
+- **That run is the main motif,** by the rules above, including ties, pairs and phrases with no repeat. Each repeat that he reports has the same steps as the first playing and a like rhythm, and he skips no later one unless it overlaps the one before. (motif.stet, exchange.stet)
+- If the notes that he answers have two to five notes played twice in a row, on the same keys and in a like rhythm, he finds a repeated motif. It may be another shape than that one. (exchange.stet)
+- **A phrase that ends away from home gets a reply that ends on it,** and one that ends at home gets a question, which rises to some other note. (exchange.stet)
+- **A question is fresh.** In any duet it ends on another note of the scale than each of the three questions before it, counting any that you cut short. (duet.stet)
 - Every phrase has a reply, of at most 13 notes, and none is more than an octave below the keys. (exchange.stet)
-- **He yields.** Pressing a key makes it your turn, and it stays yours while any key is down and for a full pause afterward, unless you start over. He starts no note during your turn (duet.stet), and every press first tells his clarinet to hush (app.stet, which relies on Stet's experimental model of a page).
-- When he's next asked after that pause, he begins a reply, and its notes come in the order he wrote them. (duet.stet)
-- **If the notes that he answers have two to five notes played twice in a row,** on the same keys and in a like rhythm, he finds a repeated motif. It may be another shape than that one. (exchange.stet)
-- Whatever is reported as a repeat of the motif has the same steps. (motif.stet)
-- Each of his four questions ends on a rise, and on a different note from the one before it in his list. (endings.stet)
-- The angle of the bow grows with each of the first 10,000 exchanges. (manners.stet)
+- **He yields.** Pressing a key makes it your turn, and it stays yours while any key is down and for a full pause afterward, unless the duet is stopped. He starts no note during your turn (duet.stet), and every press first tells his clarinet to hush (app.stet).
+- A finger that lifts lets go of its key. When he's next asked after the pause, he begins a reply. Its notes come in order from the first, and none comes before the one before it has had its length. (duet.stet)
+- **A reply's notes, and only those, go to the clarinet,** each once as it comes, with its own degree and length. In a replay, yours go to the harp. (duet.stet, session.stet, app.stet)
+- **Each answer adds one exchange, which deepens the bow,** for the first 10,000. Nothing else changes a duet's count. (duet.stet, manners.stet)
+- The notes to be bracketed are each playing of the motif, each echo and the ending. That covers the whole reply, and no note twice. (engraving.stet)
 
-These are only tested: that presses, releases and the clock reach those rules; that your notes and rhythm are recorded as you played them; which shape is picked as the main motif; that he goes through his questions in turn; the pitches and lengths that are sent to the synthesizer; and what's drawn and said, including the brackets and the bows. That labels keep clear is measured at four widths from 320 to 1366, in just the font that the tests' browser has.
+The proofs begin where the duet is told of a press, a release or the time. They stop at the calls to the synthesizer, and at the numbers that are drawn. Those in session.stet and app.stet rely on Stet's experimental model of a page.
 
-No test listens to the synthesizer. Its pitches, its level and its hush were measured once in Chromium, and nobody has yet judged it by ear.
+### Only tested
+
+- That presses, releases and the clock reach those rules, and that only starting over stops the duet during your own phrase.
+- The exact length of your last note, how far each echo drops, an ending's tune and pace, each mood's pitches, and that an encore goes on to the next exchange.
+- What's drawn and said, including where the brackets go, their words, and how the figures bend.
+- **The sound.** Scripts record the real synthesizer in Chromium. Within a tenth of a second of your press, his note is under a tenth of its level, and the hall's echo of it is gone within a second. Both instruments are in tune. Eight keys at once don't clip in any mood, even over his reply or struck again and again. Nobody has yet judged it by ear.
+- **That labels keep clear,** at 50 widths from 320 up, in Liberation Serif, Liberation Sans, DejaVu Serif and DejaVu Serif Condensed. The page prefers Iowan Old Style, Palatino and Georgia, which haven't been measured, but a bracket picks its label by the width of whichever font it has.
 
 ## The code
 
-It's all in site/src, with each file's tests and styles beside it.
+It's all in site/src, with each file's tests and styles beside it, and the motif's lemmas in proofs/. The scripts that listen to the built page and change its font are in test/.
 
 | | |
 |-|-|
