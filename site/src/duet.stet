@@ -184,7 +184,8 @@ pub fn Duet.advance(edit self, now: Int, pause: Int) -> Cue? {
 
   // What's performed is the round's own notes, in order, and none of them early.
   claim if old @turn is :performing(performance) {
-    next = (old @rounds)[old @current].exchange.notes().get(performance.played)
+    exchange = (old @rounds)[old @current].exchange
+    next = (exchange.call + exchange.reply).get(performance.played)
     if now >= performance.due and next is not none {
       result?.note == next
         and @turn is :performing(after)

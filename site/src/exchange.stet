@@ -89,11 +89,7 @@ pub fn Exchange.was_settled(self) -> Bool {
 }
 
 // The call and then the reply, as they're heard.
-pub fn Exchange.notes(self) -> List<Note> {
-  claim result == @call + @reply
-
-  @call + @reply
-}
+pub fn Exchange.notes(self) -> List<Note> { @call + @reply }
 
 // How many degrees each echo drops.
 fn descent(round: Size) -> (Int, Int, Int) {
