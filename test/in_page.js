@@ -1,5 +1,5 @@
-// This runs in the page, before the page's own code. It stops the clock, which then moves only in
-// `wait`, and sends the sound to a tape. So a busy machine changes nothing that a script measures.
+// This runs in the page, before the page's own code. It stops the clock, which then moves only when
+// a script says so, and sends the sound to a tape. So a busy machine changes nothing that's measured.
 {
   const timers = new Map();
   let now = 0;
@@ -17,7 +17,7 @@
   const firstTimer = () => [...timers.values()].sort((a, b) => a.due - b.due)[0];
 
   async function moveTo(time) {
-    now = time;
+    now = Math.max(now, time);
     await tape?.recordUntil(now);
   }
 
@@ -34,10 +34,24 @@
 
   window.nextFrame = () => new Promise(requestAnimationFrame);
 
+  // Each of the next notes keeps the page busy for so many milliseconds, as on a slow phone.
+  window.slowNotes = (delays) => {
+    window.StereoPannerNode = class extends StereoPannerNode {
+      constructor(...args) {
+        super(...args);
+        now += delays.shift() ?? 0;
+      }
+    };
+  };
+
+  // `at` is when the event happened, which on a busy page is before it arrives.
+  window.send = (element, event, at = now) =>
+    element.dispatchEvent(Object.defineProperty(event, "timeStamp", { value: at }));
+
   // A key is a degree, from 0 to 7.
-  const sendKey = (type) => (key) => {
+  const sendKey = (type) => (key, { at } = {}) => {
     const details = { code: `Digit${key + 1}`, key: `${key + 1}`, bubbles: true };
-    document.querySelector("main").dispatchEvent(new KeyboardEvent(type, details));
+    send(document.querySelector("main"), new KeyboardEvent(type, details), at);
   };
   window.keyDown = sendKey("keydown");
   window.keyUp = sendKey("keyup");
