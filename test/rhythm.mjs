@@ -4,6 +4,48 @@ import assert from "node:assert/strict";
 import { test } from "node:test";
 import { withTab } from "./browser.mjs";
 
+// The same numbers are drawn on every run.
+let seed = 1;
+const below = (limit) => (seed = (seed * 48271) % 2147483647) % limit;
+const drawDelays = (count) => Array.from({ length: count }, () => below(500));
+
+// Each note is held for `held`, and followed by a `rest`.
+async function playPhrase(way, notes, delays) {
+  const button = (key) => document.querySelectorAll(".piano-key")[key];
+  const onButton = (Kind, type, details) => (key, { at }) =>
+    send(button(key), new Kind(type, { ...details, bubbles: true }), at);
+  const enter = { key: "Enter", code: "Enter" };
+  const [down, up] = {
+    digits: [keyDown, keyUp],
+    Enter: [onButton(KeyboardEvent, "keydown", enter), onButton(KeyboardEvent, "keyup", enter)],
+    "a pointer": [onButton(PointerEvent, "pointerdown"), onButton(PointerEvent, "pointerup")],
+    "a slide": [onButton(PointerEvent, "pointerdown"), onButton(PointerEvent, "pointerleave")],
+    "a screen reader": [onButton(PointerEvent, "click"), () => {}],
+  }[way];
+
+  slowNotes(delays);
+  let at = 0;
+  for (const { key, held, rest } of notes) {
+    for (const [step, length] of [[down, held], [up, rest]]) {
+      await wait(at - performance.now());
+      step(key, { at });
+      at += length;
+    }
+  }
+  await wait(30_000);
+}
+
+async function playIdea(delays) {
+  slowNotes(delays);
+  document.querySelector(".controls .primary").click();
+  await wait(30_000);
+}
+
+// A note's style has its degree and its length.
+const readScore = () => [...document.querySelectorAll(".score > .staff .note")].map(
+  (note) => `${note.className} ${note.style.cssText}`,
+);
+
 await withTab(async (tab) => {
   await test("he spots a repeat in the first phrase, though the sound is slow to start", async () => {
     await tab.load();
@@ -22,5 +64,37 @@ await withTab(async (tab) => {
       comment,
       "He echoes “sol mi” 1, 2 and 3 steps lower. He heard you play that shape twice.",
     );
+  });
+
+  for (const way of ["digits", "Enter", "a pointer", "a slide", "a screen reader"]) {
+    await test(`a phrase that's played by ${way} has the same score on a busy page`, async () => {
+      for (let size = 1; size <= 6; size++) {
+        const drawNote = () => ({ key: below(8), held: 30 + below(300), rest: below(100) });
+        const notes = Array.from({ length: size }, drawNote);
+        const scores = [];
+        for (const delays of [[], drawDelays(size)]) {
+          await tab.load();
+          await tab.run(playPhrase, way, notes, delays);
+          scores.push(await tab.run(readScore));
+        }
+
+        assert.ok(scores[0].length > size);
+        assert.deepEqual(scores[1], scores[0]);
+      }
+    });
+  }
+
+  await test("each phrase of “Show me how” has the same score on a busy page", async () => {
+    const scores = { idle: [], busy: [] };
+    for (const page of ["idle", "busy"]) {
+      await tab.load();
+      for (let idea = 0; idea < 6; idea++) {
+        await tab.run(playIdea, page === "busy" ? drawDelays(8) : []);
+        scores[page].push(await tab.run(readScore));
+      }
+    }
+
+    assert.ok(scores.idle.every((score) => score.length > 6));
+    assert.deepEqual(scores.busy, scores.idle);
   });
 });
