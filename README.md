@@ -50,6 +50,7 @@ The proofs begin where the duet is told of a press, a release or the time. They 
 ### Only tested
 
 - That presses, releases and the clock reach those rules, and that only starting over stops the duet during your own phrase.
+- That a page too busy to hear each key at once still gets your rhythm, however you press the keys.
 - The exact length of your last note, how far each echo drops, an ending's tune and pace, each mood's pitches, and that an encore goes on to the next exchange.
 - What's drawn and said, including where the brackets go, their words, and how the figures bend.
 - **The sound.** Scripts record the real synthesizer in Chromium. Within a tenth of a second of your press, his note is under a tenth of its level, and the hall's echo of it is gone within a second. Both instruments are in tune. Eight keys at once don't clip in any mood, even over his reply or struck again and again. Nobody has yet judged it by ear.
@@ -57,7 +58,7 @@ The proofs begin where the duet is told of a press, a release or the time. They 
 
 ## The code
 
-It's all in site/src, with each file's tests and styles beside it, and the motif's lemmas in proofs/. The scripts that listen to the built page and change its font are in test/.
+It's all in site/src, with each file's tests and styles beside it, and the motif's lemmas in proofs/. The scripts that listen to the built page, slow it down and change its font are in test/.
 
 | | |
 |-|-|

@@ -1,4 +1,4 @@
-// Opens the built site in Chromium, for what a page test can't do: hear it, or change its font.
+// Opens the built site in Chromium, for what a page test can't do, such as hear it or change its font.
 import { spawn } from "node:child_process";
 import { EventEmitter, once } from "node:events";
 import { mkdtemp, readFile, rm } from "node:fs/promises";

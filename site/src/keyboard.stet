@@ -29,11 +29,11 @@ pub fn key_down(event: KeyEvent) {
   hold(event, key)
 }
 
-pub fn key_up(event: KeyEvent) { session.release(:keyboard(event.code)) }
+pub fn key_up(event: KeyEvent) { session.release(:keyboard(event.code), event.time_stamp) }
 
 fn hold(event: KeyEvent, key: Key) {
   event.prevent_default()
-  if not event.repeat { session.press(:keyboard(event.code), key) }
+  if not event.repeat { session.press(:keyboard(event.code), key, event.time_stamp) }
 }
 
 pub view Keyboard() {
@@ -46,20 +46,20 @@ view PianoKey(degree: Key) {
   var lifted_at: Moment? = none
 
   fn press(event: PointerEvent) {
-    if event.button == 0 { session.press(:pointer(event.id), degree) }
+    if event.button == 0 { session.press(:pointer(event.id), degree, event.time_stamp) }
   }
 
   fn lift(event: PointerEvent) {
-    session.release(:pointer(event.id))
+    session.release(:pointer(event.id), event.time_stamp)
     @lifted_at = Clock.now()
   }
 
   // A screen reader or a voice command sends a click with no press before it. A pointer's own click
   // comes just after it lifts, if it comes at all.
-  fn tap_if_unpressed() {
+  fn tap_if_unpressed(event: PointerEvent) {
     if @lifted_at.take() is some(lifted) and Clock.now() - lifted < 1s { return }
-    session.press(:unseen, degree)
-    session.release(:unseen)
+    session.press(:unseen, degree, event.time_stamp)
+    session.release(:unseen, event.time_stamp)
   }
 
   <button
@@ -70,11 +70,11 @@ view PianoKey(degree: Key) {
     aria-label={if degree == 7 { "high do" } else { syllable(degree) }}
     on.pointerdown={press(event)}
     on.pointerup={lift(event)}
-    on.pointerleave={session.release(:pointer(event.id))}
-    on.pointercancel={session.release(:pointer(event.id))}
+    on.pointerleave={session.release(:pointer(event.id), event.time_stamp)}
+    on.pointercancel={session.release(:pointer(event.id), event.time_stamp)}
     on.keydown={if event.key is "Enter" | " " { hold(event, degree) }}
     on.keyup={if event.key == " " { event.prevent_default() }}
-    on.click={tap_if_unpressed()}
+    on.click={tap_if_unpressed(event)}
     on.contextmenu={event.prevent_default()}
   >
     if is_home(degree) { <Icon name={icons.house}/> }

@@ -14,27 +14,33 @@ live next_due = @duet.next_due(preferences.patience.pause)
 
 fn now() -> Int { Clock.monotonic_micros() / 1000 }
 
-pub fn press(finger: Finger, key: Key) {
+fn time_until(due: Int) -> Duration { Duration.from_ms(max(due - now(), 1)) }
+
+// An event's stamp is on the same clock as `now`. A busy page hears a key late, above all while the
+// first note is starting, so only the stamps have the player's rhythm.
+fn time_of(stamp: F64) -> Int { stamp.to_int() else panic("an event's stamp is finite") }
+
+pub fn press(finger: Finger, key: Key, stamp: F64) {
   if show_idea.running { stop() }
-  strike(finger, key)
+  strike(finger, key, time_of(stamp))
 }
 
-fn strike(finger: Finger, key: Key) {
-  Sound.hush_clarinet()
+pub fn release(finger: Finger, stamp: F64) { lift(finger, time_of(stamp)) }
 
-  // The very first note is slow to start, so it's timed before it's sounded.
-  @duet.press(finger, key, now())
+fn strike(finger: Finger, key: Key, at: Int) {
+  Sound.hush_clarinet()
+  @duet.press(finger, key, at)
   Sound.play_harp(preferences.mood.pitch(key))
 }
 
-pub fn release(finger: Finger) {
+fn lift(finger: Finger, at: Int) {
   // A phone allows sound only once the first finger has lifted.
   if not @duet.held.is_empty() { Sound.wake() }
-  @duet.release(finger, now())
+  @duet.release(finger, at)
 }
 
 pub fn release_all() {
-  for touch in copy @duet.held { release(touch.finger) }
+  for touch in copy @duet.held { lift(touch.finger, now()) }
 }
 
 pub fn play_again(round: Size, occasion: Occasion) {
@@ -63,10 +69,12 @@ pub action show_idea() {
   if @is_players_turn { return }
   idea = ideas[@ideas_shown % ideas.size]
   @ideas_shown += 1
+  var at = now()
   for note in idea {
-    strike(:unseen, note.degree)
-    await sleep(Duration.from_ms(note.length))
-    release(:unseen)
+    strike(:unseen, note.degree, at)
+    at += note.length
+    await sleep(time_until(at))
+    lift(:unseen, at)
   }
 
   await until not @is_players_turn
@@ -102,7 +110,7 @@ task keep_time {
   restart on @next_due
 
   while @next_due is some(due) {
-    await sleep(Duration.from_ms(max(due - now(), 1)))
+    await sleep(time_until(due))
     tick()
   }
 }
