@@ -51,7 +51,7 @@
   // A key is a degree, from 0 to 7.
   const sendKey = (type) => (key, { at } = {}) => {
     const details = { code: `Digit${key + 1}`, key: `${key + 1}`, bubbles: true };
-    send(document.querySelector("main"), new KeyboardEvent(type, details), at);
+    send(document.activeElement, new KeyboardEvent(type, details), at);
   };
   window.keyDown = sendKey("keydown");
   window.keyUp = sendKey("keyup");

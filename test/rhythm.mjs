@@ -66,20 +66,23 @@ await withTab(async (tab) => {
     );
   });
 
+  async function scoreOf(way, notes, delays) {
+    await tab.load();
+    await tab.run(playPhrase, way, notes, delays);
+    return tab.run(readScore);
+  }
+
   for (const way of ["digits", "Enter", "a pointer", "a slide", "a screen reader"]) {
     await test(`a phrase that's played by ${way} has the same score on a busy page`, async () => {
       for (let size = 1; size <= 6; size++) {
         const drawNote = () => ({ key: below(8), held: 30 + below(300), rest: below(100) });
         const notes = Array.from({ length: size }, drawNote);
-        const scores = [];
-        for (const delays of [[], drawDelays(size)]) {
-          await tab.load();
-          await tab.run(playPhrase, way, notes, delays);
-          scores.push(await tab.run(readScore));
-        }
 
-        assert.ok(scores[0].length > size);
-        assert.deepEqual(scores[1], scores[0]);
+        // A click can't hold the last note.
+        if (way === "a screen reader") notes.at(-1).held = 0;
+        const idle = await scoreOf("a pointer", notes, []);
+        assert.ok(idle.length > size);
+        assert.deepEqual(await scoreOf(way, notes, drawDelays(size)), idle);
       }
     });
   }

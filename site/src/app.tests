@@ -34,3 +34,14 @@ test "a phone on its side still shows the keys" {
   keys = tab.bounding_box(css(".keyboard"))
   expect keys.y + keys.height <= 390.0
 }
+
+test "a click on the background, even far from the stage, leaves the focus in the page" {
+  tab = open_tab("/")
+  tab.resize(1920, 1400)
+  for (x, y) in [(5.0, 5.0), (960.0, 100.0), (1890.0, 700.0), (960.0, 1390.0)] {
+    tab.point_at(css("html"), x, y)
+    tab.pointer_down()
+    tab.pointer_up()
+    expect tab.is_focused(css("main"))
+  }
+}
