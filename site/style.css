@@ -20,11 +20,13 @@ html, body, main {
   background: var(--house);
 }
 
+/* It fills the window, so that a click on the background leaves the focus in it. */
 main {
   display: flex;
   flex-direction: column;
   gap: 0.75rem;
-  max-width: 74rem;
-  margin-inline: auto;
-  padding: 0.75rem clamp(0.5rem, 2vw, 1.5rem) 2rem;
+  max-width: none;
+  min-height: 100dvh;
+  padding: 0.75rem max(clamp(0.5rem, 2vw, 1.5rem), (100% - 71rem) / 2) 2rem;
+  outline: none;
 }

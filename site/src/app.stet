@@ -18,7 +18,14 @@ claim never uses Sound.play_clarinet except [session.tick]
 claim never uses Duet.advance except [session.tick]
 
 view Page() {
-  <main class="dark" on.keydown={keyboard.key_down(event)} on.keyup={keyboard.key_up(event)}>
+  // While nothing has the focus, this hears only a copy of a key's event, which has lost its time.
+  <main
+    class="dark"
+    tabindex="-1"
+    autofocus
+    on.keydown={keyboard.key_down(event)}
+    on.keyup={keyboard.key_up(event)}
+  >
     <Stage/>
     <Score/>
     <Keyboard/>
