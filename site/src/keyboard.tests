@@ -75,3 +75,27 @@ test "a press that ended without a click doesn't swallow a screen reader's next 
   tab.fire_event("fa", "click")
   expect tab.texts(css(".remark")) == ["Oh, pardon me! After you."]
 }
+
+test "he waits for a mouse that holds a key by its very edge" {
+  tab = open_tab("/")
+  key = tab.bounding_box("fa")
+  edge = key.y + key.height - 2.0
+  tab.point_at(css("main"), key.x + 40.0, edge)
+  tab.pointer_down()
+  tab.point_at(css("main"), key.x + 41.0, edge)
+  wait(3s)
+  expect tab.texts(down) == ["fa"] and tab.texts(css(".remark")) == ["I am all ears."]
+}
+
+test "the keys stay still when he mentions the cap on a narrow phone" {
+  tab = open_tab("/")
+  tab.resize(320, 700)
+  keys = tab.bounding_box(css(".keyboard"))
+  for _ in 0..5 {
+    tab.press("d")
+    wait(6s)
+  }
+
+  expect tab.is_visible("Your cap, dear colleague. No matter!")
+  expect tab.bounding_box(css(".keyboard")) == keys
+}
