@@ -1,0 +1,52 @@
+#!/usr/bin/env node
+// Watches the keys through a whole duet. One that moves is missed, or slips from under a mouse.
+import assert from "node:assert/strict";
+import { test } from "node:test";
+import { withTab } from "./browser.mjs";
+
+const screens = [[320, 700], [360, 740], [390, 800], [639, 900], [640, 900], [844, 390], [1366, 900]];
+
+// This presses every key, and lasts until he has made every remark.
+async function faultsInDuet(font) {
+  document.documentElement.style.setProperty("--font-heading", `"${font}"`);
+  const boxesOf = (selector) =>
+    [...document.querySelectorAll(selector)].map((element) => element.getBoundingClientRect());
+  const places = () => JSON.stringify(boxesOf(".piano-key"));
+  const atFirst = places();
+  const faults = new Set();
+
+  async function lookAfter(time) {
+    await wait(time);
+    const words = document.querySelector(".remark").textContent;
+    const [stage, remark] = boxesOf(".stage, .remark");
+    if (places() !== atFirst) faults.add(`a key has moved at “${words}”`);
+    if (remark.left < stage.left || remark.right > stage.right || remark.top < stage.top) {
+      faults.add(`“${words}” is cut off`);
+    }
+  }
+
+  for (let exchange = 0; exchange < 14; exchange++) {
+    keyDown(exchange % 8);
+    await lookAfter(100);
+    keyUp(exchange % 8);
+    await lookAfter(2000);
+    const isInterrupted = exchange === 12;
+    if (!isInterrupted) await lookAfter(10_000);
+  }
+
+  document.querySelector(".history li button").click();
+  await lookAfter(100);
+  return [...faults];
+}
+
+await withTab(async (tab) => {
+  for (const font of ["Liberation Serif", "DejaVu Serif"]) {
+    for (const [width, height] of screens) {
+      await test(`no key moves or shrinks, in ${font} at ${width} by ${height}`, async () => {
+        await tab.resize(width, height);
+        await tab.load();
+        assert.deepEqual(await tab.run(faultsInDuet, font), []);
+      });
+    }
+  }
+});
