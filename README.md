@@ -53,6 +53,7 @@ The proofs begin where the duet is told of a press, a release or the time. They 
 - That a page too busy to hear each key at once still gets your rhythm, however you press the keys.
 - The exact length of your last note, how far each echo drops, an ending's tune and pace, each mood's pitches, and that an encore goes on to the next exchange.
 - What's drawn and said, including where the brackets go, their words, and how the figures bend.
+- That no key moves or changes its size during a duet.
 - **The sound.** Scripts record the real synthesizer in Chromium. Within a tenth of a second of your press, his note is under a tenth of its level, and the hall's echo of it is gone within a second. Both instruments are in tune. Eight keys at once don't clip in any mood, even over his reply or struck again and again. Nobody has yet judged it by ear.
 - **That labels keep clear,** at 51 widths from 320 up, in Liberation Serif, Liberation Sans, DejaVu Serif and DejaVu Serif Condensed. The page prefers Iowan Old Style, Palatino and Georgia, which haven't been measured, but a bracket picks its label by how wide the figures are in whichever font it has.
 

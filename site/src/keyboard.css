@@ -26,8 +26,7 @@
   background: linear-gradient(#0004, transparent 14%), var(--ivory, #fffaf0);
   box-shadow: inset 0 -7px #0002;
   color: var(--ink);
-  transform-origin: top;
-  transition: background-color 300ms, color 300ms, scale 80ms;
+  transition: background-color 300ms, color 300ms;
   -webkit-tap-highlight-color: transparent;
 }
 
@@ -40,11 +39,11 @@
   transition-duration: 0s;
 }
 
+/* It keeps its size, or it would slip from under a mouse at its edge. */
 .piano-key.down {
   --ivory: var(--player);
   color: white;
   box-shadow: inset 0 -2px #0003;
-  scale: 1 0.97;
   transition-duration: 0s;
 }
 

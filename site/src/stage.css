@@ -113,6 +113,17 @@ svg {
   hgroup p { display: none; }
   h1 em { display: inline; }
   svg { order: 1; width: min(100%, 36dvh); }
-  .remark { justify-self: center; margin: 0.5rem 0 0; padding-block: 0.25em; border-radius: 1em; }
+
+  /* A second line would push the keys down, so a long remark may lie over the curtains. */
+  .remark {
+    justify-self: center;
+    margin: 0.5rem -50vw 0;
+    padding-block: 0.25em;
+    border-radius: 1em;
+    font-size: min(1rem, 4.5vw);
+    font-size-adjust: ch-width 0.5;
+    white-space: nowrap;
+  }
+
   .remark::before { inset: calc(100% - 1px) 1rem auto auto; height: 8px; clip-path: polygon(0 0, 80% 0, 100% 100%); }
 }
