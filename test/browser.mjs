@@ -9,10 +9,10 @@ import { extname, join } from "node:path";
 const contentTypes = { ".html": "text/html", ".css": "text/css", ".js": "text/javascript" };
 
 // Calls `work` with a tab, and then closes the browser and the server.
-export async function withTab(work) {
+export async function withTab(work, extraFlags = []) {
   const server = await serve(process.env.SITE ?? "site/tmp/site");
   const profile = await mkdtemp(join(tmpdir(), "maestro-"));
-  const chromium = launch(profile);
+  const chromium = launch(profile, extraFlags);
   const closed = once(chromium, "close");
   try {
     await work(await openTab(connect(chromium), `http://127.0.0.1:${server.address().port}/`));
@@ -36,9 +36,10 @@ async function serve(folder) {
   return server;
 }
 
-function launch(profile) {
+function launch(profile, extraFlags) {
   const { CHROME, CHROME_PATH, STET_NO_BROWSER_SANDBOX } = process.env;
   const flags = ["--headless", "--remote-debugging-pipe", "--disable-background-networking"];
+  flags.push(...extraFlags);
 
   // As in Stet's own tests, the sandbox stays on unless whoever runs them has turned it off.
   if (STET_NO_BROWSER_SANDBOX === "1") flags.push("--no-sandbox");

@@ -1,5 +1,5 @@
 #!/usr/bin/env node
-// Watches the keys through a whole duet. One that moves is missed, or slips from under a mouse.
+// Looks at the keys on several devices. One that moves is missed, or slips from under a mouse.
 import assert from "node:assert/strict";
 import { test } from "node:test";
 import { withTab } from "./browser.mjs";
@@ -50,3 +50,19 @@ await withTab(async (tab) => {
     }
   }
 });
+
+// The numbers are Chromium's, for the kinds of pointer and of hovering.
+const devices = [
+  { name: "a mouse", pointer: 4, hover: 2, letters: "ASDFGHJK" },
+  { name: "only a keyboard", pointer: 1, hover: 1, letters: "ASDFGHJK" },
+  { name: "a touch screen", pointer: 2, hover: 1, letters: "" },
+];
+
+for (const { name, pointer, hover, letters } of devices) {
+  await test(`with ${name}, the keys show ${letters || "no letters"}`, () =>
+    withTab(async (tab) => {
+      await tab.load();
+      const shown = await tab.run(() => document.querySelector(".keyboard").innerText);
+      assert.equal(shown.replace(/[^A-Z]/g, ""), letters);
+    }, [`--blink-settings=primaryPointerType=${pointer},primaryHoverType=${hover}`]));
+}
