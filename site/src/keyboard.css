@@ -57,7 +57,7 @@ kbd {
   color: inherit;
 }
 
-@media (hover: none) {
+@media (pointer: coarse) {
   kbd {
     display: none;
   }
