@@ -34,6 +34,16 @@ test "he begs your pardon when you come in" {
   expect scene(tab) == "playing, listening: Oh, pardon me! After you."
 }
 
+test "he doesn't beg your pardon when you begin in silence" {
+  tab = open_tab("/")
+  play_letters(tab, "gd")
+  wait(2s)
+  tab.click("Encore")
+  wait(1m)
+  tab.key_down("d")
+  expect scene(tab) == "playing, listening: I am all ears."
+}
+
 test "both heads sink with each exchange, until the cap and then the wig fall off" {
   set_time_limit(120s)
   tab = open_tab("/")
