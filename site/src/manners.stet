@@ -1,5 +1,6 @@
 // How the two figures stand, and what the Maestro says.
-import ./duet { Duet, Voice }
+import ./duet { Duet, Finger, Voice }
+import ./scale { Key }
 
 pub type Pose = bowing | listening | playing
 
@@ -51,4 +52,21 @@ pub fn remark(duet: Duet) -> Text {
     :performing(_) if duet.rounds[duet.current].exchange.was_settled() => "Home! But may I ask…"
     :performing(_) => "Allow me to see it home."
   }
+}
+
+// He begs your pardon just when your phrase begins while he has notes of a reply still to play.
+pub proof fn begs_pardon_if_interrupted(duet: Duet, finger: Finger, key: Key, now: Int) {
+  require duet.turn is not :listening(_)
+
+  spec is_interrupted = duet.turn is :performing(performance)
+    and performance.occasion == :reply
+    and performance.played < duet.rounds[duet.current].exchange.notes().size
+  claim (remark(after_press(duet, finger, key, now)) == "Oh, pardon me! After you.")
+    == is_interrupted
+}
+
+spec fn after_press(duet: Duet, finger: Finger, key: Key, now: Int) -> Duet {
+  var after = duet
+  after.press(finger, key, now)
+  after
 }
