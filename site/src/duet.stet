@@ -34,6 +34,8 @@ pub type Duet {
   pub readonly current: Size = 0,
   pub readonly held: List<Touch> = [],
   pub readonly released_at: Int = 0,
+  // Whether the player's latest phrase began by cutting a reply short.
+  pub readonly was_interrupted: Bool = false,
   next_question: Question = :up_to_sol,
 }
   // While any key is down, the turn is the player's.
@@ -95,6 +97,7 @@ pub fn Duet.press(edit self, finger: Finger, key: Key, now: Int) {
   if edit @turn is :listening(recording) {
     recording.add(key, now)
   } else {
+    @was_interrupted = @place_in_reply() is not none
     @stop()
     @turn = :listening(Recording(key, now))
   }
@@ -122,14 +125,17 @@ pub fn Duet.release(edit self, finger: Finger, now: Int) {
 pub fn Duet.stop(edit self) {
   claim @turn is :waiting
 
-  if @turn is :performing(performance) and performance.occasion == :reply {
-    edit round = @rounds[@current]
-    heard: Int = performance.played - round.exchange.call.size
-    if heard < round.exchange.reply.size { round.cut_at = heard }
-  }
-
+  if @place_in_reply() is some(heard) { @rounds[@current].cut_at = heard }
   @held.clear()
   @turn = :waiting
+}
+
+// How many notes of his reply he has played, if he's replying and has more to play.
+fn Duet.place_in_reply(self) -> Int? {
+  :performing(performance) = @turn else return none
+  exchange = @rounds[@current].exchange
+  heard: Int = performance.played - exchange.call.size
+  if performance.occasion == :reply and heard < exchange.reply.size { heard } else { none }
 }
 
 // Plays again from the start of a round, unless the player is in the middle of a phrase.

@@ -46,7 +46,7 @@ pub fn pose_of(voice: Voice, duet: Duet) -> Pose {
 pub fn remark(duet: Duet) -> Text {
   match duet.turn {
     :waiting => invitations[min(duet.rounds.size, invitations.size - 1)]
-    :listening(_) if duet.rounds.last()?.cut_at is not none => "Oh, pardon me! After you."
+    :listening(_) if duet.was_interrupted => "Oh, pardon me! After you."
     :listening(_) => "I am all ears."
     :performing(performance) if performance.occasion != :reply => "Once more, with feeling."
     :performing(_) if duet.rounds[duet.current].exchange.was_settled() => "Home! But may I ask…"
