@@ -75,3 +75,9 @@ test "starting over asks first, and silences a reply that's under way" {
   expect clarinet_pitches().size == 7 and tab.count(css(".history li")) == 0
   expect tab.is_visible("After you.") and tab.is_disabled("Encore")
 }
+
+test "a reload keeps the duet" {
+  tab = after_two_exchanges()
+  tab.reload()
+  expect tab.texts(css(".history li")) == ["2. He brings it home", "1. He gives way"]
+}
