@@ -1,3 +1,4 @@
+import random
 import test_tabs { BrowserTab, css, open_tab, wait }
 import ./helpers { Silence, clarinet_pitches, harp_pitches, play_letters }
 import ./sound { Sound }
@@ -80,4 +81,40 @@ test "a reload keeps the duet" {
   tab = after_two_exchanges()
   tab.reload()
   expect tab.texts(css(".history li")) == ["2. He brings it home", "1. He gives way"]
+}
+
+// Plays a duet, and returns what the page then shows, and the pitches of its encore.
+fn play_duet(seed: Int, has_reloads: Bool) -> (List<Text>, List<Int>) {
+  var rng = random.new(u64(seed))
+  tab = open_tab("/")
+  for _ in 0..6 {
+    for _ in 0..=rng.below(4) {
+      tab.press("{[1, 3, 4, 8][rng.below(4)]}")
+      wait([100ms, 300ms, 900ms][rng.below(3)])
+    }
+
+    // His reply is heard out, or else cut short by a key, a replay or a new duet.
+    wait(1900ms)
+    match rng.below(8) {
+      0 | 1 => tab.press("h")
+      2 => tab.click(css(".history li:last-child button"))
+      3 => for button in ["Start over", "New duet"] { tab.click(button) }
+      else => {}
+    }
+
+    wait(30s)
+    if rng.below(2) == 0 and has_reloads { tab.reload() }
+  }
+
+  shown = tab.texts(css(".remark, .note, .unheard span, .comment > *, .history li"))
+  (plucked, blown) = (harp_pitches().size, clarinet_pitches().size)
+  tab.press_in("Encore", "enter")
+  wait(5m)
+  (shown, harp_pitches()[plucked..] + clarinet_pitches()[blown..])
+}
+
+test "reloads change nothing about a duet, and nor does a duet in another tab" {
+  set_time_limit(120s)
+  seed = each(0..6)
+  expect play_duet(seed, true) == play_duet(seed, false)
 }
