@@ -14,7 +14,7 @@ It's a web page, written in Stet, that synthesizes its own sound. Stet's pages a
 - Click or touch the eight keys, or use the row from **A** to **K**, or **1** to **8**. Both ends are home.
 - On the score, gold notes have your motif's shape and red ones are his own ending. Brackets say what he borrowed and how far he moved it. Their labels keep clear of the notes and of other brackets, so over a narrow bracket, "borrowed" stands on a stem above your highest note. Hollow notes haven't been played.
 - **Show me how** plays a phrase for you. **Encore** replays the whole duet, and each exchange can be replayed from the list below it.
-- **Mood** changes the scale, and **His patience** sets how long a pause ends your phrase. These two are remembered. The duet lasts until you reload.
+- **Mood** changes the scale, and **His patience** sets how long a pause ends your phrase. These two are remembered. The duet outlasts a reload, and ends when you close its tab. A phrase joins it once he bows to answer.
 
 ## Where the brief was silent
 

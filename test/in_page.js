@@ -6,6 +6,9 @@
   let lastTimer = 0;
   let tape = null;
 
+  // Each load begins a new duet.
+  sessionStorage.clear();
+
   performance.now = () => now;
   window.clearTimeout = (id) => timers.delete(id);
   window.setTimeout = (run, delay = 0) => {

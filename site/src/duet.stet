@@ -1,7 +1,8 @@
 // Whose turn it is, and what has been played so far. Times are in milliseconds.
+import json { Json }
 import ./endings { Question, nth_question, question_after }
 import ./exchange { Exchange, answer }
-import ./phrase { Note, Press, Recording, is_as_played, last_degree }
+import ./phrase { Note, Phrase, Press, Recording, is_as_played, last_degree }
 import ./scale { Key }
 
 // The Maestro bows for this long before he replies.
@@ -18,6 +19,10 @@ pub data Touch { finger: Finger, key: Key }
 
 // If the Maestro gave way, `cut_at` is how many notes of his reply he had played.
 pub data Round { exchange: Exchange, cut_at: Int? = none }
+
+// A round as it's saved. The reply is left out, since he can compose it again.
+pub data SavedRound { call: Phrase, cut_at: Int? }
+SavedRound is Json
 
 // A replay is one round played again, and an encore is all of them.
 pub type Occasion = reply | replay | encore
@@ -80,6 +85,21 @@ pub proof fn each_question_is_fresh(duet: Duet, earlier: Size, later: Size) {
 }
 
 pub fn Duet.new() -> Duet { Duet {} }
+
+pub fn Duet.to_save(self) -> List<SavedRound> {
+  @rounds.map(round => SavedRound { call: round.exchange.call, cut_at: round.cut_at })
+}
+
+pub fn Duet.resume(saved: [SavedRound]) -> Duet {
+  claim result.turn is :waiting and result.rounds.size == saved.size
+  claim every i, round in result.rounds {
+    round.exchange.call == saved[i].call and round.cut_at == saved[i].cut_at
+  }
+
+  var duet = Duet()
+  for round in saved { duet.add_round(round.call, round.cut_at) }
+  duet
+}
 
 pub fn Duet.press(edit self, finger: Finger, key: Key, now: Int) {
   // Whatever the Maestro was doing, he yields.
@@ -235,12 +255,18 @@ pub fn Duet.advance(edit self, now: Int, pause: Int) -> Cue? {
 fn Duet.begin_reply(edit self, recording: Recording, now: Int) {
   require @held.is_empty()
 
+  call = recording.phrase(@released_at)
+  @add_round(call, none)
+  @turn = :performing(Performance { occasion: :reply, played: call.size, due: now + bow_time })
+}
+
+fn Duet.add_round(edit self, call: Phrase, cut_at: Int?) {
+  require @turn is not :performing(_)
+
   @current = @rounds.size
-  exchange = answer(recording.phrase(@released_at), @current, @next_question)
+  exchange = answer(call, @current, @next_question)
   if exchange.was_settled() { @next_question = question_after(@next_question) }
-  played = exchange.call.size
-  @rounds.push(Round { exchange })
-  @turn = :performing(Performance { occasion: :reply, played, due: now + bow_time })
+  @rounds.push(Round { exchange, cut_at })
 }
 
 fn Duet.play_next(edit self, performance: Performance, now: Int) -> Cue? {

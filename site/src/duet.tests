@@ -114,3 +114,21 @@ test "with two fingers in any order, he's silent while either is down" (steps: L
     expect duet.held.size == down.size
   }
 }
+
+test "a duet that's saved and resumed has the same replies, and goes on the same way" (
+  phrases: List<(List<Key>, u8)>,
+) {
+  var unbroken = Duet(), resumed = Duet()
+  for (keys, steps) in phrases {
+    play_and_stop(edit unbroken, keys, steps % 16)
+    play_and_stop(edit resumed, keys, steps % 16)
+    resumed = Duet.resume(json.decode<List<SavedRound>>(json.encode(resumed.to_save())))
+    expect resumed.rounds == unbroken.rounds and resumed.notes_heard() == unbroken.notes_heard()
+  }
+}
+
+fn play_and_stop(edit duet: Duet, keys: [Key], steps: Int) {
+  for i, key in keys { tap(edit duet, key, 30 * i * i) }
+  _ = listen(edit duet, steps: steps)
+  duet.stop()
+}

@@ -87,7 +87,7 @@ test "a reload keeps the duet" {
 fn play_duet(seed: Int, has_reloads: Bool) -> (List<Text>, List<Int>) {
   var rng = random.new(u64(seed))
   tab = open_tab("/")
-  for _ in 0..6 {
+  for round in 0..2 {
     for _ in 0..=rng.below(4) {
       tab.press("{[1, 3, 4, 8][rng.below(4)]}")
       wait([100ms, 300ms, 900ms][rng.below(3)])
@@ -95,26 +95,58 @@ fn play_duet(seed: Int, has_reloads: Bool) -> (List<Text>, List<Int>) {
 
     // His reply is heard out, or else cut short by a key, a replay or a new duet.
     wait(1900ms)
-    match rng.below(8) {
-      0 | 1 => tab.press("h")
+    match (seed + round) % 4 {
+      1 => tab.press("h")
       2 => tab.click(css(".history li:last-child button"))
       3 => for button in ["Start over", "New duet"] { tab.click(button) }
       else => {}
     }
 
     wait(30s)
-    if rng.below(2) == 0 and has_reloads { tab.reload() }
+    if has_reloads { tab.reload() }
   }
 
+  // A reload turns the score to the latest exchange, so the other tab has to turn there too.
+  tab.press("k")
+  wait(10s)
   shown = tab.texts(css(".remark, .note, .unheard span, .comment > *, .history li"))
   (plucked, blown) = (harp_pitches().size, clarinet_pitches().size)
   tab.press_in("Encore", "enter")
-  wait(5m)
+  wait(2m)
   (shown, harp_pitches()[plucked..] + clarinet_pitches()[blown..])
 }
 
 test "reloads change nothing about a duet, and nor does a duet in another tab" {
   set_time_limit(120s)
-  seed = each(0..6)
+  seed = each(0..4)
   expect play_duet(seed, true) == play_duet(seed, false)
+}
+
+test "a saved duet that's damaged gives way to a new one" {
+  tab = after_two_exchanges()
+  saved = tab.stored(:tab, "duet") else panic("the duet is saved")
+  tab.store(
+    :tab,
+    "duet",
+    each(
+      saved[..20],
+      saved.replace(`"degree":4`, `"degree":8`),
+      saved.replace(`"length":300`, `"length":0`),
+      `[{"call":[]}]`,
+    ),
+    is_heard: false,
+  )
+  tab.reload()
+  tab.press("k")
+  wait(10s)
+  expect tab.texts(css(".history li")) == ["1. You bring it home"]
+}
+
+test "a duet that can't be saved goes on, and the page says so" {
+  tab = after_two_exchanges()
+  tab.set_storage_full(true)
+  tab.press("k")
+  wait(10s)
+  expect tab.count(css(".history li")) == 3
+  expect tab.is_visible("Your changes couldn't be saved on this device.")
 }

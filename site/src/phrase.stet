@@ -1,4 +1,5 @@
 // Notes, and the recording that turns key presses into a phrase. Times are in milliseconds.
+import json { Json }
 import ./scale { Key }
 
 // Keys that are struck together become a quick ripple, and a very long note is cut short.
@@ -15,6 +16,7 @@ pub type Length = Int where shortest_note <= it <= longest_note
 
 // A note's length runs until the next note starts, so the lengths of a phrase are its rhythm.
 pub data Note { degree: Int, length: Length }
+Note is Json
 
 pub type Phrase = List<Note> where it.size >= 1 and it.all(note => 0 <= note.degree <= 7)
 

@@ -1,15 +1,20 @@
 // The page's state, and the clock that moves the duet along.
-import ./duet { Duet, Finger, Occasion }
+import storage
+import ./duet { Duet, Finger, Occasion, SavedRound }
 import ./ideas { ideas }
 import ./preferences
 import ./scale { Key, Mood }
 import ./sound { Sound }
 
-pub var duet = Duet()
+// Each tab has a duet of its own, so that none can overwrite another's.
+live saved = storage.slot("duet", List<SavedRound>(), area: :tab)
+
+pub var duet = Duet.resume(@saved.value)
 var ideas_shown = 0
 
 pub live is_players_turn = @duet.turn is :listening(_)
 
+live to_save = @duet.to_save()
 live next_due = @duet.next_due(preferences.patience.pause)
 
 fn now() -> Int { Clock.monotonic_micros() / 1000 }
@@ -113,6 +118,12 @@ task keep_time {
     await sleep(time_until(due))
     tick()
   }
+}
+
+task keep_duet {
+  restart on @to_save
+
+  if @to_save != @saved.value { @saved.set(@to_save) }
 }
 
 // A key that's let go in another window is never reported, and he would wait for it forever.
