@@ -12,7 +12,7 @@ It's a web page, written in Stet, that synthesizes its own sound. Stet's pages a
 ## Playing
 
 - Click or touch the eight keys, or use the row from **A** to **K**, or **1** to **8**. Both ends are home.
-- On the score, gold notes have your motif's shape and red ones are his own ending. Brackets say what he borrowed and how far he moved it. Their labels keep clear of the notes and of other brackets, so over a narrow bracket, "borrowed" stands on a stem above your highest note. Hollow notes haven't been played.
+- On the score, gold notes have your motif's shape and red ones are his own ending. Brackets say what he borrowed and how far he moved it. Their labels keep clear of the notes and of other brackets, so over a narrow bracket, "borrowed" stands on a stem above your highest note. Hollow notes are still to come, or were when he gave way.
 - **Show me how** plays a phrase for you. **Encore** replays the whole duet, and each exchange can be replayed from the list below it.
 - **Mood** changes the scale, and **His patience** sets how long a pause ends your phrase. These two are remembered. The duet outlasts a reload, and ends when you close its tab. A phrase joins it once he bows to answer.
 
@@ -40,9 +40,11 @@ These hold for every phrase and any order of presses.
 - **A question is fresh.** In any duet it ends on another note of the scale than each of the three questions before it, counting any that you cut short. (duet.stet)
 - Every phrase has a reply, of at most 13 notes, and none is more than an octave below the keys. (exchange.stet)
 - **He yields.** Pressing a key makes it your turn, and it stays yours while any key is down and for a full pause afterward, unless the duet is stopped. He starts no note during your turn (duet.stet), and every press first tells his clarinet to hush (app.stet).
-- A finger that lifts lets go of its key. When he's next asked after the pause, he begins a reply. Its notes come in order from the first, and none comes before the one before it has had its length. (duet.stet)
+- A finger that lifts lets go of its key. When he's next asked after the pause, he begins a reply, whose first note is due within a second. Its notes come in order, and none comes before the one before it has had its length. Then he falls silent, and only an encore goes on to the next exchange. (duet.stet)
 - **A reply's notes, and only those, go to the clarinet,** each once as it comes, with its own degree and length. In a replay, yours go to the harp. (duet.stet, session.stet, app.stet)
-- **Each answer adds one exchange, which deepens the bow,** for the first 10,000. Nothing else changes a duet's count. (duet.stet, manners.stet)
+- **Each answer adds one exchange, which deepens the bow,** by at least a degree for the first 18, and by a sliver up to 10,000. Nothing else changes a duet's count. (duet.stet, manners.stet)
+- A duet that's resumed has every phrase that was saved, and where he gave way (duet.stet). Starting over waits for your yes (app.stet).
+- As your phrase begins, he begs your pardon just if he had notes of a reply still to play. (manners.stet)
 - The notes to be bracketed are each playing of the motif, each echo and the ending. That covers the whole reply, and no note twice. (engraving.stet)
 
 The proofs begin where the duet is told of a press, a release or the time. They stop at the calls to the synthesizer, and at the numbers that are drawn. Those in session.stet and app.stet rely on Stet's experimental model of a page.
@@ -51,7 +53,8 @@ The proofs begin where the duet is told of a press, a release or the time. They 
 
 - That presses, releases and the clock reach those rules, and that only starting over stops the duet during your own phrase.
 - That a page too busy to hear each key at once still gets your rhythm, however you press the keys.
-- The exact length of your last note, how far each echo drops, an ending's tune and pace, each mood's pitches, and that an encore goes on to the next exchange.
+- The exact length of your last note, how far each echo drops, an ending's tune and pace, and each mood's pitches.
+- That the duet is saved, and has the same replies after a reload.
 - What's drawn and said, including where the brackets go, their words, and how the figures bend.
 - That no key moves or changes its size during a duet.
 - **The sound.** Scripts record the real synthesizer in Chromium. Within a tenth of a second of your press, his note is under a tenth of its level, and the hall's echo of it is gone within a second. Both instruments are in tune. Eight keys at once don't clip in any mood, even over his reply or struck again and again. Nobody has yet judged it by ear.

@@ -17,6 +17,9 @@ claim before Duet.press() { Synthesizer.hush_clarinet called }
 claim never uses Sound.play_clarinet except [session.tick]
 claim never uses Duet.advance except [session.tick]
 
+// He starts over only if the player has agreed to forget this duet.
+claim before session.start_over() { dialog.confirm returned true }
+
 view Page() {
   // While nothing has the focus, this hears only a copy of a key's event, which has lost its time.
   <main

@@ -145,6 +145,18 @@ pub fn Duet.release(edit self, finger: Finger, now: Int) {
 pub fn Duet.stop(edit self) {
   claim @turn is :waiting
 
+  // Only a reply that had notes to come is marked as cut, and just where it stopped.
+  claim every i, round in old @rounds {
+    if i == old @current
+        and old @turn is :performing(reply)
+        and reply.occasion == :reply
+        and reply.played < round.exchange.call.size + round.exchange.reply.size {
+      @rounds[i].cut_at == reply.played - round.exchange.call.size
+    } else {
+      @rounds[i].cut_at == round.cut_at
+    }
+  }
+
   if @place_in_reply() is some(heard) { @rounds[@current].cut_at = heard }
   @held.clear()
   @turn = :waiting
@@ -199,6 +211,7 @@ pub fn Duet.advance(edit self, now: Int, pause: Int) -> Cue? {
     @turn is :performing(reply)
       and @current == old @rounds.size
       and reply.occasion == :reply
+      and reply.due <= now + 1000
       and reply.played == @rounds[@current].exchange.call.size
       and last_degree(@rounds[@current].exchange.call) == recording.latest
       and is_as_played(@rounds[@current].exchange.call, recording.presses)
@@ -220,6 +233,17 @@ pub fn Duet.advance(edit self, now: Int, pause: Int) -> Cue? {
         and @current == old @current
     } else {
       result is none
+    }
+  }
+
+  // After a round's last note he falls silent, unless an encore has another round to go.
+  claim if old @turn is :performing(performance) and now >= performance.due and result is none {
+    if performance.occasion == :encore and old @current + 1 < @rounds.size {
+      @current == old @current + 1
+        and @turn is :performing(next)
+        and next == Performance { occasion: :encore, played: 0, due: now }
+    } else {
+      @turn is :waiting
     }
   }
 

@@ -36,6 +36,11 @@ pub fn bow_depth(duet: Duet) -> Int {
 pub proof fn each_bow_is_lower(before: Duet, after: Duet) {
   claim if before.rounds.size < after.rounds.size <= 10_000 { bow_depth(after) > bow_depth(before) }
   claim if before.rounds.size <= after.rounds.size { bow_depth(after) >= bow_depth(before) }
+
+  // Nobody could see a millionth of a degree, so the early bows each gain a whole one.
+  claim if before.rounds.size < after.rounds.size <= 18 {
+    bow_depth(after) >= bow_depth(before) + 1_000_000
+  }
 }
 
 pub fn pose_of(voice: Voice, duet: Duet) -> Pose {

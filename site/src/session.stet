@@ -103,6 +103,13 @@ fn tick() {
       and pitch == tuned
   }
 
+  claim before Sound.play_harp(pitch) {
+    last Duet.advance returned some(cue)
+      and last Mood.pitch(_, degree) returned tuned
+      and degree == cue.note.degree
+      and pitch == tuned
+  }
+
   cue = @duet.advance(now(), preferences.patience.pause) else return
   pitch = preferences.mood.pitch(cue.note.degree)
   match cue.voice {
