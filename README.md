@@ -9,6 +9,15 @@ It's a web page, written in Stet, that synthesizes its own sound. Stet's pages a
     stet test --scripts    # also listens to it, and needs the Liberation and DejaVu fonts
     stet prove
 
+## Questions for the owner
+
+- **Should the duet outlast its tab?** Closing the tab forgets it. If it were kept, all tabs would share one duet, and a returning player would find the wig already off.
+- **Should a key during his bow continue your phrase?** It begins a new one. So if you hesitate just past the pause, the first half counts as an exchange though no note of its reply is heard, and he can't find a repeat across the two halves.
+- **Should a replay use the mood that it was played in?** It uses the mood that's chosen now, so it can change your tune's pitches.
+- **Are the later bows low enough?** The 19th gains less than a degree, and the 50th a fifth of one. To spread them further, the first few would have to be shallower.
+- **On a phone on its side, should the figures or the score give way?** The keys cover the lower half of the score, until you scroll the figures out of sight.
+- **Should the letters follow the keyboard's layout?** They're QWERTY's, and keys go by their place. So on AZERTY the one marked A is played by Q.
+
 ## Playing
 
 - Click or touch the eight keys, or use the row from **A** to **K**, or **1** to **8**. Both ends are home.
