@@ -150,3 +150,15 @@ test "a duet that can't be saved goes on, and the page says so" {
   expect tab.count(css(".history li")) == 3
   expect tab.is_visible("Your changes couldn't be saved on this device.")
 }
+
+test "a reload in his bow keeps the phrase, and an encore wakes the sound before it begins" {
+  tab = open_tab("/")
+  tab.press("h")
+  wait(1300ms)
+  tab.reload()
+  wakes = Sound.wake.calls.size
+  tab.click("Encore")
+  expect Sound.wake.calls.size == wakes + 1
+  wait(5s)
+  expect harp_pitches() == [74, 74] and clarinet_pitches() == [72, 70, 69, 67, 65]
+}
