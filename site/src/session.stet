@@ -51,6 +51,8 @@ pub fn release_all() {
 pub fn play_again(round: Size, occasion: Occasion) {
   proved require occasion != :reply
 
+  // After a reload this may be the first sound, which is slow to start.
+  Sound.wake()
   Sound.hush_clarinet()
   @duet.play_again(round, occasion, now())
 }
