@@ -46,9 +46,9 @@ pub type Duet {
   // While any key is down, the turn is the player's.
   claim @held.is_empty() or @turn is :listening(_)
   claim if @turn is :performing(_) { @current < @rounds.size }
-  // A reply doesn't play the call again.
+  // A reply doesn't play the call again, and isn't under way until he has played a note of it.
   claim if @turn is :performing(performance) and performance.occasion == :reply {
-    performance.played >= @rounds[@current].exchange.call.size
+    performance.played > @rounds[@current].exchange.call.size
   }
   // He goes through his questions in turn, whatever comes between them.
   claim @next_question == nth_question(questions_in(@rounds))
@@ -220,6 +220,11 @@ pub fn Duet.advance(edit self, now: Int, pause: Int) -> Cue? {
   // Each answer counts as one exchange, even if it's cut short later. A replay doesn't count.
   claim @rounds.size
     == old @rounds.size + if old @turn is :listening(_) and has_paused { 1 } else { 0 }
+
+  // No exchange is counted in silence. It comes with the first note of its reply.
+  claim if @rounds.size > old @rounds.size {
+    result == Cue { voice: :maestro, note: @rounds[old @rounds.size].exchange.reply[0] }
+  }
 
   // What's performed is the round's own notes, in order, and none of them early.
   claim if old @turn is :performing(performance) {

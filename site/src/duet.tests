@@ -115,6 +115,32 @@ test "with two fingers in any order, he's silent while either is down" (steps: L
   }
 }
 
+// This goes by the taps and his notes alone. A tap is let go after 50, and his bow takes 700.
+test "however taps are spaced, all that come before his first note are one phrase" (
+  taps: List<(Key, u8)>,
+) {
+  var duet = Duet(), now = 0, unanswered = List<Int>(), phrases = List<List<Int>>()
+  for (key, rest) in taps {
+    tap(edit duet, key, now)
+    unanswered.push(key)
+    silence = 10 * Int(rest)
+    now += 50 + silence
+
+    var has_played = false
+    while duet.next_due(pause) is some(due) and due <= now {
+      if duet.advance(due, pause) is not none { has_played = true }
+    }
+
+    expect has_played == (silence >= pause + 700)
+    if has_played {
+      phrases.push(unanswered[max(unanswered.size - 24, 0)..])
+      unanswered.clear()
+    }
+
+    expect duet.to_save().map(round => degrees_of(round.call)) == phrases
+  }
+}
+
 test "a duet that's saved and resumed has the same replies, and goes on the same way" (
   phrases: List<(List<Key>, u8)>,
 ) {
