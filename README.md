@@ -12,7 +12,6 @@ It's a web page, written in Stet, that synthesizes its own sound. Stet's pages a
 ## Questions for the owner
 
 - **Should the duet outlast its tab?** Closing the tab forgets it. If it were kept, all tabs would share one duet, and a returning player would find the wig already off.
-- **Should a key during his bow continue your phrase?** It begins a new one. So if you hesitate just past the pause, the first half counts as an exchange though no note of its reply is heard, and he can't find a repeat across the two halves.
 - **Should a replay use the mood that it was played in?** It uses the mood that's chosen now, so it can change your tune's pitches.
 - **Are the later bows low enough?** The 19th gains less than a degree, and the 50th a fifth of one. To spread them further, the first few would have to be shallower.
 - **On a phone on its side, should the figures or the score give way?** The keys cover the lower half of the score, until you scroll the figures out of sight.
@@ -21,9 +20,11 @@ It's a web page, written in Stet, that synthesizes its own sound. Stet's pages a
 ## Playing
 
 - Click or touch the eight keys, or use the row from **A** to **K**, or **1** to **8**. Both ends are home.
+- He bows after your pause, but **the phrase is yours until his first note,** 0.7 s later. A key during his bow continues it, and the buttons, the comment and a reload treat it as still being played. So if you choose more patience then, he holds his bow for longer.
+- An exchange counts from his first note. His bow already has that exchange's depth, and the score shows the reply that he has in mind, but a bow that comes to nothing leaves no trace.
 - On the score, gold notes have your motif's shape and red ones are his own ending. Brackets say what he borrowed and how far he moved it. Their labels keep clear of the notes and of other brackets, so over a narrow bracket, "borrowed" stands on a stem above your highest note. Hollow notes are still to come, or were when he gave way.
-- **Show me how** plays a phrase for you. **Encore** replays the whole duet, and each exchange can be replayed from the list below it.
-- **Mood** changes the scale, and **His patience** sets how long a pause ends your phrase. These two are remembered. The duet outlasts a reload, and ends when you close its tab. A phrase joins it once he bows to answer.
+- **Show me how** plays a phrase for you, and a key before his first note drops it and begins your own. **Encore** replays the whole duet, and each exchange can be replayed from the list below it.
+- **Mood** changes the scale, and **His patience** sets how long he waits before he bows. These two are remembered. The duet outlasts a reload, and ends when you close its tab.
 
 ## Where the brief was silent
 
@@ -41,19 +42,19 @@ It's a web page, written in Stet, that synthesizes its own sound. Stet's pages a
 
 These hold for every phrase and any order of presses.
 
-- **He answers what you played:** the keys that you pressed in your turn, in order, up to the last 24. Each lasts until the next press, within 80 ms to 2 s, and the last is at least as long as any other. (phrase.stet, duet.stet)
+- **He answers what you played:** all the keys that you pressed before his first note, in order, up to the last 24. Each lasts until the next press, within 80 ms to 2 s, and the last is at least as long as any other. (phrase.stet, duet.stet)
 - **Every reply opens with a run of those notes,** in the same rhythm, moved down by a whole number of degrees. It comes two or three times with no gap, lower each time, and an ending of two or three notes follows at once. The run has at least two notes if your phrase has. (exchange.stet)
 - **That run is the main motif,** by the rules above, including ties, pairs and phrases with no repeat. Each repeat that he reports has the same steps as the first playing and a like rhythm, and he skips no later one unless it overlaps the one before. (motif.stet, exchange.stet)
 - If the notes that he answers have two to five notes played twice in a row, on the same keys and in a like rhythm, he finds a repeated motif. It may be another shape than that one. (exchange.stet)
 - **A phrase that ends away from home gets a reply that ends on it,** and one that ends at home gets a question, which rises to some other note. (exchange.stet)
 - **A question is fresh.** In any duet it ends on another note of the scale than each of the three questions before it, counting any that you cut short. (duet.stet)
 - Every phrase has a reply, of at most 13 notes, and none is more than an octave below the keys. (exchange.stet)
-- **He yields.** Pressing a key makes it your turn, and it stays yours while any key is down and for a full pause afterward, unless the duet is stopped. He starts no note during your turn (duet.stet), and every press first tells his clarinet to hush (app.stet).
-- A finger that lifts lets go of its key. When he's next asked after the pause, he begins a reply, whose first note is due within a second. Its notes come in order, and none comes before the one before it has had its length. Then he falls silent, and only an encore goes on to the next exchange. (duet.stet)
+- **He yields.** Pressing a key makes it your turn, and it stays yours while any key is down and for a full pause and his bow afterward, unless the duet is stopped. He starts no note during your turn (duet.stet), and every press first tells his clarinet to hush (app.stet).
+- A finger that lifts lets go of its key. When he's next asked after the pause, he bows, and when he's asked 0.7 s later, he begins a reply. Its notes come in order, and none comes before the one before it has had its length. Then he falls silent, and only an encore goes on to the next exchange. (duet.stet)
 - **A reply's notes, and only those, go to the clarinet,** each once as it comes, with its own degree and length. In a replay, yours go to the harp. (duet.stet, session.stet, app.stet)
-- **Each answer adds one exchange, which deepens the bow,** by at least a degree for the first 18, and by a sliver up to 10,000. Nothing else changes a duet's count. (duet.stet, manners.stet)
+- **Each answer adds one exchange, along with its first note, and deepens the bow** by at least a degree for the first 18, and by a sliver up to 10,000. Nothing else changes a duet's count, and a bow that comes to nothing deepens no later one. (duet.stet, manners.stet)
 - A duet that's resumed has every phrase that was saved, and where he gave way (duet.stet). Starting over waits for your yes (app.stet).
-- As your phrase begins, he begs your pardon just if he had notes of a reply still to play. (manners.stet)
+- As your phrase begins, or goes on after his bow, he begs your pardon just if he had begun a reply and had notes of it still to play. (manners.stet)
 - The notes to be bracketed are each playing of the motif, each echo and the ending. That covers the whole reply, and no note twice. (engraving.stet)
 
 The proofs begin where the duet is told of a press, a release or the time. They stop at the calls to the synthesizer, and at the numbers that are drawn. Those in session.stet and app.stet rely on Stet's experimental model of a page.

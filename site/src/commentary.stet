@@ -7,7 +7,10 @@ import ./scale { Key, is_home, syllable }
 pub data Comment { headline: Text, detail: Text }
 
 pub fn comment_on(duet: Duet) -> Comment {
-  if duet.turn is :listening(recording) { return while_playing(recording.latest) }
+  if duet.turn is :listening(recording) | :bowing(recording, _) {
+    return while_playing(recording.latest)
+  }
+
   round = duet.rounds.get(duet.current) else return Comment {
     headline: "Play a few notes, then pause.",
     detail: "The Maestro borrows a shape from your tune and answers with it lower down, as in this example.",

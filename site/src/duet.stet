@@ -30,7 +30,12 @@ pub type Occasion = reply | replay | encore
 // `played` counts the notes of the current round that have begun, from the first of its call.
 pub data Performance { occasion: Occasion, played: Size, due: Int }
 
-pub type Turn = waiting | listening(Recording) | performing(Performance)
+// While he bows, the phrase is still the player's, and a key continues it.
+pub type Turn =
+  | waiting
+  | listening(Recording)
+  | bowing(recording: Recording, since: Int)
+  | performing(Performance)
 
 pub type Duet {
   pub readonly turn: Turn = :waiting,
@@ -39,7 +44,7 @@ pub type Duet {
   pub readonly current: Size = 0,
   pub readonly held: List<Touch> = [],
   pub readonly released_at: Int = 0,
-  // Whether the player's latest phrase began by cutting a reply short.
+  // Whether the key that last set him listening cut a reply short.
   pub readonly was_interrupted: Bool = false,
   next_question: Question = :up_to_sol,
 }
@@ -60,7 +65,7 @@ pub type Duet {
   }
   // Only a press adds to the player's phrase, and only `advance` or `stop` ends it.
   claim every pub method except [press, advance, stop] {
-    if old @turn is :listening(_) { identical(@turn, old @turn) }
+    if old @turn is :listening(_) | :bowing(_, _) { identical(@turn, old @turn) }
   }
   // An exchange is never lost or rewritten, and only `advance` adds one.
   claim every pub method {
@@ -86,6 +91,8 @@ pub proof fn each_question_is_fresh(duet: Duet, earlier: Size, later: Size) {
 
 pub fn Duet.new() -> Duet { Duet {} }
 
+pub fn Duet.is_players_turn(self) -> Bool { @turn is :listening(_) | :bowing(_, _) }
+
 pub fn Duet.to_save(self) -> List<SavedRound> {
   @rounds.map(round => SavedRound { call: round.exchange.call, cut_at: round.cut_at })
 }
@@ -110,8 +117,14 @@ pub fn Duet.press(edit self, finger: Finger, key: Key, now: Int) {
 
   // The press joins the phrase that's being played, or else begins a new one.
   claim @turn is :listening(recording) and match old @turn {
-    :listening(before) => recording.presses == before.presses + [Press { key, at: now }]
+    :listening(before) | :bowing(before, _) =>
+      recording.presses == before.presses + [Press { key, at: now }]
     else => recording.presses == [Press { key, at: now }]
+  }
+
+  if @turn is :bowing(recording, _) {
+    @turn = :listening(recording)
+    @was_interrupted = false
   }
 
   if edit @turn is :listening(recording) {
@@ -173,20 +186,20 @@ fn Duet.place_in_reply(self) -> Int? {
 // Plays again from the start of a round, unless the player is in the middle of a phrase.
 pub fn Duet.play_again(edit self, round: Size, occasion: Occasion, now: Int) {
   proved require occasion != :reply
-  claim if old @turn is :listening(_) { identical(self, old self) }
-  claim if old @turn is not :listening(_) and round < @rounds.size {
+  claim if old @turn is :listening(_) | :bowing(_, _) { identical(self, old self) }
+  claim if old @turn is :waiting | :performing(_) and round < @rounds.size {
     @current == round
       and @turn is :performing(again)
       and again == Performance { occasion, played: 0, due: now }
   }
 
-  if @turn is :listening(_) or round >= @rounds.size { return }
+  if @is_players_turn() or round >= @rounds.size { return }
   @stop()
   @current = round
   @turn = :performing(Performance { occasion, played: 0, due: now })
 }
 
-// When `advance` next has something to do. A phrase is over after a silence of `pause`.
+// When `advance` next has something to do. He bows after a silence of `pause`.
 pub fn Duet.next_due(self, pause: Int) -> Int? {
   // The page's timer is only off when he has nothing to answer, or a key is down.
   claim (result is none) == (@turn is :waiting or not @held.is_empty())
@@ -194,6 +207,8 @@ pub fn Duet.next_due(self, pause: Int) -> Int? {
   match @turn {
     :waiting => none
     :listening(_) => if @held.is_empty() { @released_at + pause } else { none }
+    // The player may have chosen a longer pause since he began to bow.
+    :bowing(_, since) => max(since, @released_at + pause) + bow_time
     :performing(performance) => performance.due
   }
 }
@@ -201,25 +216,31 @@ pub fn Duet.next_due(self, pause: Int) -> Int? {
 // Does the next thing that's due. Every note that the Maestro plays is a result of this.
 pub fn Duet.advance(edit self, now: Int, pause: Int) -> Cue? {
   spec has_paused = (old @held).is_empty() and now >= old @released_at + pause
+  spec has_bowed =
+    old @turn is :bowing(_, since) and now >= since + 700 and now >= old @released_at + pause + 700
 
-  // He never plays over the player, and never takes the turn before a full pause.
-  claim if old @turn is not :performing(_) { result is none }
+  // He never plays over the player, and never takes the turn before a full pause and a bow.
+  claim if old @turn is not :performing(_) and not (has_paused and has_bowed) { result is none }
   claim if old @turn is :listening(_) and not has_paused { identical(self, old self) }
+  claim if old @turn is :bowing(_, _) and not has_bowed { identical(self, old self) }
 
-  // After a full pause he always answers, and what he answers is what was played.
+  // After a full pause he always bows, which changes nothing else.
   claim if old @turn is :listening(recording) and has_paused {
+    identical(self, Duet { ..old self, turn: :bowing(recording, now) })
+  }
+
+  // After his bow he always answers, and what he answers is what was played.
+  claim if old @turn is :bowing(recording, _) and has_bowed {
     @turn is :performing(reply)
       and @current == old @rounds.size
       and reply.occasion == :reply
-      and reply.due <= now + 1000
-      and reply.played == @rounds[@current].exchange.call.size
+      and reply.played == @rounds[@current].exchange.call.size + 1
       and last_degree(@rounds[@current].exchange.call) == recording.latest
       and is_as_played(@rounds[@current].exchange.call, recording.presses)
   }
 
   // Each answer counts as one exchange, even if it's cut short later. A replay doesn't count.
-  claim @rounds.size
-    == old @rounds.size + if old @turn is :listening(_) and has_paused { 1 } else { 0 }
+  claim @rounds.size == old @rounds.size + if has_bowed { 1 } else { 0 }
 
   // No exchange is counted in silence. It comes with the first note of its reply.
   claim if @rounds.size > old @rounds.size {
@@ -274,33 +295,40 @@ pub fn Duet.advance(edit self, now: Int, pause: Int) -> Cue? {
   match @turn {
     :waiting => none
     :listening(recording) => {
-      @begin_reply(copy recording, now)
+      @turn = :bowing(recording, now)
       none
     }
+    :bowing(recording, _) => @begin_reply(copy recording, now)
     :performing(performance) => @play_next(copy performance, now)
   }
 }
 
-fn Duet.begin_reply(edit self, recording: Recording, now: Int) {
+fn Duet.begin_reply(edit self, recording: Recording, now: Int) -> Cue? {
   require @held.is_empty()
 
   call = recording.phrase(@released_at)
   @add_round(call, none)
-  @turn = :performing(Performance { occasion: :reply, played: call.size, due: now + bow_time })
+  @play_next(Performance { occasion: :reply, played: call.size, due: now }, now)
 }
+
+// The exchange that this call would make, if he answered it next.
+pub fn Duet.answer_to(self, call: Phrase) -> Exchange { answer(call, @rounds.size, @next_question) }
 
 fn Duet.add_round(edit self, call: Phrase, cut_at: Int?) {
   require @turn is not :performing(_)
 
   @current = @rounds.size
-  exchange = answer(call, @current, @next_question)
+  exchange = @answer_to(call)
   if exchange.was_settled() { @next_question = question_after(@next_question) }
   @rounds.push(Round { exchange, cut_at })
 }
 
 fn Duet.play_next(edit self, performance: Performance, now: Int) -> Cue? {
   require @held.is_empty()
-  proved require @turn is :performing(current) and current == performance
+  proved require @current < @rounds.size
+  proved require if performance.occasion == :reply {
+    performance.played >= @rounds[@current].exchange.call.size
+  }
 
   played = performance.played
   cue = @rounds[@current].cue(played) else {
@@ -319,11 +347,10 @@ fn Round.cue(self, position: Int) -> Cue? {
   Cue { voice: if position < @exchange.call.size { :player } else { :maestro }, note }
 }
 
-// The note that's being performed. It's none during the bow before a reply.
+// The note that's being performed.
 pub fn Duet.sounding(self) -> Cue? {
   :performing(performance) = @turn else return none
-  cue = try @rounds[@current].cue(performance.played - 1)
-  if performance.occasion == :reply and cue.voice == :player { none } else { cue }
+  @rounds[@current].cue(performance.played - 1)
 }
 
 // How many notes of the current round have been heard, counting its call.

@@ -63,17 +63,18 @@ test "nothing can be replayed over the player's phrase" {
   expect tab.is_disabled("Encore") and tab.is_disabled("1. He gives way")
 }
 
-test "starting over asks first, and silences a reply that's under way" {
+test "starting over asks first, and silences a reply that's coming or under way" {
+  (time, notes) = each((1500ms, 0), (2s, 1))
   tab = after_two_exchanges()
   tab.click("Start over")
   tab.click("Cancel")
   expect tab.count(css(".history li")) == 2
   tab.press("d")
-  wait(1500ms)
+  wait(time)
   tab.click("Start over")
   tab.click("New duet")
   wait(10s)
-  expect clarinet_pitches().size == 7 and tab.count(css(".history li")) == 0
+  expect clarinet_pitches().size == 7 + notes and tab.count(css(".history li")) == 0
   expect tab.is_visible("After you.") and tab.is_disabled("Encore")
 }
 
@@ -151,14 +152,24 @@ test "a duet that can't be saved goes on, and the page says so" {
   expect tab.is_visible("Your changes couldn't be saved on this device.")
 }
 
-test "a reload in his bow keeps the phrase, and an encore wakes the sound before it begins" {
+test "a reload in his reply keeps the phrase, and an encore wakes the sound before it begins" {
   tab = open_tab("/")
   tab.press("h")
-  wait(1300ms)
+  wait(2s)
   tab.reload()
   wakes = Sound.wake.calls.size
   tab.click("Encore")
   expect Sound.wake.calls.size == wakes + 1
   wait(5s)
-  expect harp_pitches() == [74, 74] and clarinet_pitches() == [72, 70, 69, 67, 65]
+  expect harp_pitches() == [74, 74] and clarinet_pitches() == [72, 72, 70, 69, 67, 65]
+}
+
+test "an older duet, in which he gave way before his first note, still opens" {
+  tab = open_tab("/")
+  tab.store(:tab, "duet", `[{"call":[{"degree":5,"length":400}],"cut_at":0}]`, is_heard: false)
+  tab.reload()
+  expect tab.count(css(".unheard")) == 5
+  tab.click("1. He gives way")
+  wait(5s)
+  expect harp_pitches() == [74] and clarinet_pitches() == [72, 70, 69, 67, 65]
 }

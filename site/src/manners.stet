@@ -1,6 +1,6 @@
 // How the two figures stand, and what the Maestro says.
 import ./duet { Duet, Finger, Voice }
-import ./scale { Key }
+import ./scale { Key, is_home }
 
 pub type Pose = bowing | listening | playing
 
@@ -29,17 +29,34 @@ const invitations: List<Text> = [
 pub fn bow_depth(duet: Duet) -> Int {
   claim 0 < result <= 130_000_000
 
-  130_000_000 - 500_000_000 / (duet.rounds.size + 4)
+  // He bows for the exchange that he's about to begin, or his first bow would be too slight to see.
+  exchanges = duet.rounds.size + if duet.turn is :bowing(_, _) { 1 } else { 0 }
+  130_000_000 - 500_000_000 / (exchanges + 4)
 }
 
 // duet.stet claims that each answer adds one round, and that nothing else changes their number.
 pub proof fn each_bow_is_lower(before: Duet, after: Duet) {
+  require before.turn is not :bowing(_, _)
+
   claim if before.rounds.size < after.rounds.size <= 10_000 { bow_depth(after) > bow_depth(before) }
   claim if before.rounds.size <= after.rounds.size { bow_depth(after) >= bow_depth(before) }
 
   // Nobody could see a millionth of a degree, so the early bows each gain a whole one.
   claim if before.rounds.size < after.rounds.size <= 18 {
     bow_depth(after) >= bow_depth(before) + 1_000_000
+  }
+}
+
+// His bow before a reply is just as low as the one after it, however many have come to nothing.
+pub proof fn only_an_exchange_deepens_a_bow(before: Duet, after: Duet) {
+  require before.turn is :bowing(_, _)
+
+  claim if after.rounds.size == before.rounds.size and after.turn is :bowing(_, _) {
+    bow_depth(after) == bow_depth(before)
+  }
+
+  claim if after.rounds.size == before.rounds.size + 1 and after.turn is not :bowing(_, _) {
+    bow_depth(after) == bow_depth(before)
   }
 }
 
@@ -53,13 +70,17 @@ pub fn remark(duet: Duet) -> Text {
     :waiting => invitations[min(duet.rounds.size, invitations.size - 1)]
     :listening(_) if duet.was_interrupted => "Oh, pardon me! After you."
     :listening(_) => "I am all ears."
+    :bowing(recording, _) => announcement(is_home(recording.latest))
     :performing(performance) if performance.occasion != :reply => "Once more, with feeling."
-    :performing(_) if duet.rounds[duet.current].exchange.was_settled() => "Home! But may I ask…"
-    :performing(_) => "Allow me to see it home."
+    :performing(_) => announcement(duet.rounds[duet.current].exchange.was_settled())
   }
 }
 
-// He begs your pardon just when your phrase begins while he has notes of a reply still to play.
+fn announcement(is_settled: Bool) -> Text {
+  if is_settled { "Home! But may I ask…" } else { "Allow me to see it home." }
+}
+
+// He begs your pardon just when you come in on a reply that he has begun and hasn't finished.
 pub proof fn begs_pardon_if_interrupted(duet: Duet, finger: Finger, key: Key, now: Int) {
   require duet.turn is not :listening(_)
 
@@ -70,7 +91,7 @@ pub proof fn begs_pardon_if_interrupted(duet: Duet, finger: Finger, key: Key, no
     == is_interrupted
 }
 
-spec fn after_press(duet: Duet, finger: Finger, key: Key, now: Int) -> Duet {
+fn after_press(duet: Duet, finger: Finger, key: Key, now: Int) -> Duet {
   var after = duet
   after.press(finger, key, now)
   after

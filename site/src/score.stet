@@ -16,6 +16,9 @@ pub view Score() {
     if session.duet.turn is :listening(recording) {
       <Staff sheet={engrave_call(recording.phrase(session.duet.released_at))}/>
       <PauseMeter/>
+    } else if session.duet.turn is :bowing(recording, _) {
+      call = recording.phrase(session.duet.released_at)
+      <Staff sheet={engrave(session.duet.answer_to(call))} heard={call.size}/>
     } else if session.duet.rounds.get(session.duet.current) is some(round) {
       <Staff
         sheet={engrave(round.exchange)}

@@ -47,6 +47,17 @@ test "the reply fills in as it sounds, until a new phrase takes its place" {
   expect tab.texts(css(".note")) == ["ti"]
 }
 
+test "the reply that's drawn during his bow is the one that he plays" {
+  tab = open_tab("/")
+  for letters in ["dsa", "gd", "dsa"] {
+    play_letters(tab, letters)
+    wait(1s)
+    drawn = tab.texts(css(".note, .bracket"))
+    wait(10s)
+    expect tab.texts(css(".note, .bracket")) == drawn
+  }
+}
+
 test "on a phone, the brackets say the same in fewer letters" {
   tab = open_tab("/")
   tab.resize(390, 800)

@@ -12,7 +12,7 @@ live saved = storage.slot("duet", List<SavedRound>(), area: :tab)
 pub var duet = Duet.resume(@saved.value)
 var ideas_shown = 0
 
-pub live is_players_turn = @duet.turn is :listening(_)
+pub live is_players_turn = @duet.is_players_turn()
 
 live to_save = @duet.to_save()
 live next_due = @duet.next_due(preferences.patience.pause)
@@ -68,8 +68,8 @@ pub fn start_over() {
   @duet = Duet()
 }
 
-// Plays a phrase on the keys. It runs on through the pause, so that a key that's pressed then
-// begins a phrase of the player's own.
+// Plays a phrase on the keys. It runs on through the pause and his bow, so that a key that's
+// pressed then begins a phrase of the player's own.
 pub action show_idea() {
   skip if running
 

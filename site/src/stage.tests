@@ -81,6 +81,19 @@ test "a reply that's cut short deepens the bow, an encore doesn't, and a new due
   expect bow_angle(tab) == "5"
 }
 
+test "a bow that comes to nothing can be seen, but deepens no other and earns no rose" {
+  tab = open_tab("/")
+  for _ in 0..3 {
+    tab.press("d")
+    wait(1500ms)
+    expect scene(tab) == "bowing, bowing: Allow me to see it home."
+    expect bow_angle(tab) == "30" and tab.count(css(".rose")) == 0
+  }
+
+  wait(20s)
+  expect bow_angle(tab) == "30" and tab.count(css(".rose")) == 1
+}
+
 // The angle that the figures are drawn with, to the nearest degree.
 fn bow_angle(tab: BrowserTab) -> Text? {
   style = try tab.attribute(css(".stage > svg"), "style")
