@@ -99,3 +99,29 @@ test "the keys stay still when he mentions the cap on a narrow phone" {
   expect tab.is_visible("Your cap, dear colleague. No matter!")
   expect tab.bounding_box(css(".keyboard")) == keys
 }
+
+test "a context menu lets go of a key, whose release it may take" {
+  tab = open_tab("/")
+  tab.key_down("d")
+  wait(200ms)
+  tab.right_click(css(".stage"))
+  expect tab.count(down) == 0
+  wait(1890ms)
+  expect tab.count(css(".history li")) == 0
+  wait(20ms)
+  expect tab.count(css(".history li")) == 1 and tab.texts(css(".note.role-borrowed")) == ["mi"]
+}
+
+test "a long touch goes on holding its key, though the browser asks for a menu" {
+  tab = open_tab("/")
+  tab.finger_down("mi", 20.0, 40.0)
+  wait(500ms)
+  tab.right_click("mi")
+  wait(4500ms)
+  expect tab.texts(down) == ["mi"] and tab.texts(css(".remark")) == ["I am all ears."]
+  tab.finger_up()
+  wait(1890ms)
+  expect tab.count(down) == 0 and tab.count(css(".history li")) == 0
+  wait(20ms)
+  expect tab.count(css(".history li")) == 1 and tab.texts(css(".note.role-borrowed")) == ["mi"]
+}
