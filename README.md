@@ -20,6 +20,7 @@ It's a web page, written in Stet, that synthesizes its own sound. Stet's pages a
 ## Playing
 
 - Click or touch the eight keys, or use the row from **A** to **K**, or **1** to **8**. Both ends are home.
+- Opening a context menu lets go of every key, and so does leaving the window. No menu opens on a key, so a long touch goes on holding it.
 - He bows after your pause, but **the phrase is yours until his first note,** 0.7 s later. A key during his bow continues it, and the buttons, the comment and a reload treat it as still being played. So if you choose more patience then, he holds his bow for longer.
 - An exchange counts from his first note. His bow already has that exchange's depth, and the score shows the reply that he has in mind, but a bow that comes to nothing leaves no trace.
 - On the score, gold notes have your motif's shape and red ones are his own ending. Brackets say what he borrowed and how far he moved it. Their labels keep clear of the notes and of other brackets, so over a narrow bracket, "borrowed" stands on a stem above your highest note. Hollow notes are still to come, or were when he gave way.
@@ -62,6 +63,7 @@ The proofs begin where the duet is told of a press, a release or the time. They 
 ### Only tested
 
 - That presses, releases and the clock reach those rules, and that only starting over stops the duet during your own phrase.
+- That keys are let go just when a context menu opens, wherever it's asked for.
 - That a page too busy to hear each key at once still gets your rhythm, however you press the keys.
 - The exact length of your last note, how far each echo drops, an ending's tune and pace, and each mood's pitches.
 - That the duet is saved, and has the same replies after a reload.

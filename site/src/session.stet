@@ -1,4 +1,5 @@
 // The page's state, and the clock that moves the duet along.
+import browser
 import storage
 import ./duet { Duet, Finger, Occasion, SavedRound }
 import ./ideas { ideas }
@@ -135,8 +136,10 @@ task keep_duet {
   if @to_save != @saved.value { @saved.set(@to_save) }
 }
 
-// A key that's let go in another window is never reported, and he would wait for it forever.
+// A key that's let go in another window or a menu is never reported, and he would wait forever.
 task release_on_leaving {
+  // A long touch asks for a menu too, but its key refuses, and stays down.
+  window.on_contextmenu(event => if not event.default_prevented { release_all() })
   loop {
     await Window.wait_for(["blur"])
     release_all()
