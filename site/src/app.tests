@@ -28,11 +28,27 @@ test "nothing that's pressed at random breaks the page" {
   open_tab("/").run_random_steps(80)
 }
 
-test "a phone on its side still shows the keys" {
+test "a phone on its side shows both figures, the whole score and the keys" {
+  set_time_limit(120s)
+  (width, height) = each((844, 390), (667, 320), (568, 320))
   tab = open_tab("/")
-  tab.resize(844, 390)
-  keys = tab.bounding_box(css(".keyboard"))
-  expect keys.y + keys.height <= 390.0
+  tab.resize(width, height)
+  keys = tab.bounding_boxes(css(".piano-key"))
+  expect keys.size == 8 and keys.all(key => key.width >= 44.0 and key.height >= 44.0)
+
+  for letters in ["kjkjh", "asd", "asasa"] {
+    play_letters(tab, letters)
+    wait(10s)
+    expect tab.bounding_boxes(css(".piano-key")) == keys
+    expect tab.bounding_boxes(css(".figure")).size == 2
+    boxes = tab.bounding_boxes(css(".figure, .piano-key, .note span, .bracket span"))
+    brackets = tab.bounding_boxes(css(".bracket"))
+    for i, box in boxes + brackets {
+      expect box.x >= 0.0 and box.x + box.width <= F64(width)
+      expect box.y >= 0.0 and box.y + box.height <= F64(height)
+      expect boxes[..min(i, boxes.size)].filter(other => other.overlaps(box)) == []
+    }
+  }
 }
 
 test "a click on the background, even far from the stage, leaves the focus in the page" {
