@@ -14,7 +14,6 @@ It's a web page, written in Stet, that synthesizes its own sound. Stet's pages a
 - **Should the duet outlast its tab?** Closing the tab forgets it. If it were kept, all tabs would share one duet, and a returning player would find the wig already off.
 - **Should a replay use the mood that it was played in?** It uses the mood that's chosen now, so it can change your tune's pitches.
 - **Are the later bows low enough?** The 19th gains less than a degree, and the 50th a fifth of one. To spread them further, the first few would have to be shallower.
-- **On a phone on its side, should the figures or the score give way?** The keys cover the lower half of the score, until you scroll the figures out of sight.
 - **Should the letters follow the keyboard's layout?** They're QWERTY's, and keys go by their place. So on AZERTY the one marked A is played by Q.
 
 ## Playing
@@ -26,6 +25,7 @@ It's a web page, written in Stet, that synthesizes its own sound. Stet's pages a
 - On the score, gold notes have your motif's shape and red ones are his own ending. Brackets say what he borrowed and how far he moved it. Their labels keep clear of the notes and of other brackets, so over a narrow bracket, "borrowed" stands on a stem above your highest note. Hollow notes are still to come, or were when he gave way.
 - **Show me how** plays a phrase for you, and a key before his first note drops it and begins your own. **Encore** replays the whole duet, and each exchange can be replayed from the list below it.
 - **Mood** changes the scale, and **His patience** sets how long he waits before he bows. These two are remembered. The duet outlasts a reload, and ends when you close its tab.
+- In a window that's wider than it's tall, from 568 by 320 up, the keys, both figures and every note, bracket and label are in sight without scrolling. For that, the stage stands beside the score in windows under 478 px high, or under 505 if they're less than 640 wide. The buttons may need a scroll, and so may the comment in a window that's only just taller than that.
 
 ## Where the brief was silent
 
@@ -69,12 +69,13 @@ The proofs begin where the duet is told of a press, a release or the time. They 
 - That the duet is saved, and has the same replies after a reload.
 - What's drawn and said, including where the brackets go, their words, and how the figures bend.
 - That no key moves or changes its size during a duet.
+- That the keys, the figures and the score are all in sight, with none covering another and each key at least 44 px each way, in 131 wide windows and two fonts.
 - **The sound.** Scripts record the real synthesizer in Chromium. Within a tenth of a second of your press, his note is under a tenth of its level, and the hall's echo of it is gone within a second. Both instruments are in tune. Eight keys at once don't clip in any mood, even over his reply or struck again and again. Nobody has yet judged it by ear.
 - **That labels keep clear,** at 51 widths from 320 up, in Liberation Serif, Liberation Sans, DejaVu Serif and DejaVu Serif Condensed. The page prefers Iowan Old Style, Palatino and Georgia, which haven't been measured, but a bracket picks its label by how wide the figures are in whichever font it has.
 
 ## The code
 
-It's all in site/src, with each file's tests and styles beside it, and the motif's lemmas in proofs/. The scripts that listen to the built page, slow it down and change its font are in test/.
+It's all in site/src, with each file's tests and styles beside it, and the motif's lemmas in proofs/. The layout for a phone on its side is in site/style.css. The scripts that listen to the built page, slow it down, resize it and change its font are in test/.
 
 | | |
 |-|-|

@@ -4,7 +4,10 @@ import assert from "node:assert/strict";
 import { test } from "node:test";
 import { withTab } from "./browser.mjs";
 
-const screens = [[320, 700], [360, 740], [390, 800], [639, 900], [640, 900], [844, 390], [1366, 900]];
+const screens = [
+  [320, 700], [360, 740], [390, 800], [639, 900], [640, 900],
+  [568, 320], [667, 320], [844, 390], [1366, 900],
+];
 
 // This presses every key, and lasts until he has made every remark.
 async function faultsInDuet(font) {

@@ -73,6 +73,9 @@ function faultsIn(font) {
   const keys = boxesOf(".piano-key").filter((key) => key.width >= 44 && key.height >= 44);
   const figures = boxesOf(".figure").filter((figure) => figure.height >= 40);
   if (keys.length !== 8) faults.push("a key is too small");
+  if (!boxesOf(".piano-key > *").every((mark) => keys.some((key) => isInside(mark, key)))) {
+    faults.push("a key's marks don't fit on it");
+  }
   if (figures.length !== 2) faults.push("a figure is too small");
   return faults;
 }

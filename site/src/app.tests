@@ -40,10 +40,15 @@ test "a phone on its side shows both figures, the whole score and the keys" {
     play_letters(tab, letters)
     wait(10s)
     expect tab.bounding_boxes(css(".piano-key")) == keys
-    expect tab.bounding_boxes(css(".figure")).size == 2
-    boxes = tab.bounding_boxes(css(".figure, .piano-key, .note span, .bracket span"))
-    brackets = tab.bounding_boxes(css(".bracket"))
-    for i, box in boxes + brackets {
+
+    // The browser's box for a bent figure is far too large, so the two are compared shape by shape.
+    maestro = tab.bounding_boxes(css(".maestro :not(g)"))
+    for shape in tab.bounding_boxes(css(".player :not(g)")) {
+      expect not maestro.any(other => other.overlaps(shape))
+    }
+
+    boxes = tab.bounding_boxes(css(".piano-key, .note span, .bracket span"))
+    for i, box in boxes + tab.bounding_boxes(css(".figure, .bracket")) {
       expect box.x >= 0.0 and box.x + box.width <= F64(width)
       expect box.y >= 0.0 and box.y + box.height <= F64(height)
       expect boxes[..min(i, boxes.size)].filter(other => other.overlaps(box)) == []
