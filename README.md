@@ -9,21 +9,15 @@ It's a web page, written in Stet, that synthesizes its own sound. Stet's pages a
     stet test --scripts    # also listens to it, and needs the Liberation and DejaVu fonts
     stet prove
 
-## Questions for the owner
-
-- **Should the duet outlast its tab?** Closing the tab forgets it. If it were kept, all tabs would share one duet, and a returning player would find the wig already off.
-- **Should a replay use the mood that it was played in?** It uses the mood that's chosen now, so it can change your tune's pitches.
-- **Are the later bows low enough?** The 19th gains less than a degree, and the 50th a fifth of one. To spread them further, the first few would have to be shallower.
-- **Should the letters follow the keyboard's layout?** They're QWERTY's, and keys go by their place. So on AZERTY the one marked A is played by Q.
-
 ## Playing
 
-- Click or touch the eight keys, or use the row from **A** to **K**, or **1** to **8**. Both ends are home.
+- Click or touch the eight keys, or use the row from **A** to **K**, or **1** to **8**. Both ends are home. The letters are QWERTY's, and keys go by their place, so on AZERTY the one marked A is played by Q.
 - Opening a context menu lets go of every key, and so does leaving the window. No menu opens on a key, so a long touch goes on holding it.
 - He bows after your pause, but **the phrase is yours until his first note,** 0.7 s later. A key during his bow continues it, and the buttons, the comment and a reload treat it as still being played. So if you choose more patience then, he holds his bow for longer.
 - An exchange counts from his first note. His bow already has that exchange's depth, and the score shows the reply that he has in mind, but a bow that comes to nothing leaves no trace.
+- Each exchange deepens the bow, but the later ones gain little: the 19th less than a degree, and the 50th a fifth of one.
 - On the score, gold notes have your motif's shape and red ones are his own ending. Brackets say what he borrowed and how far he moved it. Their labels keep clear of the notes and of other brackets, so over a narrow bracket, "borrowed" stands on a stem above your highest note. Hollow notes are still to come, or were when he gave way.
-- **Show me how** plays a phrase for you, and a key before his first note drops it and begins your own. **Encore** replays the whole duet, and each exchange can be replayed from the list below it.
+- **Show me how** plays a phrase for you, and a key before his first note drops it and begins your own. **Encore** replays the whole duet, and each exchange can be replayed from the list below it. A replay uses the mood that's chosen now.
 - **Mood** changes the scale, and **His patience** sets how long he waits before he bows. These two are remembered. The duet outlasts a reload, and ends when you close its tab.
 - In a window that's wider than it's tall, from 568 by 320 up, the keys, both figures and every note, bracket and label are in sight without scrolling. For that, the stage stands beside the score in windows under 478 px high, or under 505 if they're less than 640 wide. The buttons may need a scroll, and so may the comment in a window that's only just taller than that.
 
@@ -31,7 +25,7 @@ It's a web page, written in Stet, that synthesizes its own sound. Stet's pages a
 
 - The motif is the shape of two to five notes whose repeats cover the most steps. A tie goes to the longer shape, and then to the one that was played first.
 - A repeat may start on any degree, and its rhythm may be loose: two notes are alike until one lasts half as long again as the other. So 200 ms matches 299, but not 300. Each repeat is compared with the first playing, and the length of the shape's last note doesn't count.
-- A pair of notes counts if it's played again at once on the same keys, anywhere in the phrase. It also counts if it comes three times, or twice in a phrase of just four notes. Any other pair that comes twice may be chance, and he passes over it.
+- A pair of notes counts if it's played again at once on the same keys, anywhere in the phrase. It also counts if it comes three times, or twice in a phrase of just four notes, on other keys too. Any other pair that comes twice may be chance, and he passes over it.
 - If he finds no repeat, he borrows all of a short phrase, or the first four notes of a longer one.
 - A lone note has no steps, but he still answers it, with that note moved lower.
 - Of a very long phrase, he answers the last 24 notes.
