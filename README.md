@@ -45,7 +45,7 @@ These hold for every phrase and any order of presses.
 - **A question is fresh.** In any duet it ends on another note of the scale than each of the three questions before it, counting any that you cut short. (duet.stet)
 - Every phrase has a reply, of at most 13 notes, and none is more than an octave below the keys. (exchange.stet)
 - **He yields.** Pressing a key makes it your turn, and it stays yours while any key is down and for a full pause and his bow afterward, unless the duet is stopped. He starts no note during your turn (duet.stet), and every press first tells his clarinet to hush (app.stet).
-- A finger that lifts lets go of its key. When he's next asked after the pause, he bows, and when he's asked 0.7 s later, he begins a reply. Its notes come in order, and none comes before the one before it has had its length. Then he falls silent, and only an encore goes on to the next exchange. (duet.stet)
+- A finger that lifts lets go of its key. When he's next asked after the pause, he bows, and when he's asked 0.7 s later, he begins a reply, unless you've played on or lengthened the pause. Its notes come in order, and none comes before the one before it has had its length. Then he falls silent, and only an encore goes on to the next exchange. (duet.stet)
 - **A reply's notes, and only those, go to the clarinet,** each once as it comes, with its own degree and length. In a replay, yours go to the harp. (duet.stet, session.stet, app.stet)
 - **Each answer adds one exchange, along with its first note, and deepens the bow** by at least a degree for the first 18, and by a sliver up to 10,000. Nothing else changes a duet's count, and a bow that comes to nothing deepens no later one. (duet.stet, manners.stet)
 - A duet that's resumed has every phrase that was saved, and where he gave way (duet.stet). Starting over waits for your yes (app.stet).
