@@ -21,12 +21,32 @@ It's a web page, written in Stet, that synthesizes its own sound. Stet's pages a
 - **Mood** changes the scale, and **His patience** sets how long he waits before he bows. These two are remembered. The duet outlasts a reload, and ends when you close its tab.
 - In a window that's wider than it's tall, from 568 by 320 up, the keys, both figures and every note, bracket and label are in sight without scrolling. For that, the stage stands beside the score in windows under 478 px high, or under 505 if they're less than 640 wide. The buttons may need a scroll, and so may the comment in a window that's only just taller than that.
 
+## What he remembers
+
+- **His question** is open from its last note until the next exchange, unless he gave way. Meanwhile the three keys that lit as he played it are numbered, and a ribbon above the keys invites you to begin with them. A phrase that opens with those keys, in that order and any rhythm, takes it up. The high do is no stand-in for the low one.
+- **A theme** is any shape of three or more notes that he has borrowed in this duet, even if he gave way. Shapes with the same steps are one theme, named for the exchange that first borrowed it. A phrase that opens with those steps, on any keys and in any rhythm, brings it back, and the longest theme that fits wins.
+- Taking up the question comes first, and a phrase never earns both. It opens with the first of the notes that he answers, and a demonstration counts like any phrase.
+- A repeat within your phrase is still the main motif. If there's none, he borrows the opening that earned the credit, as you just played it.
+- A credit comes with his first note, so a bow shows none. The comment ends with it, the score marks and names those notes from below, and the list shows it. He says something delighted for as long as he replies.
+- A reload in the middle of his reply counts the reply as finished, so its question is open.
+- A duet that was saved before he had a memory gets the replies and credits that it would get now.
+
+## The finale
+
+- **Finale** works whenever Encore does, and brings the stage into view. Like Encore, it makes him give way if he's replying. Whichever of the two is playing becomes Stop, and the other takes over if you press it.
+- He picks the three themes that most exchanges borrowed, or all if there are fewer, and a tie goes to the older. With no theme, he takes the shape that he borrowed last.
+- They come oldest first, with no gaps. The harp plays each as you played it when he last borrowed it. He answers once, in the same rhythm, lowered by the fewest steps, at least one, that end it on a home note. His very last note lasts 2 s.
+- The score shows one pair at a time, with the exchange that the theme is named for and how far it moved.
+- Once that last note is over, the curtains close behind the figures for a curtain call. The comment becomes a program note, which counts the exchanges, the questions taken up and the themes brought back. It counts credits, so a theme that you brought back twice counts twice.
+- Anything that's played, or a reload, opens the curtains, and the same duet goes on. A key interrupts a finale as it does a replay.
+- A finale isn't an exchange, and changes no count, bow, theme, descent or open question. Start over forgets everything.
+
 ## Where the brief was silent
 
 - The motif is the shape of two to five notes whose repeats cover the most steps. A tie goes to the longer shape, and then to the one that was played first.
 - A repeat may start on any degree, and its rhythm may be loose: two notes are alike until one lasts half as long again as the other. So 200 ms matches 299, but not 300. Each repeat is compared with the first playing, and the length of the shape's last note doesn't count.
 - A pair of notes counts if it's played again at once on the same keys, anywhere in the phrase. It also counts if it comes three times, or twice in a phrase of just four notes, on other keys too. Any other pair that comes twice may be chance, and he passes over it.
-- If he finds no repeat, he borrows all of a short phrase, or the first four notes of a longer one.
+- If he finds no repeat and you've earned no credit, he borrows all of a short phrase, or the first four notes of a longer one.
 - A lone note has no steps, but he still answers it, with that note moved lower.
 - Of a very long phrase, he answers the last 24 notes.
 - Yielding comes before finishing, so a reply that you interrupt may never get home. A replay plays all of it.
