@@ -1,6 +1,7 @@
 // Says in plain words what's happening, and what to try next.
-import ./duet { Duet, Round }
-import ./exchange { Exchange }
+import ./duet { Duet }
+import ./exchange { Credit, Exchange }
+import ./memory { Round }
 import ./phrase { Note, last_degree }
 import ./scale { Key, is_home, syllable }
 
@@ -47,11 +48,20 @@ fn borrowing(exchange: Exchange) -> Text {
   drops = exchange.echoes.map(echo => "{echo.drop}")
   last = drops.size - 1
   echoes = "He echoes “{shape}” {drops[..last].join(", ")} and {drops[last]} steps lower."
-  match motif.times_played() {
+  account = match motif.times_played() {
+    1 if exchange.credit is not none => echoes
     1 if motif.size == 1 => "{echoes} Give him a few more notes to work with."
     1 => "{echoes} Play a little shape twice in a row, and he’ll spot it."
     2 => "{echoes} He heard you play that shape twice."
     times => "{echoes} He heard you play that shape {times} times."
+  }
+
+  if exchange.credit is some(credit) { "{account} {praise(credit)}" } else { account }
+}
+
+pub fn praise(credit: Credit) -> Text {
+  match credit {
+    :question => "You took up his question."
   }
 }
 

@@ -2,6 +2,7 @@
 import json { Json }
 import ./endings { Question, nth_question, question_after }
 import ./exchange { Exchange, answer }
+import ./memory { Round, credit_for, is_earned }
 import ./phrase { Note, Phrase, Press, Recording, is_as_played, last_degree }
 import ./scale { Key }
 
@@ -16,9 +17,6 @@ pub data Cue { voice: Voice, note: Note }
 // What's holding a key down. Two fingers can hold the same key.
 pub type Finger = pointer(id: Int) | keyboard(code: Text) | unseen
 pub data Touch { finger: Finger, key: Key }
-
-// If the Maestro gave way, `cut_at` is how many notes of his reply he had played.
-pub data Round { exchange: Exchange, cut_at: Int? = none }
 
 // A round as it's saved. The reply is left out, since he can compose it again.
 pub data SavedRound { call: Phrase, cut_at: Int? }
@@ -53,7 +51,11 @@ pub type Duet {
   claim if @turn is :performing(_) { @current < @rounds.size }
   // A reply doesn't play the call again, and isn't under way until he has played a note of it.
   claim if @turn is :performing(performance) and performance.occasion == :reply {
-    performance.played > @rounds[@current].exchange.call.size
+    performance.played > @rounds[@current].exchange.call.size and @current == @rounds.size - 1
+  }
+  // Each phrase has just the credit that it earned, by what came before it.
+  claim every i, round in @rounds {
+    is_earned(round.exchange.credit, round.exchange.call, @rounds[..i])
   }
   // He goes through his questions in turn, whatever comes between them.
   claim @next_question == nth_question(questions_in(@rounds))
@@ -312,7 +314,9 @@ fn Duet.begin_reply(edit self, recording: Recording, now: Int) -> Cue? {
 }
 
 // The exchange that this call would make, if he answered it next.
-pub fn Duet.answer_to(self, call: Phrase) -> Exchange { answer(call, @rounds.size, @next_question) }
+pub fn Duet.answer_to(self, call: Phrase) -> Exchange {
+  answer(call, @rounds.size, @next_question, credit: credit_for(call, @rounds))
+}
 
 fn Duet.add_round(edit self, call: Phrase, cut_at: Int?) {
   require @turn is not :performing(_)
@@ -331,7 +335,7 @@ fn Duet.play_next(edit self, performance: Performance, now: Int) -> Cue? {
   }
 
   played = performance.played
-  cue = @rounds[@current].cue(played) else {
+  cue = cue_at(@rounds[@current].exchange, played) else {
     @turn = :waiting
     if performance.occasion == :encore { @play_again(@current + 1, :encore, now) }
     return none
@@ -342,15 +346,15 @@ fn Duet.play_next(edit self, performance: Performance, now: Int) -> Cue? {
   cue
 }
 
-fn Round.cue(self, position: Int) -> Cue? {
-  note = try @exchange.notes().get(position)
-  Cue { voice: if position < @exchange.call.size { :player } else { :maestro }, note }
+fn cue_at(exchange: Exchange, position: Int) -> Cue? {
+  note = try exchange.notes().get(position)
+  Cue { voice: if position < exchange.call.size { :player } else { :maestro }, note }
 }
 
 // The note that's being performed.
 pub fn Duet.sounding(self) -> Cue? {
   :performing(performance) = @turn else return none
-  @rounds[@current].cue(performance.played - 1)
+  cue_at(@rounds[@current].exchange, performance.played - 1)
 }
 
 // How many notes of the current round have been heard, counting its call.

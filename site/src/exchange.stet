@@ -1,7 +1,9 @@
 // Composes the Maestro's reply to a phrase. The rules of a reply are claims on `Exchange`, so there
 // is no way to make one that breaks them.
 import ./endings { Question, cadence_from, question_from }
-import ./motif { Motif, has_run_twice_in_a_row, is_main_motif, main_motif, really_repeats }
+import ./motif {
+  Motif, has_run_twice_in_a_row, is_main_motif, longest_motif, main_motif, really_repeats,
+}
 import ./phrase { Note, Phrase, last_degree }
 import ./scale { highest_degree, is_home, lowest_degree }
 
@@ -11,9 +13,16 @@ const brief_motif = 1300
 // The motif as it's played from note `start` of a reply, `drop` degrees lower than the player's.
 pub data Echo { start: Size, drop: Int }
 
+// What a phrase can earn by how it opens.
+pub type Credit = question
+
+// How many notes earned it.
+pub fn Credit.size(self) -> Int { 3 }
+
 // A phrase and its reply. The reply is some echoes of the motif, and then an ending.
 pub type Exchange {
   pub readonly call: Phrase,
+  pub readonly credit: Credit?,
   pub readonly motif: Motif,
   pub readonly reply: List<Note>,
   pub readonly echoes: List<Echo>,
@@ -26,8 +35,10 @@ pub type Exchange {
   claim every echo in @echoes {
     is_echoed(@call[@motif.start..@motif.start + @motif.size], @reply, echo)
   }
-  // That run is the main motif, which no other repeated shape beats.
-  claim is_main_motif(@motif, @call)
+  // That run is the main motif, which no other repeated shape beats. With no repeat, it's the
+  // opening that earned the credit, if there is one.
+  claim is_main_motif(@motif, @call, @credit?.size())
+  claim if @credit is some(credit) { 3 <= credit.size() <= @call.size }
   // Whatever is reported as a repeat has the motif's steps, and a like rhythm.
   claim really_repeats(@motif, @call)
   // A player who plays a shape twice in a row is never told that nothing repeated.
@@ -40,6 +51,7 @@ pub type Exchange {
   claim @ending_start < @reply.size
   claim is_home(last_degree(@reply)) == not is_home(last_degree(@call))
   claim if is_home(last_degree(@call)) { last_degree(@reply) > @reply[@reply.size - 2].degree }
+  claim if is_home(last_degree(@call)) { @reply.size == @ending_start + 3 }
   // No note is too low to hear or off the score, and he never hogs the stage.
   claim every note in @reply { lowest_degree <= note.degree <= highest_degree }
   claim @reply.size <= 13
@@ -53,12 +65,13 @@ spec fn is_echoed(run: [Note], reply: [Note], echo: Echo) -> Bool {
 
 // `round` counts the exchanges before this one, so that the same phrase gets a different descent.
 // `question` is what he asks if the phrase has already come home.
-pub fn answer(call: Phrase, round: Size, question: Question) -> Exchange {
-  claim result.call == call
+pub fn answer(call: Phrase, round: Size, question: Question, credit: Credit? = none) -> Exchange {
+  require if credit is some(earned) { 3 <= earned.size() <= min(call.size, longest_motif) }
+  claim result.call == call and result.credit == credit
   claim if result.was_settled() { last_degree(result.reply).floor_mod(7) == question.tune[2] }
   claim never panics
 
-  motif = main_motif(call)
+  motif = main_motif(call, credited: credit?.size())
   run = call[motif.start..motif.start + motif.size]
   (first, second, third) = descent(round)
 
@@ -78,7 +91,7 @@ pub fn answer(call: Phrase, round: Size, question: Question) -> Exchange {
   }
 
   reply.extend(in_tempo(ending, run))
-  Exchange { call, motif, reply, echoes, ending_start }
+  Exchange { call, credit, motif, reply, echoes, ending_start }
 }
 
 // Whether it was the player who brought it home.

@@ -1,4 +1,5 @@
-import test_tabs { BrowserTab, wait }
+import test_tabs { BrowserTab, open_tab, wait }
+import ./duet { Duet }
 import ./phrase { Note }
 import ./sound { Sound }
 
@@ -19,6 +20,45 @@ pub fn play_letters(tab: BrowserTab, letters: Str) {
     if letter != ' ' { tab.press("{letter}") }
     wait(300ms)
   }
+}
+
+// Taps a phrase that's written as "do mi sol DO", and stops 300 milliseconds after the last tap.
+pub fn sing(tab: BrowserTab, phrase: Str) { play_notes(tab, notes_of(phrase)) }
+
+pub fn notes_of(phrase: Str) -> List<Note> {
+  names: List<Text> = ["do", "re", "mi", "fa", "sol", "la", "ti", "DO"]
+  even_notes(phrase.words().list().map(name => names.find(name) else panic("{name} isn't a key")))
+}
+
+// Opens a new duet and plays the phrases, hearing out each reply.
+pub fn after_phrases(phrases: [Str]) -> BrowserTab {
+  tab = open_tab("/")
+  for phrase in phrases { hear_out(tab, phrase) }
+  tab
+}
+
+pub fn hear_out(tab: BrowserTab, phrase: Str) {
+  sing(tab, phrase)
+  wait(10s)
+}
+
+// Plays a phrase with no page, and stops him once he has played `heard` notes or finished.
+pub fn play_round(edit duet: Duet, notes: [Note], heard: Int = 99) {
+  var now = 0
+  for note in notes {
+    duet.press(:unseen, note.degree, now)
+    duet.release(:unseen, now)
+    now += note.length
+  }
+
+  for _ in 0..=heard { _ = duet.advance(duet.next_due(1200) else break, 1200) }
+  duet.stop()
+}
+
+pub fn duet_of(phrases: [Str]) -> Duet {
+  var duet = Duet()
+  for phrase in phrases { play_round(edit duet, notes_of(phrase)) }
+  duet
 }
 
 // Taps each note's key, and waits for as long as the note lasts.

@@ -1,8 +1,8 @@
 // The exchanges so far, newest first, each of which can be heard again.
 import icons { Icon }
 import widgets/dialog
-import ./duet { Round }
 import ./engraving { engrave }
+import ./memory { Round }
 import ./session
 
 pub view History() {

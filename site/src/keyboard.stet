@@ -1,16 +1,12 @@
 // The eight keys, for a mouse, fingers and the computer's keyboard.
 import icons { Icon }
-import ./scale { Key, is_home, octave, syllable }
+import ./scale { Key, is_home, syllable, within_reach }
 import ./session
 
 const letters: List<Text> = ["A", "S", "D", "F", "G", "H", "J", "K"]
 
-// The key that would play the note that's being performed, an octave higher if need be.
+// The key that would play the note that's being performed.
 live shown_key = session.duet.sounding().map(cue => within_reach(cue.note.degree))
-
-fn within_reach(degree: Int) -> Int {
-  if degree < 0 { degree + octave } else { degree }
-}
 
 // Keys go by where they are on the keyboard, so they lie in a row in any layout.
 fn key_for(code: Str) -> Key? {

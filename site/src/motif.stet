@@ -20,18 +20,20 @@ pub fn Motif.fits(self, phrase: [Note]) -> Bool {
 }
 
 // Picks the shape whose repeats account for the most steps. A tie goes to the longer shape, and
-// then to the one that came first.
-pub fn main_motif(phrase: Phrase) -> Motif {
+// then to the one that came first. `credited` is how many of the first notes earned a credit, if
+// any did, and those are the motif when nothing repeats.
+pub fn main_motif(phrase: Phrase, credited: Int? = none) -> Motif {
+  require if credited is some(size) { 3 <= size <= min(phrase.size, longest_motif) }
   claim result.fits(phrase)
   claim really_repeats(result, phrase)
-  claim is_main_motif(result, phrase)
+  claim is_main_motif(result, phrase, credited)
   claim if has_run_twice_in_a_row(phrase) { result.times_played() >= 2 }
   claim never panics
 
-  var best = opening(phrase), most_steps = 0
+  var best = Motif { start: 0, size: credited else plain_opening(phrase) }, most_steps = 0
   for size in reverse 2..longest_motif + 1 {
     for first in 0..phrase.size - size + 1 {
-      invariant most_steps == steps_covered(best) and is_candidate(best, phrase)
+      invariant most_steps == steps_covered(best) and is_candidate(best, phrase, credited)
       invariant is_best_so_far(best, phrase, size, first)
 
       motif = follow_repeats(phrase, first, size)
@@ -44,12 +46,12 @@ pub fn main_motif(phrase: Phrase) -> Motif {
     }
   }
 
-  proof hears_a_run_played_twice(best, phrase)
+  proof hears_a_run_played_twice(best, phrase, credited)
   best
 }
 
-fn opening(phrase: Phrase) -> Motif {
-  Motif { start: 0, size: if phrase.size <= longest_motif { phrase.size } else { opening_size } }
+fn plain_opening(phrase: Phrase) -> Size {
+  if phrase.size <= longest_motif { phrase.size } else { opening_size }
 }
 
 // Two notes often come twice by chance, so such a pair has to be all there is, or be played again
@@ -151,18 +153,19 @@ spec fn is_same_shape(phrase: [Note], a: Int, b: Int, size: Int) -> Bool {
 
 // Whether the motif is the one that README.md asks for. A rival may be any shape, with any choice
 // of its playings, so this says nothing about how to search.
-pub spec fn is_main_motif(motif: Motif, phrase: [Note]) -> Bool {
+pub spec fn is_main_motif(motif: Motif, phrase: [Note], credited: Int?) -> Bool {
   opaque
 
-  is_candidate(motif, phrase) and every rival: Motif {
+  is_candidate(motif, phrase, credited) and every rival: Motif {
     if counts_as_repeated(rival, phrase) { not beats(rival, motif) }
   }
 }
 
 // A motif is a repeated shape with all of its playings, or else the phrase's opening.
-spec fn is_candidate(motif: Motif, phrase: [Note]) -> Bool {
+spec fn is_candidate(motif: Motif, phrase: [Note], credited: Int?) -> Bool {
   if motif.earlier.is_empty() {
-    motif.start == 0 and motif.size == if phrase.size <= 5 { phrase.size } else { 4 }
+    motif.start == 0
+      and motif.size == (credited else (if phrase.size <= 5 { phrase.size } else { 4 }))
   } else {
     counts_as_repeated(motif, phrase) and skips_no_playing(motif, phrase, phrase.size)
   }

@@ -32,6 +32,11 @@ pub fn is_home(degree: Int) -> Bool {
 
 pub fn syllable(degree: Int) -> Text { syllables[degree.floor_mod(octave)] }
 
+// The key that lights for a degree, which is an octave higher if the degree is below the keys.
+pub fn within_reach(degree: Int) -> Int {
+  if degree < 0 { degree + octave } else { degree }
+}
+
 // Returns the degree's MIDI note number, which counts semitones.
 pub fn Mood.pitch(self, degree: Int) -> Int {
   home_pitch + 12 * degree.floor_div(octave) + @semitones[degree.floor_mod(octave)]

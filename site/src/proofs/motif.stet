@@ -55,8 +55,8 @@ proof fn best_after_trying(best: Motif, motif: Motif, phrase: [Note]) {
 }
 
 // A run that's played twice in a row is a rival, and it would beat a motif that has no repeat.
-proof fn hears_a_run_played_twice(motif: Motif, phrase: Phrase) {
-  require is_main_motif(motif, phrase)
+proof fn hears_a_run_played_twice(motif: Motif, phrase: Phrase, credited: Int?) {
+  require is_main_motif(motif, phrase, credited)
   claim if has_run_twice_in_a_row(phrase) { not motif.earlier.is_empty() }
 
   prove every size in 2..=5 {
