@@ -44,7 +44,7 @@ fn outcome(round: Round) -> Text {
 
 fn borrowing(exchange: Exchange) -> Text {
   motif = exchange.motif
-  shape = spell(exchange.call[motif.start..motif.start + motif.size])
+  shape = spell(exchange.shape())
   drops = exchange.echoes.map(echo => "{echo.drop}")
   last = drops.size - 1
   echoes = "He echoes “{shape}” {drops[..last].join(", ")} and {drops[last]} steps lower."
@@ -62,6 +62,7 @@ fn borrowing(exchange: Exchange) -> Text {
 pub fn praise(credit: Credit) -> Text {
   match credit {
     :question => "You took up his question."
+    :theme(first, _) => "You brought back the theme from exchange {first + 1}."
   }
 }
 

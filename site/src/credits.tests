@@ -1,6 +1,6 @@
 // Taking up his question and bringing back a theme, as the player meets them on the page.
 import test_tabs { BrowserTab, css, wait }
-import ./helpers { Silence, after_phrases, clarinet_pitches, hear_out, sing }
+import ./helpers { Silence, after_phrases, clarinet_pitches, hear_out, play_letters, sing }
 import ./sound { Sound }
 
 with test_tabs, Sound = Silence {}
@@ -37,3 +37,68 @@ test "a repeat is still the main motif, and the question is credited too" {
   expect detail(tab)
     == "He echoes “do ti” 2, 3 and 4 steps lower. He heard you play that shape twice. You took up his question."
 }
+
+test "a theme comes back on other keys and in a new rhythm, but only at the opening" {
+  tab = after_phrases(["do mi sol do mi sol sol"])
+  blown = clarinet_pitches().size
+  play_letters(tab, "s fhgds")
+  wait(10s)
+  expect detail(tab)
+    == "He echoes “re fa la” 2, 3 and 4 steps lower. You brought back the theme from exchange 1."
+  expect Sound.play_clarinet.calls[blown..blown + 9].map(call => call.args.length)
+    == [600, 300, 300, 600, 300, 300, 600, 300, 300]
+
+  hear_out(tab, "sol re fa la")
+  expect detail(tab) == "He echoes “sol re fa la” 1 and 3 steps lower. {advice}"
+}
+
+test "the longest theme that fits is the one that's brought back" {
+  tab = after_phrases(["do mi sol fa", "do mi sol"])
+  expect detail(tab).ends_with(advice)
+  hear_out(tab, "re fa la sol do")
+  expect detail(tab)
+    == "He echoes “re fa la sol” 1 and 3 steps lower. You brought back the theme from exchange 1."
+}
+
+test "taking up the question comes before a theme" {
+  tab = after_phrases(["do re mi", "sol mi do", "mi fa sol mi re do"])
+  expect detail(tab) == "He echoes “mi fa sol” 1, 3 and 5 steps lower. You took up his question."
+}
+
+test "a demonstration counts like any phrase" {
+  tab = after_phrases(["sol mi do"])
+  tab.click("Show me how")
+  wait(15s)
+  expect detail(tab).ends_with("twice. You took up his question.")
+  tab.click("Show me how")
+  wait(15s)
+  expect detail(tab).ends_with("twice. You brought back the theme from exchange 2.")
+}
+
+test "starting over forgets his question and the themes" {
+  tab = after_phrases(["do re mi", "sol mi do"])
+  tab.click("Start over")
+  tab.click("New duet")
+  hear_out(tab, "mi fa sol")
+  expect detail(tab).ends_with(advice)
+}
+
+test "a duet that was saved before he had a memory opens, with the credits that it earned" {
+  tab = after_phrases([])
+  tab.store(:tab, "duet", older_duet, is_heard: false)
+  tab.reload()
+  expect tab.texts(css(".comment > *")) == [
+    "He gave way before he could finish.",
+    "He echoes “re fa la” 2 and 3 steps lower. You brought back the theme from exchange 1.",
+  ]
+
+  tab.click("Encore")
+  wait(30s)
+  expect clarinet_pitches().size == 11 + 8
+}
+
+// He gave way after 11 notes of the second reply, which now has only 8.
+const older_duet = `[{"call":[{"degree":0,"length":300},{"degree":2,"length":300},`
+  + `{"degree":4,"length":300}],"cut_at":null},{"call":[{"degree":1,"length":500},`
+  + `{"degree":3,"length":500},{"degree":5,"length":500},{"degree":4,"length":500},`
+  + `{"degree":2,"length":500}],"cut_at":11}]`

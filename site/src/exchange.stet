@@ -13,11 +13,17 @@ const brief_motif = 1300
 // The motif as it's played from note `start` of a reply, `drop` degrees lower than the player's.
 pub data Echo { start: Size, drop: Int }
 
-// What a phrase can earn by how it opens.
-pub type Credit = question
+// What a phrase can earn by how it opens. A theme has `size` notes, and `first` is the round that
+// first borrowed it, counting from 0.
+pub type Credit = question | theme(first: Size, size: Size)
 
 // How many notes earned it.
-pub fn Credit.size(self) -> Int { 3 }
+pub fn Credit.size(self) -> Int {
+  match self {
+    :question => 3
+    :theme(_, size) => size
+  }
+}
 
 // A phrase and its reply. The reply is some echoes of the motif, and then an ending.
 pub type Exchange {
@@ -29,7 +35,7 @@ pub type Exchange {
   pub readonly ending_start: Size,
 }
   // The reply opens with a run of the player's own notes, and repeats it lower each time.
-  claim min(2, @call.size) <= @motif.size and @motif.start + @motif.size <= @call.size
+  claim min(2, @call.size) <= @motif.size <= 5 and @motif.start + @motif.size <= @call.size
   claim @echoes.size >= 2 and @echoes[0].start == 0 and @echoes[0].drop >= 1
   claim every i in 1..@echoes.size { @echoes[i].drop > @echoes[i - 1].drop }
   claim every echo in @echoes {
@@ -100,6 +106,9 @@ pub fn Exchange.was_settled(self) -> Bool {
 
   is_home(last_degree(@call))
 }
+
+// The notes that he borrowed, as they were played.
+pub fn Exchange.shape(self) -> [Note] { @call[@motif.start..@motif.start + @motif.size] }
 
 // The call and then the reply, as they're heard.
 pub fn Exchange.notes(self) -> List<Note> { @call + @reply }

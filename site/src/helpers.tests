@@ -1,3 +1,4 @@
+import random
 import test_tabs { BrowserTab, open_tab, wait }
 import ./duet { Duet }
 import ./phrase { Note }
@@ -13,6 +14,10 @@ pub fn timed_notes(degrees: [Int], lengths: [Int]) -> List<Note> {
 }
 
 pub fn degrees_of(notes: [Note]) -> List<Int> { notes.map(note => note.degree) }
+
+pub fn steps_of(notes: [Note]) -> List<Int> {
+  List.filled_by(notes.size - 1, i => notes[i + 1].degree - notes[i].degree)
+}
 
 // Taps each letter's key, 300 milliseconds apart. A space is a rest.
 pub fn play_letters(tab: BrowserTab, letters: Str) {
@@ -58,6 +63,25 @@ pub fn play_round(edit duet: Duet, notes: [Note], heard: Int = 99) {
 pub fn duet_of(phrases: [Str]) -> Duet {
   var duet = Duet()
   for phrase in phrases { play_round(edit duet, notes_of(phrase)) }
+  duet
+}
+
+// Phrases open with his last three notes or one of a few shapes, so credits and ties are common.
+pub fn random_duet(seed: u32) -> Duet {
+  shapes = ["do re mi", "mi fa sol", "do mi sol fa", "re fa la", "la la fa re do", "ti"]
+  var rng = random.new(seed), duet = Duet()
+  for _ in 0..=rng.below(16) {
+    var keys = degrees_of(notes_of(shapes[rng.below(shapes.size)]))
+    if duet.rounds.last() is some(round) and rng.below(3) == 0 {
+      reply = degrees_of(round.exchange.reply)
+      keys = reply[reply.size - 3..].map(degree => (degree + 7) % 7)
+    }
+
+    for _ in 0..rng.below(4) { keys.push([0, 2, 3, 7][rng.below(4)]) }
+    lengths = keys.map(_ => [100, 300, 900][rng.below(3)])
+    play_round(edit duet, timed_notes(keys, lengths), heard: 1 + rng.below(40))
+  }
+
   duet
 }
 

@@ -3,6 +3,9 @@ import ./exchange { Credit, Exchange }
 import ./phrase { Note }
 import ./scale { within_reach }
 
+// A shape that he has borrowed is a theme if it has at least this many notes.
+pub const shortest_theme = 3
+
 // If the Maestro gave way, `cut_at` is how many notes of his reply he had played.
 pub data Round { exchange: Exchange, cut_at: Int? = none }
 
@@ -22,13 +25,67 @@ pub fn last_question(rounds: [Round]) -> List<Int>? {
 pub fn credit_for(call: [Note], earlier: [Round]) -> Credit? {
   claim is_earned(result, call, earlier)
 
-  keys = try last_question(earlier)
-  if call.size >= 3 and call[..3].map(note => note.degree) == keys { :question } else { none }
+  if last_question(earlier) is some(keys)
+      and call.size >= 3
+      and call[..3].map(note => note.degree) == keys {
+    return :question
+  }
+
+  var best: Credit? = none
+  for i, round in earlier {
+    shape = round.exchange.shape()
+    is_longest = if best is some(credit) { shape.size > credit.size() } else { true }
+    if shape.size >= shortest_theme and is_longest and opens_with(call, shape) {
+      best = :theme(i, shape.size)
+    }
+  }
+
+  best
+}
+
+// Whether the notes begin with the shape's steps, on any keys and in any rhythm.
+pub fn opens_with(notes: [Note], shape: [Note]) -> Bool {
+  claim result == begins_with_steps(notes, shape)
+
+  if shape.size > notes.size { return false }
+  for i in 1..shape.size {
+    if notes[i].degree - shape[i].degree != notes[0].degree - shape[0].degree { return false }
+  }
+
+  true
 }
 
 // Whether this is just the credit that README.md gives the call, after the earlier rounds.
 pub spec fn is_earned(credit: Credit?, call: [Note], earlier: [Round]) -> Bool {
-  (credit is not none) == takes_up_question(call, earlier)
+  match credit {
+    some(:question) => takes_up_question(call, earlier)
+    some(:theme(first, size)) =>
+      not takes_up_question(call, earlier) and is_best_theme(first, size, call, earlier)
+    none => not takes_up_question(call, earlier)
+      and every round in earlier { not brings_back(call, round) }
+  }
+}
+
+// No theme that fits is longer, and no round borrowed this one before `first` did.
+spec fn is_best_theme(first: Int, size: Int, call: [Note], earlier: [Round]) -> Bool {
+  0 <= first < earlier.size
+    and brings_back(call, earlier[first])
+    and size == earlier[first].exchange.motif.size
+    and every i, round in earlier {
+      if brings_back(call, round) {
+        round.exchange.motif.size < size or (round.exchange.motif.size == size and i >= first)
+      }
+    }
+}
+
+spec fn brings_back(call: [Note], round: Round) -> Bool {
+  round.exchange.motif.size >= 3 and begins_with_steps(call, round.exchange.shape())
+}
+
+pub spec fn begins_with_steps(notes: [Note], shape: [Note]) -> Bool {
+  shape.size <= notes.size and every i in 0..shape.size {
+    notes[i].degree - notes[0].degree == shape[i].degree - shape[0].degree
+  }
 }
 
 spec fn takes_up_question(call: [Note], earlier: [Round]) -> Bool {
