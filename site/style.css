@@ -33,7 +33,7 @@ main {
 
 /* In these windows, a stage above the score would push some of it behind the keys. So the stage
    becomes a booth beside the score, and those two and the keys fill the first screen. */
-@media (width >= 568px) and (height < 29.875rem), (568px <= width < 40rem) and (height < 31.5625rem) {
+@media (width >= 568px) and (height < 30.625rem), (568px <= width < 40rem) and (height < 32.3125rem) {
   main {
     --gutter: 4px;
     --keys: clamp(60px, 25dvh - 20px, 96px);
@@ -100,7 +100,11 @@ main {
 
   main .keyboard { width: 100%; border-top-width: 4px; }
 
-  /* A short key has its house beside its name. */
+  /* There's no gap above the keys here, so the ribbon lies on the edge of the stage. */
+  main .keyboard .invitation { left: 0; translate: none; }
+  main .keyboard .invitation small { display: none; }
+
+  /* A short key has its house or its number beside its name. */
   main .piano-key {
     display: grid;
     grid-template-columns: auto auto;

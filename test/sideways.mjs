@@ -6,7 +6,7 @@ import { withTab } from "./browser.mjs";
 
 // These have phones' sizes, and both sides of each size at which the layout changes.
 const widths = [568, 600, 639, 640, 667, 740, 844, 932, 1023, 1024, 1366, 2560];
-const heights = [320, 340, 360, 390, 430, 477, 478, 504, 505, 567, 700, 1000];
+const heights = [320, 340, 360, 390, 430, 477, 478, 489, 490, 504, 505, 516, 517, 567, 700, 1000];
 const windows = widths.flatMap((width) =>
   heights.filter((height) => height < width).map((height) => [width, height]));
 
@@ -60,7 +60,7 @@ function faultsIn(font) {
   const faults = [];
   const drawn = boxesOf(".bracket");
   if (!drawn.every((bracket) => isInside(bracket, screen))) faults.push("a bracket is out of sight");
-  const frames = [[screen, [".piano-key"]], [stage, onStage], [paper, onPaper]];
+  const frames = [[screen, [".piano-key", ".invitation"]], [stage, onStage], [paper, onPaper]];
   for (const [frame, selectors] of frames) {
     for (const box of selectors.flatMap(boxesOf)) {
       if (!isInside(box, screen) || !isInside(box, frame)) faults.push(`${box.selector} is cut off`);

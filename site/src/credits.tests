@@ -1,6 +1,8 @@
 // Taking up his question and bringing back a theme, as the player meets them on the page.
 import test_tabs { BrowserTab, css, wait }
-import ./helpers { Silence, after_phrases, clarinet_pitches, hear_out, play_letters, sing }
+import ./helpers {
+  Silence, after_phrases, clarinet_pitches, hear_out, numbered_keys, play_letters, sing,
+}
 import ./sound { Sound }
 
 with test_tabs, Sound = Silence {}
@@ -10,7 +12,20 @@ const advice = "Play a little shape twice in a row, and he’ll spot it."
 fn detail(tab: BrowserTab) -> Text { tab.texts(css(".comment span")).join("") }
 
 test "a phrase that opens with his question takes it up, and he borrows those notes" {
-  tab = after_phrases(["sol mi do", "mi fa sol mi re do"])
+  tab = after_phrases(["sol mi do"])
+  expect tab.texts(css(".invitation")) == ["Begin with mi, fa, sol to take up his question"]
+  always(
+    () => numbered_keys(tab) == "1 mi, 2 fa, 3 sol",
+    () => {
+      sing(tab, "mi fa sol mi re do")
+      wait(1500ms)
+    },
+  )
+
+  wait(10s)
+  if each(false, true) { tab.reload() }
+  expect numbered_keys(tab) == "2 do, 3 re, 1 mi"
+  expect tab.texts(css("[aria-label=do] .order")) == ["2"]
   expect tab.texts(css(".comment > *")) == [
     "You came home, so he leaves a question on re.",
     "He echoes “mi fa sol” 2, 3 and 4 steps lower. You took up his question.",
@@ -28,14 +43,38 @@ test "a question that he never finished can't be taken up" {
   sing(tab, "sol mi do")
   wait(2s)
   expect clarinet_pitches().size == 2
-  hear_out(tab, "mi fa sol mi re do")
+  always(() => tab.count(css(".order, .invitation")) == 0, () => sing(tab, "mi fa sol mi re do"))
+  wait(10s)
   expect detail(tab) == "He echoes “mi fa sol mi” 2 and 3 steps lower. {advice}"
+}
+
+test "the keys that lit for his question are numbered from its last note, and through a replay" {
+  tab = after_phrases([])
+  sing(tab, "do")
+  wait(2900ms)
+  var lit = List<Text>()
+  for _ in 0..2 {
+    expect numbered_keys(tab) == ""
+    lit += tab.texts(css(".shown span"))
+    wait(400ms)
+  }
+
+  expect lit + tab.texts(css(".shown span")) == ["mi", "fa", "sol"]
+  always(
+    () => numbered_keys(tab) == "1 mi, 2 fa, 3 sol",
+    () => {
+      tab.click("Encore")
+      wait(1s)
+      tab.press("d")
+    },
+  )
 }
 
 test "a repeat is still the main motif, and the question is credited too" {
   tab = after_phrases(["sol mi do", "mi fa sol DO ti DO ti la"])
   expect detail(tab)
     == "He echoes “do ti” 2, 3 and 4 steps lower. He heard you play that shape twice. You took up his question."
+  expect tab.count(css(".order, .invitation")) == 0
 }
 
 test "a theme comes back on other keys and in a new rhythm, but only at the opening" {
@@ -79,6 +118,7 @@ test "starting over forgets his question and the themes" {
   tab = after_phrases(["do re mi", "sol mi do"])
   tab.click("Start over")
   tab.click("New duet")
+  expect numbered_keys(tab) == ""
   hear_out(tab, "mi fa sol")
   expect detail(tab).ends_with(advice)
 }

@@ -2,7 +2,7 @@
 import json { Json }
 import ./endings { Question, nth_question, question_after }
 import ./exchange { Exchange, answer }
-import ./memory { Round, credit_for, is_earned }
+import ./memory { Round, credit_for, ends_on_question, is_earned, is_question_key, last_question }
 import ./phrase { Note, Phrase, Press, Recording, is_as_played, last_degree }
 import ./scale { Key }
 
@@ -183,6 +183,19 @@ fn Duet.place_in_reply(self) -> Int? {
   exchange = @rounds[@current].exchange
   heard: Int = performance.played - exchange.call.size
   if performance.occasion == :reply and heard < exchange.reply.size { heard } else { none }
+}
+
+// The keys of his question, from its last note until the next exchange, unless he gave way.
+pub fn Duet.open_question(self) -> List<Int>? {
+  spec is_still_asking = @turn is :performing(reply)
+    and reply.occasion == :reply
+    and reply.played < @rounds[@current].exchange.call.size + @rounds[@current].exchange.reply.size
+  claim (result is not none) == (ends_on_question(@rounds) and not is_still_asking)
+  claim if result is some(keys) {
+    keys.size == 3 and every i in 0..3 { is_question_key(@rounds, i, keys[i]) }
+  }
+
+  if @place_in_reply() is none { last_question(@rounds) } else { none }
 }
 
 // Plays again from the start of a round, unless the player is in the middle of a phrase.

@@ -1,5 +1,5 @@
 import random
-import test_tabs { BrowserTab, open_tab, wait }
+import test_tabs { BrowserTab, css, open_tab, wait }
 import ./duet { Duet }
 import ./phrase { Note }
 import ./sound { Sound }
@@ -45,6 +45,13 @@ pub fn after_phrases(phrases: [Str]) -> BrowserTab {
 pub fn hear_out(tab: BrowserTab, phrase: Str) {
   sing(tab, phrase)
   wait(10s)
+}
+
+// Each numbered key, as in "1 mi", from left to right.
+pub fn numbered_keys(tab: BrowserTab) -> Text {
+  names = tab.texts(css(".order + span"))
+  numbers = tab.texts(css(".order"))
+  List.filled_by(names.size, i => "{numbers[i]} {names[i]}").join(", ")
 }
 
 // Plays a phrase with no page, and stops him once he has played `heard` notes or finished.

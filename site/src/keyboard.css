@@ -47,6 +47,38 @@
   transition-duration: 0s;
 }
 
+/* A ribbon that rises from the red rail into the gap above it, so that no key has to move. */
+.invitation {
+  position: absolute;
+  bottom: 100%;
+  left: 50%;
+  translate: -50% 0;
+  margin: 0;
+  padding-inline: 0.9em;
+  border-radius: 8px 8px 0 0;
+  background: var(--maestro);
+  color: white;
+  font: italic min(14px, 4vw) / 17px var(--font-heading);
+  font-size-adjust: ch-width 0.5;
+  white-space: nowrap;
+}
+
+.invitation small {
+  color: inherit;
+  font: inherit;
+}
+
+.order {
+  flex: none;
+  width: 20px;
+  border-radius: 50%;
+  background: var(--maestro);
+  color: white;
+  font-size: 13px;
+  line-height: 20px;
+  text-align: center;
+}
+
 span {
   font: italic 1.4rem / 1.15 var(--font-heading);
 }

@@ -8,6 +8,8 @@ const letters: List<Text> = ["A", "S", "D", "F", "G", "H", "J", "K"]
 // The key that would play the note that's being performed.
 live shown_key = session.duet.sounding().map(cue => within_reach(cue.note.degree))
 
+live question = session.duet.open_question()
+
 // Keys go by where they are on the keyboard, so they lie in a row in any layout.
 fn key_for(code: Str) -> Key? {
   for key in 0..8 {
@@ -34,6 +36,12 @@ fn hold(event: KeyEvent, key: Key) {
 
 pub view Keyboard() {
   <div class="keyboard" role="group" aria-label="Keys">
+    if @question is some(keys) {
+      <p class="invitation">
+        "Begin with {keys.map(syllable).join(", ")}"
+        <small>" to take up his question"</small>
+      </p>
+    }
     for key in 0..8 { <PianoKey degree={key}/> }
   </div>
 }
@@ -73,7 +81,11 @@ view PianoKey(degree: Key) {
     on.click={tap_if_unpressed(event)}
     on.contextmenu={event.prevent_default()}
   >
-    if is_home(degree) { <Icon name={icons.house}/> }
+    if @question?.find(degree) is some(place) {
+      <b class="order">{place + 1}</b>
+    } else if is_home(degree) {
+      <Icon name={icons.house}/>
+    }
     <span>{syllable(degree)}</span>
     <kbd>{letters[degree]}</kbd>
   </button>
