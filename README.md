@@ -19,7 +19,7 @@ It's a web page, written in Stet, that synthesizes its own sound. Stet's pages a
 - On the score, gold notes have your motif's shape and red ones are his own ending. Brackets say what he borrowed and how far he moved it. Their labels keep clear of the notes and of other brackets, so over a narrow bracket, "borrowed" stands on a stem above your highest note. Hollow notes are still to come, or were when he gave way.
 - **Show me how** plays a phrase for you, and a key before his first note drops it and begins your own. **Encore** replays the whole duet, and each exchange can be replayed from the list below it. A replay uses the mood that's chosen now.
 - **Mood** changes the scale, and **His patience** sets how long he waits before he bows. These two are remembered. The duet outlasts a reload, and ends when you close its tab.
-- In a window that's wider than it's tall, from 568 by 320 up, the keys, both figures and every note, bracket and label are in sight without scrolling. For that, the stage stands beside the score in windows under 490 px high, or under 517 if they're less than 640 wide. The buttons may need a scroll, and so may the comment in a window that's only just taller than that.
+- In a window that's wider than it's tall, from 568 by 320 up, the keys, both figures and every note, bracket and label are in sight without scrolling. For that, the stage stands beside the score in windows under 490 px high, or under 520 if they're less than 640 wide. The buttons may need a scroll, and so may the comment in a window that's only just taller than that.
 
 ## What he remembers
 

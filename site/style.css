@@ -33,7 +33,7 @@ main {
 
 /* In these windows, a stage above the score would push some of it behind the keys. So the stage
    becomes a booth beside the score, and those two and the keys fill the first screen. */
-@media (width >= 568px) and (height < 30.625rem), (568px <= width < 40rem) and (height < 32.3125rem) {
+@media (width >= 568px) and (height < 30.625rem), (568px <= width < 40rem) and (height < 32.5rem) {
   main {
     --gutter: 4px;
     --keys: clamp(60px, 25dvh - 20px, 96px);
@@ -97,6 +97,8 @@ main {
     line-height: 1.2;
     text-align: center;
   }
+
+  main .score:has(.credit) .comment { translate: none; font-size: clamp(11px, 1.4vw, 13px); line-height: 1.15; }
 
   main .keyboard { width: 100%; border-top-width: 4px; }
 

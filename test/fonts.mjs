@@ -3,13 +3,7 @@
 import assert from "node:assert/strict";
 import { test } from "node:test";
 import { withTab } from "./browser.mjs";
-
-// These run from narrow to very wide. The first two have the widths of Times and Arial.
-const fonts = ["Liberation Serif", "Liberation Sans", "DejaVu Serif Condensed", "DejaVu Serif"];
-
-// Each is about 3% wider than the last, so a bracket is caught just as it gets its long label.
-const widths = [639, 640, 1023, 1024];
-for (let width = 320; width < 1250; width = Math.round(width * 1.03)) widths.push(width);
+import { faultsOfWords, fonts, widths } from "./layout.mjs";
 
 const evenly = (keys, length) => [keys, keys.map(() => length)];
 const ramble = [0, 0, 1, 3, 6, 2, 7, 1, 5, 0, 7, 5, 7, 6, 7, 6];
@@ -46,33 +40,6 @@ function isInstalled(font) {
   return widthIn(`"${font}", monospace`) !== widthIn("monospace");
 }
 
-function faultsIn(font) {
-  document.querySelector(".score").style.setProperty("--font-heading", `"${font}"`);
-  const boxesOf = (selector) =>
-    [...document.querySelectorAll(selector)]
-      .map((element) => Object.assign(element.getBoundingClientRect(), { element }))
-      .filter((box) => box.width > 0);
-  const overlap = (a, b) =>
-    a.left < b.right && b.left < a.right && a.top < b.bottom && b.top < a.bottom;
-  const isInside = (a, b) =>
-    b.left <= a.left && a.right <= b.right && b.top <= a.top && a.bottom <= b.bottom;
-
-  const [paper] = boxesOf(".score");
-  const drawn = boxesOf(".bracket, .note span");
-  const faults = [];
-  for (const words of boxesOf(".bracket span, .comment > *")) {
-    const text = words.element.textContent;
-    if (!isInside(words, paper)) faults.push(`“${text}” is off the paper`);
-    if (drawn.some((other) => overlap(words, other))) faults.push(`“${text}” overlaps something`);
-    drawn.push(words);
-  }
-
-  const labeled = ".score > .staff .bracket:not(.role-motif)";
-  const labels = boxesOf(`${labeled} span`).length;
-  if (labels < 4 || labels !== boxesOf(labeled).length) faults.push("a label is missing");
-  return faults;
-}
-
 await withTab(async (tab) => {
   await test("in any of the fonts, every label is clear and all words are on the paper", async () => {
     for (const font of fonts) assert.ok(await tab.run(isInstalled, font), `${font} is missing`);
@@ -84,7 +51,7 @@ await withTab(async (tab) => {
       for (const width of widths) {
         await tab.resize(width, width < 360 ? 560 : 800);
         await Promise.all(fonts.map(async (font) => {
-          const found = await tab.run(faultsIn, font);
+          const found = await tab.run(faultsOfWords, font);
           faults.push(...found.map((fault) => `${font}, keys ${keys}: ${fault} at ${width} wide`));
         }));
       }

@@ -23,7 +23,10 @@ test "a phrase that opens with his question takes it up, and he borrows those no
   )
 
   wait(10s)
+  shown = tab.texts(css(".note, .bracket, .credit, .comment > *, .history li"))
   if each(false, true) { tab.reload() }
+  expect tab.texts(css(".note, .bracket, .credit, .comment > *, .history li")) == shown
+  expect tab.texts(css(".history li:first-child small")) == ["You took up his question."]
   expect numbered_keys(tab) == "2 do, 3 re, 1 mi"
   expect tab.texts(css("[aria-label=do] .order")) == ["2"]
   expect tab.texts(css(".comment > *")) == [
@@ -74,6 +77,7 @@ test "a repeat is still the main motif, and the question is credited too" {
   tab = after_phrases(["sol mi do", "mi fa sol DO ti DO ti la"])
   expect detail(tab)
     == "He echoes “do ti” 2, 3 and 4 steps lower. He heard you play that shape twice. You took up his question."
+  expect tab.texts(css(".credited, .credit")) == ["mi", "fa", "sol", "his question"]
   expect tab.count(css(".order, .invitation")) == 0
 }
 
@@ -97,11 +101,40 @@ test "the longest theme that fits is the one that's brought back" {
   hear_out(tab, "re fa la sol do")
   expect detail(tab)
     == "He echoes “re fa la sol” 1 and 3 steps lower. You brought back the theme from exchange 1."
+  expect tab.texts(css(".credited, .credit")) == ["re", "fa", "la", "sol", "theme from exchange 1"]
+  expect tab.texts(css(".history small")) == ["You brought back the theme from exchange 1."]
 }
 
 test "taking up the question comes before a theme" {
   tab = after_phrases(["do re mi", "sol mi do", "mi fa sol mi re do"])
   expect detail(tab) == "He echoes “mi fa sol” 1, 3 and 5 steps lower. You took up his question."
+}
+
+test "a credit and his delight come with his first note, and outlast his giving way" {
+  (phrase, delight) = each(
+    ("mi fa sol", "My very question! How lovely!"),
+    ("la fa re", "An old friend! What a delight!"),
+  )
+
+  signs = css(".credit, .history small")
+  tab = after_phrases(["sol mi do"])
+  sing(tab, phrase)
+  wait(1590ms)
+  expect tab.count(signs) == 0 and tab.texts(css(".remark")) == ["Allow me to see it home."]
+  wait(20ms)
+  expect tab.count(signs) == 2 and tab.texts(css(".remark")) == [delight]
+  tab.click("Encore")
+  wait(20s)
+  expect tab.count(signs) == 2 and tab.is_visible("He gave way before he could finish.")
+}
+
+test "a bow that comes to nothing earns nothing, and makes no theme" {
+  tab = after_phrases([])
+  sing(tab, "do fa re")
+  wait(1200ms)
+  hear_out(tab, "ti")
+  hear_out(tab, "do fa re")
+  expect tab.count(css(".history li")) == 2 and tab.count(css(".credit, .history small")) == 0
 }
 
 test "a demonstration counts like any phrase" {

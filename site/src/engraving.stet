@@ -1,5 +1,5 @@
 // Lays out the score. Positions and widths are percentages of its width.
-import ./exchange { Exchange }
+import ./exchange { Credit, Exchange }
 import ./phrase { Note }
 
 // The call is on the left of the bar line and the reply on its right, as the figures stand.
@@ -19,7 +19,10 @@ pub data Mark { degree: Int, left: F64, width: F64, role: Role = :plain }
 // `top` is the highest degree under the bracket. `short_label` is for when `label` won't fit.
 pub data Bracket { role: Role, left: F64, width: F64, top: Int, label: Text, short_label: Text }
 
-pub data Sheet { marks: List<Mark>, brackets: List<Bracket> = [] }
+// Marks the first `size` notes of the call. It goes below home, where a call has no notes.
+pub data Underline { size: Int, left: F64, width: F64, label: Text }
+
+pub data Sheet { marks: List<Mark>, brackets: List<Bracket> = [], underline: Underline? = none }
 
 // The highest degree on the player's side.
 pub fn Sheet.call_top(self) -> Int {
@@ -109,7 +112,18 @@ pub fn engrave(exchange: Exchange) -> Sheet {
   }
 
   for span in spans_of(exchange) { sheet.bracket(span) }
+  if exchange.credit is some(credit) { sheet.underline = underline_for(credit, sheet.marks) }
   sheet
+}
+
+fn underline_for(credit: Credit, marks: [Mark]) -> Underline {
+  size = credit.size()
+  label: Text = match credit {
+    :question => "his question"
+    :theme(first, _) => "theme from exchange {first + 1}"
+  }
+
+  Underline { size, left: marks[0].left, width: marks[..size].sum(mark => mark.width), label }
 }
 
 fn Sheet.bracket(edit self, take span: Span) {

@@ -64,3 +64,11 @@ test "each echo's bracket holds the borrowed notes, as far down as it says" (
   expect bracketed == sheet.marks.count(mark => mark.role != :plain)
   expect sheet.marks[call.size..].all(mark => mark.role is :echo | :ending)
 }
+
+test "a credit is marked under just the notes that earned it, whatever he borrows" {
+  (credit, size) = each((Credit.question, 3), (Credit.theme(0, 5), 5))
+  sheet = engrave(answer(even_notes([2, 3, 4, 7, 6, 7, 6, 5]), 1, :up_to_sol, credit: credit))
+  underline = sheet.underline else panic("the credit is marked")
+  expect underline.size == size and underline.left == sheet.marks[0].left
+  expect (underline.left + underline.width - sheet.marks[size].left).abs() < 0.001
+}

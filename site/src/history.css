@@ -29,8 +29,10 @@ li {
 li button {
   display: grid;
   grid-template-columns: 1fr;
+  align-content: start;
   gap: 0.3rem;
   width: 100%;
+  height: 100%;
   padding: 0.6rem 0.75rem;
   border-radius: 6px;
   background: var(--velvet);
@@ -46,6 +48,11 @@ li span {
   align-items: center;
   justify-content: space-between;
   font: 0.95rem var(--font-heading);
+}
+
+li small {
+  color: #d5b5f5;
+  font: italic 0.85rem / 1.2 var(--font-heading);
 }
 
 rect { fill: var(--gold); }

@@ -1,6 +1,7 @@
 // The exchanges so far, newest first, each of which can be heard again.
 import icons { Icon }
 import widgets/dialog
+import ./commentary { praise }
 import ./engraving { engrave }
 import ./memory { Round }
 import ./session
@@ -42,6 +43,7 @@ view Entry(index: Size, round: Round) {
         }
       </svg>
       <span>"{index + 1}. {summary(round)}" <Icon name={icons.play}/></span>
+      if round.exchange.credit is some(credit) { <small>{praise(credit)}</small> }
     </button>
   </li>
 }

@@ -17,7 +17,8 @@ test "an idea is played on the keys and answered, and the next is another"
   expect harp_pitches() == [69, 70, 72, 70, 72, 74] and tab.texts(css(".note")) == example
   tab.click("Show me how")
   wait(15s)
-  expect tab.texts(css(".history li")) == ["2. You bring it home", "1. He brings it home"]
+  expect tab.texts(css(".history li span")) == ["2. You bring it home", "1. He brings it home"]
+  expect tab.texts(css(".history small")) == ["You brought back the theme from exchange 1."]
 }
 
 test "an idea gives way to the player, even during its pause" with test_tabs, Sound = Silence {} {

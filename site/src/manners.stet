@@ -1,5 +1,6 @@
 // How the two figures stand, and what the Maestro says.
 import ./duet { Duet, Finger, Voice }
+import ./exchange { Exchange }
 import ./scale { Key, is_home }
 
 pub type Pose = bowing | listening | playing
@@ -72,7 +73,15 @@ pub fn remark(duet: Duet) -> Text {
     :listening(_) => "I am all ears."
     :bowing(recording, _) => announcement(is_home(recording.latest))
     :performing(performance) if performance.occasion != :reply => "Once more, with feeling."
-    :performing(_) => announcement(duet.rounds[duet.current].exchange.was_settled())
+    :performing(_) => while_replying(duet.rounds[duet.current].exchange)
+  }
+}
+
+fn while_replying(exchange: Exchange) -> Text {
+  match exchange.credit {
+    some(:question) => "My very question! How lovely!"
+    some(:theme(_, _)) => "An old friend! What a delight!"
+    none => announcement(exchange.was_settled())
   }
 }
 

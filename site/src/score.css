@@ -1,6 +1,7 @@
 .score {
   /* The height of one degree. There are fifteen, with room above them for brackets. */
   --step: clamp(10px, 1.75dvh, 18px);
+  --credit: #6b3a9c;
   position: relative;
   padding: 0.5rem 0.75rem 0.75rem;
   border-radius: 8px;
@@ -161,6 +162,39 @@
   .note span { height: 12px; font-size: 0; }
 }
 
+/* The brackets are all above their notes, and the player's notes never go below home. So a credit
+   is marked below home, and each of its notes has a thread down to it. */
+.credit {
+  container-type: inline-size;
+  position: absolute;
+  top: calc(36px + 7 * var(--step) + 12px);
+  height: 5px;
+  border: 2px solid;
+  border-top: 0;
+  border-radius: 0 0 3px 3px;
+  color: var(--credit);
+  font: italic 600 clamp(12px, 1.1 * var(--step), 15px) / 1.15 var(--font-heading);
+}
+
+.credit span {
+  position: absolute;
+  top: calc(100% + 2px);
+  left: 0;
+  width: max-content;
+  max-width: calc(var(--widths-to-bar-line) * (100cqw + 4px) - 6px);
+  translate: max(0px, 50cqw - 50%) 0;
+}
+
+.credited::after {
+  content: "";
+  position: absolute;
+  top: 100%;
+  left: calc(50% - 1px);
+  height: calc(var(--degree) * var(--step) + 15px - 50%);
+  border-left: 2px dotted var(--credit);
+  opacity: 0.6;
+}
+
 .pause {
   position: absolute;
   top: calc(36px + 2.5 * var(--step));
@@ -201,6 +235,17 @@
   font-size: 1.08em;
 }
 
+/* A credit may need one more line, in the same space. */
+.score:has(.credit) .comment {
+  translate: 0 -2px;
+  font-size-adjust: ch-width 0.5;
+  line-height: 1.05;
+}
+
+.score:has(.credit) .comment span {
+  display: block;
+}
+
 /* There's no line to spare here, so a wide font is set smaller. */
 @media (width < 52rem) {
   .comment { font-size-adjust: ch-width 0.5; }
@@ -215,6 +260,12 @@
     width: calc(43% - 4rem);
     margin: 0;
     text-align: left;
+  }
+
+  .score:has(.credit) .comment {
+    top: calc(36px + 8.1 * var(--step) + 34px);
+    font-size: min(15px, 1.15 * var(--step));
+    line-height: 1.15;
   }
 }
 

@@ -1,6 +1,6 @@
 // The sheet of paper that shows a phrase, its reply, and the brackets over both.
 import ./commentary { comment_on }
-import ./engraving { Bracket, Mark, Sheet, bar_line, engrave, engrave_call }
+import ./engraving { Bracket, Mark, Sheet, Underline, bar_line, engrave, engrave_call }
 import ./exchange { answer }
 import ./ideas { ideas }
 import ./preferences
@@ -18,7 +18,9 @@ pub view Score() {
       <PauseMeter/>
     } else if session.duet.turn is :bowing(recording, _) {
       call = recording.phrase(session.duet.released_at)
-      <Staff sheet={engrave(session.duet.answer_to(call))} heard={call.size}/>
+      // A credit is only earned with his first note.
+      sheet = Sheet { ..engrave(session.duet.answer_to(call)), underline: none }
+      <Staff sheet={sheet} heard={call.size}/>
     } else if session.duet.rounds.get(session.duet.current) is some(round) {
       <Staff
         sheet={engrave(round.exchange)}
@@ -47,19 +49,22 @@ view Staff(sheet: Sheet, heard: Int = Int.max_value()) {
     </div>
     for i, mark in sheet.marks key i {
       is_sounding = i == heard - 1 and session.duet.sounding() is not none
-      <NoteHead mark={mark} is_heard={i < heard} is_sounding={is_sounding}/>
+      is_credited = i < (sheet.underline?.size else 0)
+      <NoteHead mark={mark} is_heard={i < heard} is_sounding={is_sounding} is_credited={is_credited}/>
     }
     for i, bracket in sheet.brackets key i {
       <Brace bracket={bracket} call_top={sheet.call_top()}/>
     }
+    if sheet.underline is some(underline) { <CreditMark underline={underline}/> }
   </div>
 }
 
-view NoteHead(mark: Mark, is_heard: Bool, is_sounding: Bool) {
+view NoteHead(mark: Mark, is_heard: Bool, is_sounding: Bool, is_credited: Bool) {
   <div
     class="note role-{mark.role.name}"
     class.unheard={not is_heard}
     class.sounding={is_sounding}
+    class.credited={is_credited}
     style.left="{mark.left}%"
     style.width="{mark.width}%"
     style.--degree={mark.degree}
@@ -79,6 +84,17 @@ view Brace(bracket: Bracket, call_top: Int) {
   >
     <span class="long">{bracket.label}</span>
     <span class="short">{bracket.short_label}</span>
+  </div>
+}
+
+view CreditMark(underline: Underline) {
+  <div
+    class="credit"
+    style.left="{underline.left}%"
+    style.width="{underline.width}%"
+    style.--widths-to-bar-line={(bar_line - underline.left) / underline.width}
+  >
+    <span>{underline.label}</span>
   </div>
 }
 
