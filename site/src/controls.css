@@ -7,6 +7,10 @@
   margin-top: 0.4rem;
 }
 
+.actions {
+  justify-content: center;
+}
+
 .actions button {
   min-width: 6.5rem;
 }

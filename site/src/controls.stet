@@ -4,6 +4,14 @@ import ./preferences { Patience }
 import ./scale { Mood }
 import ./session
 
+live is_replaying = session.duet.turn is :performing(performance) and performance.occasion != :reply
+
+fn play_finale() {
+  if not session.duet.can_play_again() { return }
+  session.play_finale()
+  Window.scroll_into_view("stage")
+}
+
 pub view Controls() {
   <div class="controls">
     <div class="row actions">
@@ -14,7 +22,18 @@ pub view Controls() {
       >
         <Icon name={icons.lightbulb}/>"Show me how"
       </button>
-      <EncoreButton/>
+      <PlayButton
+        label="Encore"
+        icon={icons.play}
+        is_playing={@is_replaying}
+        on.play={session.play_again(0, :encore)}
+      />
+      <PlayButton
+        label="Finale"
+        icon={icons.sparkles}
+        is_playing={session.duet.turn is :concluding(_)}
+        on.play={play_finale()}
+      />
     </div>
     <Choices label="Mood">
       for mood in Mood.all {
@@ -36,17 +55,14 @@ pub view Controls() {
   </div>
 }
 
-view EncoreButton() {
-  live is_replaying =
-    session.duet.turn is :performing(performance) and performance.occasion != :reply
-
+view PlayButton(label: Str, icon: icons.Drawing, is_playing: Bool, on.play) {
   // Some browsers swallow key events while a button that's really disabled has the focus.
   <button
-    aria-disabled={session.duet.rounds.is_empty() or session.is_players_turn}
-    on.click={if @is_replaying { session.stop() } else { session.play_again(0, :encore) }}
+    aria-disabled={not session.duet.can_play_again()}
+    on.click={if is_playing { session.stop() } else { on.play() }}
   >
-    <Icon name={if @is_replaying { icons.square } else { icons.play }}/>
-    if @is_replaying { "Stop" } else { "Encore" }
+    <Icon name={if is_playing { icons.square } else { icon }}/>
+    if is_playing { "Stop" } else { {label} }
   </button>
 }
 

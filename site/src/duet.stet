@@ -2,6 +2,7 @@
 import json { Json }
 import ./endings { Question, nth_question, question_after }
 import ./exchange { Exchange, answer }
+import ./finale { Pair, compose_finale, is_finale_of }
 import ./memory { Round, credit_for, ends_on_question, is_earned, is_question_key, last_question }
 import ./phrase { Note, Phrase, Press, Recording, is_as_played, last_degree }
 import ./scale { Key }
@@ -28,12 +29,20 @@ pub type Occasion = reply | replay | encore
 // `played` counts the notes of the current round that have begun, from the first of its call.
 pub data Performance { occasion: Occasion, played: Size, due: Int }
 
+// `played` counts the notes of the current pair that have begun, from the first on the harp.
+pub data Finale { pairs: List<Pair>, current: Size, played: Size, due: Int }
+  where current < pairs.size
+
+pub fn Finale.pair(self) -> read Pair { @pairs[@current] }
+
 // While he bows, the phrase is still the player's, and a key continues it.
 pub type Turn =
   | waiting
   | listening(Recording)
   | bowing(recording: Recording, since: Int)
   | performing(Performance)
+  | concluding(Finale)
+  | curtain_call(last: Pair)
 
 pub type Duet {
   pub readonly turn: Turn = :waiting,
@@ -57,6 +66,8 @@ pub type Duet {
   claim every i, round in @rounds {
     is_earned(round.exchange.credit, round.exchange.call, @rounds[..i])
   }
+  // A finale is always this duet's own.
+  claim if @turn is :concluding(finale) { is_finale_of(finale.pairs, @rounds) }
   // He goes through his questions in turn, whatever comes between them.
   claim @next_question == nth_question(questions_in(@rounds))
   claim every i, round in @rounds {
@@ -75,6 +86,16 @@ pub type Duet {
       and every i, round in old @rounds { @rounds[i].exchange == round.exchange }
   }
   claim every pub method except [advance] { @rounds.size == old @rounds.size }
+  // A finale and its curtain call change nothing that he remembers, however they end.
+  claim every pub method {
+    if old @turn is :concluding(_) | :curtain_call(_) {
+      identical(@rounds, old @rounds) and @next_question == old @next_question
+    }
+  }
+  // Only `advance` closes the curtains.
+  claim every pub method except [advance] {
+    if @turn is :curtain_call(_) { identical(@turn, old @turn) }
+  }
 
 spec fn questions_in(rounds: [Round]) -> Int { rounds.count(round => round.exchange.was_settled()) }
 
@@ -202,7 +223,7 @@ pub fn Duet.open_question(self) -> List<Int>? {
 pub fn Duet.play_again(edit self, round: Size, occasion: Occasion, now: Int) {
   proved require occasion != :reply
   claim if old @turn is :listening(_) | :bowing(_, _) { identical(self, old self) }
-  claim if old @turn is :waiting | :performing(_) and round < @rounds.size {
+  claim if old @turn is not :listening(_) | :bowing(_, _) and round < @rounds.size {
     @current == round
       and @turn is :performing(again)
       and again == Performance { occasion, played: 0, due: now }
@@ -214,17 +235,40 @@ pub fn Duet.play_again(edit self, round: Size, occasion: Occasion, now: Int) {
   @turn = :performing(Performance { occasion, played: 0, due: now })
 }
 
+pub fn Duet.can_play_again(self) -> Bool { not @rounds.is_empty() and not @is_players_turn() }
+
+// Begins the finale, unless there's nothing to play or the player is in the middle of a phrase.
+pub fn Duet.play_finale(edit self, now: Int) {
+  claim if old @rounds.size == 0 or old @turn is :listening(_) | :bowing(_, _) {
+    identical(self, old self)
+  } else {
+    @turn is :concluding(finale)
+      and finale.current == 0
+      and finale.played == 0
+      and finale.due == now
+  }
+
+  // At most, he gives way in a reply that's under way, as he does for an encore.
+  claim @next_question == old @next_question
+  claim if (old self).place_in_reply() is none { identical(@rounds, old @rounds) }
+
+  if not @can_play_again() { return }
+  @stop()
+  @turn = :concluding(Finale { pairs: compose_finale(@rounds), current: 0, played: 0, due: now })
+}
+
 // When `advance` next has something to do. He bows after a silence of `pause`.
 pub fn Duet.next_due(self, pause: Int) -> Int? {
   // The page's timer is only off when he has nothing to answer, or a key is down.
-  claim (result is none) == (@turn is :waiting or not @held.is_empty())
+  claim (result is none) == (@turn is :waiting | :curtain_call(_) or not @held.is_empty())
 
   match @turn {
-    :waiting => none
+    :waiting | :curtain_call(_) => none
     :listening(_) => if @held.is_empty() { @released_at + pause } else { none }
     // The player may have chosen a longer pause since he began to bow.
     :bowing(_, since) => max(since, @released_at + pause) + bow_time
     :performing(performance) => performance.due
+    :concluding(finale) => finale.due
   }
 }
 
@@ -235,7 +279,10 @@ pub fn Duet.advance(edit self, now: Int, pause: Int) -> Cue? {
     old @turn is :bowing(_, since) and now >= since + 700 and now >= old @released_at + pause + 700
 
   // He never plays over the player, and never takes the turn before a full pause and a bow.
-  claim if old @turn is not :performing(_) and not (has_paused and has_bowed) { result is none }
+  claim if old @turn is not :performing(_) | :concluding(_) and not (has_paused and has_bowed) {
+    result is none
+  }
+
   claim if old @turn is :listening(_) and not has_paused { identical(self, old self) }
   claim if old @turn is :bowing(_, _) and not has_bowed { identical(self, old self) }
 
@@ -293,7 +340,7 @@ pub fn Duet.advance(edit self, now: Int, pause: Int) -> Cue? {
     identical(self, old self)
   }
 
-  claim if result is some(cue) {
+  claim if result is some(cue) and old @turn is not :concluding(_) {
     @turn is :performing(after) and after.due == now + cue.note.length
   }
 
@@ -306,15 +353,48 @@ pub fn Duet.advance(edit self, now: Int, pause: Int) -> Cue? {
     }
   }
 
+  // A finale's notes come in order and none early, and each pair follows the last with no gap. The
+  // curtains close once its last note has had its length.
+  claim if old @turn is :concluding(before) {
+    is_pair_over = before.played >= 2 * before.pairs[before.current].call.size
+    if now < before.due {
+      result is none and identical(self, old self)
+    } else if is_pair_over and before.current == before.pairs.size - 1 {
+      result is none and @turn is :curtain_call(last) and last == before.pairs[before.current]
+    } else {
+      @turn is :concluding(after)
+        and after.pairs == before.pairs
+        and after.current == before.current + (if is_pair_over { 1 } else { 0 })
+        and after.played == (if is_pair_over { 1 } else { before.played + 1 })
+        and result is some(cue)
+        and is_note_of(after.pairs[after.current], after.played - 1, cue)
+        and after.due == now + cue.note.length
+    }
+  }
+
+  // Nothing else closes the curtains or begins a finale, and time alone doesn't open them.
+  claim if old @turn is :curtain_call(_) { identical(self, old self) }
+  claim if old @turn is not :concluding(_) | :curtain_call(_) {
+    @turn is not :concluding(_) | :curtain_call(_)
+  }
+
   if now < try @next_due(pause) { return none }
   match @turn {
-    :waiting => none
+    :waiting | :curtain_call(_) => none
     :listening(recording) => {
       @turn = :bowing(recording, now)
       none
     }
     :bowing(recording, _) => @begin_reply(copy recording, now)
     :performing(performance) => @play_next(copy performance, now)
+    :concluding(finale) => @play_on(copy finale, now)
+  }
+}
+
+spec fn is_note_of(pair: Pair, position: Int, cue: Cue) -> Bool {
+  match cue.voice {
+    :player => pair.call.get(position) == cue.note
+    :maestro => pair.reply.get(position - pair.call.size) == cue.note
   }
 }
 
@@ -348,7 +428,8 @@ fn Duet.play_next(edit self, performance: Performance, now: Int) -> Cue? {
   }
 
   played = performance.played
-  cue = cue_at(@rounds[@current].exchange, played) else {
+  exchange = @rounds[@current].exchange
+  cue = cue_at(exchange.call, exchange.reply, played) else {
     @turn = :waiting
     if performance.occasion == :encore { @play_again(@current + 1, :encore, now) }
     return none
@@ -359,15 +440,41 @@ fn Duet.play_next(edit self, performance: Performance, now: Int) -> Cue? {
   cue
 }
 
-fn cue_at(exchange: Exchange, position: Int) -> Cue? {
-  note = try exchange.notes().get(position)
-  Cue { voice: if position < exchange.call.size { :player } else { :maestro }, note }
+fn Duet.play_on(edit self, take finale: Finale, now: Int) -> Cue? {
+  require @held.is_empty()
+  proved require is_finale_of(finale.pairs, @rounds)
+
+  if finale.played >= 2 * finale.pair().call.size and finale.current + 1 < finale.pairs.size {
+    finale.current += 1
+    finale.played = 0
+  }
+
+  cue = cue_at(finale.pair().call, finale.pair().reply, finale.played) else {
+    @turn = :curtain_call(finale.pair())
+    return none
+  }
+
+  finale.played += 1
+  finale.due = now + cue.note.length
+  @turn = :concluding(finale)
+  cue
+}
+
+fn cue_at(call: [Note], reply: [Note], position: Int) -> Cue? {
+  if position < call.size { return Cue { voice: :player, note: try call.get(position) } }
+  Cue { voice: :maestro, note: try reply.get(position - call.size) }
 }
 
 // The note that's being performed.
 pub fn Duet.sounding(self) -> Cue? {
-  :performing(performance) = @turn else return none
-  cue_at(@rounds[@current].exchange, performance.played - 1)
+  match @turn {
+    :performing(performance) => {
+      exchange = @rounds[@current].exchange
+      cue_at(exchange.call, exchange.reply, performance.played - 1)
+    }
+    :concluding(finale) => cue_at(finale.pair().call, finale.pair().reply, finale.played - 1)
+    else => none
+  }
 }
 
 // How many notes of the current round have been heard, counting its call.

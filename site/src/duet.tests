@@ -1,4 +1,4 @@
-import ./helpers { degrees_of }
+import ./helpers { degrees_of, duet_of }
 
 const pause = 1000
 
@@ -80,6 +80,17 @@ test "a replay is one round in both voices, and an encore goes on to the next" {
   expect encore.filter(cue => cue.1 == :player).map(cue => cue.2) == [5, 4]
 }
 
+test "a finale has no gaps, and the curtains close when its last note is over" {
+  var duet = duet_of(["do mi sol", "DO ti la"])
+  duet.play_finale(10_000)
+  heard = listen(edit duet, steps: 12)
+  expect heard.map(cue => cue.0) == List.filled_by(12, i => 10_000 + 300 * i)
+  expect heard.filter(cue => cue.1 == :player).map(cue => cue.2) == [0, 2, 4, 7, 6, 5]
+  expect heard.filter(cue => cue.1 == :maestro).map(cue => cue.2) == [-4, -2, 0, 2, 1, 0]
+  expect duet.advance(15_299, pause) is none and duet.turn is :concluding(_)
+  expect duet.advance(15_300, pause) is none and duet.turn is :curtain_call(_)
+}
+
 test "each question is new, whatever came between" {
   var duet = Duet()
   for key in [0, 3, 3, 3, 0, 0] {
@@ -91,7 +102,7 @@ test "each question is new, whatever came between" {
     == [4, 0, 0, 0, 1, 6]
 }
 
-type Step = press(Bool, Key) | release(Bool) | wait(u8) | encore | stop
+type Step = press(Bool, Key) | release(Bool) | wait(u8) | encore | finale | stop
 
 test "with two fingers in any order, he's silent while either is down" (steps: List<Step>) {
   var duet = Duet(), now = 0, down = Set<Bool>()
@@ -107,6 +118,7 @@ test "with two fingers in any order, he's silent while either is down" (steps: L
       }
       :wait(time) => now += 100 * Int(time)
       :encore => duet.play_again(0, :encore, now)
+      :finale => duet.play_finale(now)
       :stop => if down.is_empty() { duet.stop() }
     }
 
@@ -148,6 +160,10 @@ test "a duet that's saved and resumed has the same replies, and goes on the same
   for (keys, steps) in phrases {
     play_and_stop(edit unbroken, keys, steps % 16)
     play_and_stop(edit resumed, keys, steps % 16)
+
+    // Only one of them has a finale between its phrases, and that changes nothing either.
+    resumed.play_finale(0)
+    _ = listen(edit resumed, steps: steps / 8)
     resumed = Duet.resume(json.decode<List<SavedRound>>(json.encode(resumed.to_save())))
     expect resumed.rounds == unbroken.rounds and resumed.notes_heard() == unbroken.notes_heard()
   }

@@ -74,6 +74,8 @@ pub fn remark(duet: Duet) -> Text {
     :bowing(recording, _) => announcement(is_home(recording.latest))
     :performing(performance) if performance.occasion != :reply => "Once more, with feeling."
     :performing(_) => while_replying(duet.rounds[duet.current].exchange)
+    :concluding(_) => "And now, our finest moments."
+    :curtain_call(_) => "Bravo! They adore you!"
   }
 }
 

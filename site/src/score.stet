@@ -50,7 +50,12 @@ view Staff(sheet: Sheet, heard: Int = Int.max_value()) {
     for i, mark in sheet.marks key i {
       is_sounding = i == heard - 1 and session.duet.sounding() is not none
       is_credited = i < (sheet.underline?.size else 0)
-      <NoteHead mark={mark} is_heard={i < heard} is_sounding={is_sounding} is_credited={is_credited}/>
+      <NoteHead
+        mark={mark}
+        is_heard={i < heard}
+        is_sounding={is_sounding}
+        is_credited={is_credited}
+      />
     }
     for i, bracket in sheet.brackets key i {
       <Brace bracket={bracket} call_top={sheet.call_top()}/>

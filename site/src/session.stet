@@ -58,6 +58,12 @@ pub fn play_again(round: Size, occasion: Occasion) {
   @duet.play_again(round, occasion, now())
 }
 
+pub fn play_finale() {
+  Sound.wake()
+  Sound.hush_clarinet()
+  @duet.play_finale(now())
+}
+
 pub fn stop() {
   show_idea.stop()
   Sound.hush_clarinet()

@@ -1,0 +1,82 @@
+// The finale and its curtain call, as the player meets them on the page.
+import test_tabs { BrowserTab, css, wait }
+import ./helpers { Silence, after_phrases, clarinet_pitches, harp_pitches, hear_out, sing }
+import ./sound { Sound }
+
+with test_tabs, Sound = Silence {}
+
+const buttons = css(".actions button")
+
+fn after_five_exchanges() -> BrowserTab {
+  after_phrases(["do mi sol", "DO ti la", "do fa re", "sol sol mi", "la la fa re"])
+}
+
+// His question on re is open.
+fn after_a_question_taken_up() -> BrowserTab { after_phrases(["sol mi do", "mi fa sol mi re do"]) }
+
+test "the harp plays three themes, and the clarinet brings each one home" {
+  tab = after_five_exchanges()
+  (plucked, blown) = (harp_pitches().size, clarinet_pitches().size)
+  tab.click("Finale")
+  expect tab.texts(buttons) == ["Show me how", "Encore", "Stop"]
+  wait(10s)
+  expect harp_pitches()[plucked..] == [65, 69, 72, 77, 76, 74, 74, 74, 70]
+  expect clarinet_pitches()[blown..] == [58, 62, 65, 69, 67, 65, 69, 69, 65]
+  expect Sound.play_clarinet.calls[blown..].map(call => call.args.length)
+    == [300, 300, 300, 300, 300, 300, 300, 300, 2000]
+  expect tab.texts(buttons) == ["Show me how", "Encore", "Finale"]
+}
+
+test "in an empty duet, or during your phrase or his bow, Finale does nothing" {
+  tab = after_phrases([])
+  expect tab.is_disabled("Finale")
+  tab.press_in("Finale", "enter")
+  hear_out(tab, "la")
+  expect harp_pitches() == [74] and not tab.is_disabled("Finale")
+
+  sing(tab, "do re")
+  wait(each(0ms, 1200ms))
+  expect tab.is_disabled("Finale")
+  tab.press_in("Finale", "enter")
+  hear_out(tab, "mi")
+  expect harp_pitches() == [74, 65, 67, 69] and tab.count(css(".history li")) == 2
+}
+
+test "a key hushes a finale, and takes up the question that was open before it" {
+  tab = after_a_question_taken_up()
+  blown = clarinet_pitches().size
+  tab.click("Finale")
+  wait(1s)
+  hushes = Sound.hush_clarinet.calls.size
+  tab.press("d")
+  expect Sound.hush_clarinet.calls.size == hushes + 1 and tab.is_visible("I am all ears.")
+  wait(300ms)
+  sing(tab, "do re sol")
+  expect clarinet_pitches()[blown..] == [60]
+  wait(10s)
+  expect tab.count(css(".history li")) == 3
+  expect tab.texts(css(".comment span"))
+    == ["He echoes “mi do re” 1, 3 and 5 steps lower. You took up his question."]
+}
+
+test "Stop ends a finale, and a finale and an encore take over from each other" {
+  tab = after_phrases(["DO ti DO ti la"])
+  blown = clarinet_pitches().size
+  tab.click("Finale")
+  tab.click("Encore")
+  expect tab.texts(buttons) == ["Show me how", "Stop", "Finale"]
+  tab.click("Finale")
+  wait(700ms)
+  tab.click("Stop")
+  wait(10s)
+  expect clarinet_pitches()[blown..] == [67]
+}
+
+test "he gives way to a finale as he does to an encore, so his question never opens" {
+  tab = after_phrases([])
+  sing(tab, "sol mi do")
+  wait(2s)
+  tab.click("Finale")
+  wait(10s)
+  expect clarinet_pitches() == [70, 67, 60, 57, 53] and tab.count(css(".order")) == 0
+}
