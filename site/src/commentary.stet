@@ -1,6 +1,7 @@
 // Says in plain words what's happening, and what to try next.
 import ./duet { Duet }
 import ./exchange { Credit, Exchange }
+import ./finale { Pair }
 import ./memory { Round }
 import ./phrase { Note, last_degree }
 import ./scale { Key, is_home, syllable }
@@ -12,6 +13,7 @@ pub fn comment_on(duet: Duet) -> Comment {
     return while_playing(recording.latest)
   }
 
+  if duet.turn is :concluding(finale) { return during_finale(finale.pair()) }
   round = duet.rounds.get(duet.current) else return Comment {
     headline: "Play a few notes, then pause.",
     detail: "The Maestro borrows a shape from your tune and answers with it lower down, as in this example.",
@@ -28,6 +30,14 @@ fn while_playing(latest: Key) -> Comment {
       headline: "You’re on {syllable(latest)}, away from home.",
       detail: "Stop here and he’ll finish it, or end on do to bring it home yourself.",
     }
+  }
+}
+
+fn during_finale(pair: Pair) -> Comment {
+  drop = pair.drop.with_noun("step", "steps")
+  Comment {
+    headline: "The finale.",
+    detail: "The harp recalls “{spell(pair.call)}”, and he brings it home, {drop} lower.",
   }
 }
 

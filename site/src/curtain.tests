@@ -27,6 +27,28 @@ test "the harp plays three themes, and the clarinet brings each one home" {
   expect tab.texts(buttons) == ["Show me how", "Encore", "Finale"]
 }
 
+test "the score shows each pair as it's played, with its exchange and how far it moved" {
+  tab = after_five_exchanges()
+  tab.click("Finale")
+  wait(1s)
+  var shown = List<Text>()
+  for _ in 0..3 {
+    shown.push(tab.texts(css(".note, .bracket .long")).join(" "))
+    expect tab.count(css(".unheard")) == 2 and tab.count(css(".sounding.role-echo")) == 1
+    expect tab.count(css(".maestro.playing, .piano-key.shown")) == 2
+    wait(1800ms)
+  }
+
+  expect shown == [
+    "do mi sol fa la do exchange 1 4 steps lower",
+    "do ti la mi re do exchange 2 5 steps lower",
+    "la la fa mi mi do exchange 4 3 steps lower",
+  ]
+
+  expect tab.texts(css(".comment > *"))
+    == ["The finale.", "The harp recalls “la la fa”, and he brings it home, 3 steps lower."]
+}
+
 test "in an empty duet, or during your phrase or his bow, Finale does nothing" {
   tab = after_phrases([])
   expect tab.is_disabled("Finale")

@@ -1,5 +1,6 @@
 // Lays out the score. Positions and widths are percentages of its width.
 import ./exchange { Credit, Exchange }
+import ./finale { Pair }
 import ./phrase { Note }
 
 // The call is on the left of the bar line and the reply on its right, as the figures stand.
@@ -85,14 +86,7 @@ fn spans_of(exchange: Exchange) -> List<Span> {
     short_label: "borrowed",
   }
 
-  echoes = exchange.echoes.map(echo => Span {
-    role: :echo,
-    start: exchange.call.size + echo.start,
-    end: exchange.call.size + echo.start + size,
-    label: echo.drop.with_noun("step", "steps") + " lower",
-    short_label: "↓{echo.drop}",
-  })
-
+  echoes = exchange.echoes.map(echo => echo_span(exchange.call.size + echo.start, size, echo.drop))
   ending = Span {
     role: :ending,
     start: exchange.call.size + exchange.ending_start,
@@ -102,6 +96,31 @@ fn spans_of(exchange: Exchange) -> List<Span> {
   }
 
   earlier + [borrowed] + echoes + [ending]
+}
+
+fn echo_span(start: Int, size: Int, drop: Int) -> Span {
+  Span {
+    role: :echo,
+    start,
+    end: start + size,
+    label: drop.with_noun("step", "steps") + " lower",
+    short_label: "↓{drop}",
+  }
+}
+
+// A pair of the finale has the paper to itself, so it's drawn larger.
+pub fn engrave_pair(pair: Pair) -> Sheet {
+  scale = scale_to_fit(pair.call, bar_line, 2.0 * roomy_scale)
+  var sheet = Sheet {
+    marks: lay_out(pair.call, 0.0, scale)
+      + lay_out(pair.reply, bar_line, scale_to_fit(pair.reply, 100.0 - bar_line, scale)),
+  }
+
+  size = pair.call.size
+  name = "exchange {pair.first + 1}"
+  sheet.bracket(Span { role: :borrowed, start: 0, end: size, label: name, short_label: name })
+  sheet.bracket(echo_span(size, size, pair.drop))
+  sheet
 }
 
 pub fn engrave(exchange: Exchange) -> Sheet {

@@ -1,6 +1,7 @@
 import ./endings { Question }
 import ./exchange { answer }
-import ./helpers { degrees_of, even_notes, timed_notes }
+import ./finale { compose_finale }
+import ./helpers { degrees_of, even_notes, random_duet, timed_notes }
 import ./phrase { Length }
 import ./scale { Key }
 
@@ -71,4 +72,16 @@ test "a credit is marked under just the notes that earned it, whatever he borrow
   underline = sheet.underline else panic("the credit is marked")
   expect underline.size == size and underline.left == sheet.marks[0].left
   expect (underline.left + underline.width - sheet.marks[size].left).abs() < 0.001
+}
+
+test "each half of a finale's pair is on its own side, under its own bracket" (seed: u32) {
+  for pair in compose_finale(random_duet(seed).rounds) {
+    sheet = engrave_pair(pair)
+    expect sheet.marks.map(mark => mark.degree) == degrees_of(pair.call + pair.reply)
+    for i, mark in sheet.marks {
+      (side, from, to) = if i < pair.call.size { (0, 0.0, bar_line) } else { (1, bar_line, 100.0) }
+      bracket = sheet.brackets[side]
+      expect from < bracket.left <= mark.left < bracket.left + bracket.width < to
+    }
+  }
 }

@@ -1,6 +1,6 @@
 // The sheet of paper that shows a phrase, its reply, and the brackets over both.
 import ./commentary { comment_on }
-import ./engraving { Bracket, Mark, Sheet, Underline, bar_line, engrave, engrave_call }
+import ./engraving { Bracket, Mark, Sheet, Underline, bar_line, engrave, engrave_call, engrave_pair }
 import ./exchange { answer }
 import ./ideas { ideas }
 import ./preferences
@@ -21,6 +21,10 @@ pub view Score() {
       // A credit is only earned with his first note.
       sheet = Sheet { ..engrave(session.duet.answer_to(call)), underline: none }
       <Staff sheet={sheet} heard={call.size}/>
+    } else if session.duet.turn is :concluding(finale) {
+      <Staff sheet={engrave_pair(finale.pair())} heard={finale.played} key={finale.current}/>
+    } else if session.duet.turn is :curtain_call(last) {
+      <Staff sheet={engrave_pair(last)}/>
     } else if session.duet.rounds.get(session.duet.current) is some(round) {
       <Staff
         sheet={engrave(round.exchange)}
