@@ -14,6 +14,7 @@ pub fn comment_on(duet: Duet) -> Comment {
   }
 
   if duet.turn is :concluding(finale) { return during_finale(finale.pair()) }
+  if duet.turn is :curtain_call(_) { return program_note(duet.rounds) }
   round = duet.rounds.get(duet.current) else return Comment {
     headline: "Play a few notes, then pause.",
     detail: "The Maestro borrows a shape from your tune and answers with it lower down, as in this example.",
@@ -39,6 +40,20 @@ fn during_finale(pair: Pair) -> Comment {
     headline: "The finale.",
     detail: "The harp recalls “{spell(pair.call)}”, and he brings it home, {drop} lower.",
   }
+}
+
+fn program_note(rounds: [Round]) -> Comment {
+  exchanges = rounds.size.with_noun("exchange", "exchanges")
+  questions = tally(rounds.count(round => round.exchange.credit is some(:question)), "question")
+  themes = tally(rounds.count(round => round.exchange.credit is some(:theme(_, _))), "theme")
+  Comment {
+    headline: "Tonight’s program: a duet, by you.",
+    detail: "It had {exchanges}, {questions} taken up and {themes} brought back. Play on!",
+  }
+}
+
+fn tally(count: Int, noun: Str) -> Text {
+  if count == 0 { "no {noun}" } else { count.with_noun(noun, "{noun}s") }
 }
 
 fn outcome(round: Round) -> Text {

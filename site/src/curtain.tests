@@ -1,11 +1,15 @@
 // The finale and its curtain call, as the player meets them on the page.
 import test_tabs { BrowserTab, css, wait }
-import ./helpers { Silence, after_phrases, clarinet_pitches, harp_pitches, hear_out, sing }
+import ./helpers {
+  Silence, after_phrases, clarinet_pitches, harp_pitches, hear_out, numbered_keys, sing,
+}
 import ./sound { Sound }
 
 with test_tabs, Sound = Silence {}
 
 const buttons = css(".actions button")
+const curtain_call = css(".curtain-call")
+const detail = css(".comment span")
 
 fn after_five_exchanges() -> BrowserTab {
   after_phrases(["do mi sol", "DO ti la", "do fa re", "sol sol mi", "la la fa re"])
@@ -19,7 +23,12 @@ test "the harp plays three themes, and the clarinet brings each one home" {
   (plucked, blown) = (harp_pitches().size, clarinet_pitches().size)
   tab.click("Finale")
   expect tab.texts(buttons) == ["Show me how", "Encore", "Stop"]
-  wait(10s)
+  wait(7050ms)
+  expect tab.count(curtain_call) == 0
+  wait(100ms)
+  expect tab.count(curtain_call) == 1
+    and tab.texts(detail)
+      == ["It had 5 exchanges, no question taken up and 1 theme brought back. Play on!"]
   expect harp_pitches()[plucked..] == [65, 69, 72, 77, 76, 74, 74, 74, 70]
   expect clarinet_pitches()[blown..] == [58, 62, 65, 69, 67, 65, 69, 69, 65]
   expect Sound.play_clarinet.calls[blown..].map(call => call.args.length)
@@ -72,13 +81,50 @@ test "a key hushes a finale, and takes up the question that was open before it" 
   hushes = Sound.hush_clarinet.calls.size
   tab.press("d")
   expect Sound.hush_clarinet.calls.size == hushes + 1 and tab.is_visible("I am all ears.")
-  wait(300ms)
-  sing(tab, "do re sol")
-  expect clarinet_pitches()[blown..] == [60]
-  wait(10s)
+  always(
+    () => tab.count(curtain_call) == 0,
+    () => {
+      wait(300ms)
+      sing(tab, "do re sol")
+      expect clarinet_pitches()[blown..] == [60]
+      wait(10s)
+    },
+  )
+
+  expect_third_exchange(tab)
+}
+
+test "a key opens the curtains, and the same duet goes on" {
+  tab = after_a_question_taken_up()
+  (plucked, blown) = (harp_pitches().size, clarinet_pitches().size)
+  tab.click("Finale")
+  wait(1m)
+  expect harp_pitches()[plucked..] == [72, 69, 65, 69, 70, 72]
+  expect clarinet_pitches()[blown..] == [60, 57, 53, 62, 64, 65]
+  expect tab.count(curtain_call) == 1 and numbered_keys(tab) == "2 do, 3 re, 1 mi"
+  expect tab.texts(detail)[0].contains("2 exchanges, 1 question taken up and no theme brought back")
+  sing(tab, "mi")
+  expect tab.count(curtain_call) == 0
+  hear_out(tab, "do re sol")
+  expect_third_exchange(tab)
+}
+
+fn expect_third_exchange(tab: BrowserTab) {
   expect tab.count(css(".history li")) == 3
-  expect tab.texts(css(".comment span"))
+  expect tab.texts(detail)
     == ["He echoes “mi do re” 1, 3 and 5 steps lower. You took up his question."]
+}
+
+test "anything else that's played opens the curtains, and so does a reload or starting over" {
+  step = each("Encore", "Finale", "Show me how", "1. He brings it home", "reload", "Start over")
+  tab = after_phrases(["la"])
+  tab.click("Finale")
+  wait(3s)
+  tab.click("Wistful")
+  expect tab.count(curtain_call) == 1
+  if step == "reload" { tab.reload() } else { tab.click(step) }
+  if step == "Start over" { tab.click("New duet") }
+  expect tab.count(curtain_call) == 0 and not tab.has_text(detail, "taken up")
 }
 
 test "Stop ends a finale, and a finale and an encore take over from each other" {
@@ -91,7 +137,7 @@ test "Stop ends a finale, and a finale and an encore take over from each other" 
   wait(700ms)
   tab.click("Stop")
   wait(10s)
-  expect clarinet_pitches()[blown..] == [67]
+  expect clarinet_pitches()[blown..] == [67] and tab.count(curtain_call) == 0
 }
 
 test "he gives way to a finale as he does to an encore, so his question never opens" {

@@ -36,6 +36,15 @@
 .bowing .tails { rotate: calc(var(--bow) * 0.7); }
 .bowing * { transition-duration: 500ms; }
 
+/* At a curtain call they rise three times, and each time return to the bow that they had. */
+:global(.curtain-call) :is(.torso, .head, .free-arm, .tails) {
+  animation: rise 2400ms ease-in-out 3;
+}
+
+@keyframes rise {
+  35%, 55% { rotate: 0deg; }
+}
+
 .listening .torso { rotate: 4deg; }
 .listening .head { rotate: -7deg; }
 .playing .torso { rotate: var(--sway); }
@@ -58,5 +67,5 @@
 }
 
 @media (prefers-reduced-motion: reduce) {
-  .figure * { transition: none; animation: none; }
+  .figure *, :global(.curtain-call) .figure * { transition: none; animation: none; }
 }

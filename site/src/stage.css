@@ -33,12 +33,75 @@
   border-bottom-right-radius: 70% 85%;
   background: repeating-linear-gradient(92deg, #560f22, #9c2441 12px, #560f22 22px);
   box-shadow: 6px 0 22px #0009;
+  transition: 500ms ease-out;
 }
 
 .curtain.left { left: 0; }
 .curtain.right { right: 0; scale: -1 1; }
 
+/* They meet at the back of the boards, behind the title and the figures. */
+.curtain-call .curtain {
+  width: 50%;
+  height: 85%;
+  border-right-color: #2a0610;
+  border-bottom: 3px solid var(--gold);
+  border-bottom-right-radius: 0;
+  box-shadow: inset 0 0 50px 10px #14040a90;
+  transition: 1400ms ease-in-out;
+}
+
+.curtain-call svg {
+  filter: drop-shadow(0 0 3px #2a0610c0);
+}
+
+.ovation {
+  container-type: size;
+  position: absolute;
+  inset: 0;
+}
+
+/* Two lights sweep the curtains before they find the figures. */
+.spotlight {
+  --size: min(94cqh, 58cqw);
+  position: absolute;
+  bottom: 0;
+  left: calc(50% + (0.4 * var(--side) - 0.5) * var(--size));
+  width: var(--size);
+  height: var(--size);
+  background: radial-gradient(closest-side, #ffe6a8a8, #ffe6a878 82%, transparent);
+  animation: search 2600ms ease-in-out;
+}
+
+.spotlight.left { --side: -1; }
+.spotlight.right { --side: 1; }
+
+@keyframes search {
+  from, 25% { translate: calc(var(--side) * 30cqw) -25%; opacity: 0; }
+  60% { translate: calc(var(--side) * -25cqw) -8%; opacity: 1; }
+}
+
+/* Confetti comes to rest on the boards. */
+.ovation i {
+  position: absolute;
+  top: calc(87% + var(--depth) * 1%);
+  width: clamp(4px, 1cqw, 8px);
+  aspect-ratio: 2;
+  rotate: calc(var(--order) * 37deg);
+  background: var(--gold);
+  animation: flutter 2600ms calc(900ms + var(--order) * 110ms) linear backwards;
+}
+
+.ovation i:nth-child(3n) { background: var(--paper); }
+.ovation i:nth-child(5n) { background: #f0506a; }
+
+@keyframes flutter {
+  from { top: -10px; translate: 0; rotate: -720deg; }
+  30% { translate: 14px; }
+  65% { translate: -12px; }
+}
+
 hgroup {
+  position: relative;
   padding: 0 0 1.5rem 1rem;
 }
 
@@ -61,6 +124,7 @@ hgroup p {
 }
 
 svg {
+  position: relative;
   align-self: end;
   width: 100%;
   overflow: visible;
@@ -98,7 +162,8 @@ svg {
 }
 
 @media (prefers-reduced-motion: reduce) {
-  .rose { animation: none; }
+  .rose, .spotlight, .ovation i { animation: none; }
+  .stage .curtain { transition: none; }
 }
 
 @media (width < 40rem) {

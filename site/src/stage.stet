@@ -9,7 +9,10 @@ const rose_spots = [
   (236, 9, 20), (-130, 20, 8), (150, 21, 172), (-22, 8, 200),
 ]
 
+const confetti_pieces = 48
+
 live exchanges = session.duet.rounds.size
+live is_curtain_call = session.duet.turn is :curtain_call(_)
 
 // Whoever is playing leans back for a high note, and forward for a low one.
 live sway = 2 - 2 * @latest_degree
@@ -20,9 +23,10 @@ live latest_degree = match session.duet.turn {
 }
 
 pub view Stage() {
-  <header id="stage" class="stage">
+  <header id="stage" class="stage" class.curtain-call={@is_curtain_call}>
     <div class="curtain left"></div>
     <div class="curtain right"></div>
+    if @is_curtain_call { <Ovation/> }
     <hgroup>
       <h1>"After You, " <em>"Maestro"</em></h1>
       <p>"A duet with a very polite partner"</p>
@@ -46,6 +50,21 @@ pub view Stage() {
     </svg>
     <p class="remark">{remark(session.duet)}</p>
   </header>
+}
+
+// Strides that share no factor with the count scatter the confetti in place, in time and in depth.
+view Ovation() {
+  <div class="ovation" aria-hidden="true">
+    <div class="spotlight left"></div>
+    <div class="spotlight right"></div>
+    for i in 0..confetti_pieces {
+      <i
+        style.left="{2 + 2 * i}%"
+        style.--order={i * 29 % confetti_pieces}
+        style.--depth={i * 7 % 11}
+      ></i>
+    }
+  </div>
 }
 
 view Rose(angle: Int) {

@@ -81,6 +81,19 @@ test "a reply that's cut short deepens the bow, an encore doesn't, and a new due
   expect bow_angle(tab) == "5"
 }
 
+test "a finale deepens no bow and earns no rose, and its curtains meet behind the figures" {
+  tab = open_tab("/")
+  tab.set_reduced_motion(true)
+  tab.press("d")
+  wait(10s)
+  tab.click("Finale")
+  wait(10s)
+  expect scene(tab) == "bowing, bowing: Bravo! They adore you!"
+  expect bow_angle(tab) == "30" and tab.count(css(".rose")) == 1
+  curtains = tab.bounding_boxes(css(".curtain"))
+  expect (curtains[0].x + curtains[0].width - curtains[1].x).abs() < 1.0
+}
+
 test "a bow that comes to nothing can be seen, but deepens no other and earns no rose" {
   tab = open_tab("/")
   for _ in 0..3 {
