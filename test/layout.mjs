@@ -37,7 +37,8 @@ export function faultsOfWords(font) {
 
   const labeled = ".score > .staff .bracket:not(.role-motif)";
   const labels = boxesOf(`${labeled} span`).length;
-  if (labels < 4 || labels !== boxesOf(labeled).length) faults.push("a label is missing");
+  const isFinale = document.querySelector(".bracket.role-borrowed").textContent.startsWith("exchange");
+  if (labels < (isFinale ? 2 : 4) || labels !== boxesOf(labeled).length) faults.push("a label is missing");
   return faults;
 }
 

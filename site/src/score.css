@@ -94,6 +94,11 @@
   transition-duration: 40ms;
 }
 
+/* A finale's notes are so wide that one would swell over the next. */
+.finale .sounding span {
+  scale: none;
+}
+
 .bracket {
   container-type: inline-size;
   height: 6px;

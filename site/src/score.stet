@@ -1,6 +1,8 @@
 // The sheet of paper that shows a phrase, its reply, and the brackets over both.
 import ./commentary { comment_on }
-import ./engraving { Bracket, Mark, Sheet, Underline, bar_line, engrave, engrave_call, engrave_pair }
+import ./engraving {
+  Bracket, Mark, Sheet, Underline, bar_line, engrave, engrave_call, engrave_pair,
+}
 import ./exchange { answer }
 import ./ideas { ideas }
 import ./preferences
@@ -12,7 +14,7 @@ const example = answer(ideas[0], 0, :up_to_sol)
 pub view Score() {
   live comment = comment_on(session.duet)
 
-  <section class="score" aria-label="Score">
+  <section class="score" class.finale={session.duet.turn is :concluding(_)} aria-label="Score">
     if session.duet.turn is :listening(recording) {
       <Staff sheet={engrave_call(recording.phrase(session.duet.released_at))}/>
       <PauseMeter/>
