@@ -412,7 +412,7 @@ pub fn Duet.answer_to(self, call: Phrase) -> Exchange {
 }
 
 fn Duet.add_round(edit self, call: Phrase, cut_at: Int?) {
-  require @turn is not :performing(_)
+  require @turn is not :performing(_) | :concluding(_)
 
   @current = @rounds.size
   exchange = @answer_to(call)
@@ -424,7 +424,7 @@ fn Duet.play_next(edit self, performance: Performance, now: Int) -> Cue? {
   require @held.is_empty()
   proved require @current < @rounds.size
   proved require if performance.occasion == :reply {
-    performance.played >= @rounds[@current].exchange.call.size
+    performance.played >= @rounds[@current].exchange.call.size and @current == @rounds.size - 1
   }
 
   played = performance.played

@@ -108,7 +108,12 @@ pub fn Exchange.was_settled(self) -> Bool {
 }
 
 // The notes that he borrowed, as they were played.
-pub fn Exchange.shape(self) -> [Note] { @call[@motif.start..@motif.start + @motif.size] }
+pub fn Exchange.shape(self) -> [Note] {
+  claim result.size == @motif.size and every i, note in result { note == @call[@motif.start + i] }
+  claim every note in result { 0 <= note.degree <= 7 }
+
+  @call[@motif.start..@motif.start + @motif.size]
+}
 
 // The call and then the reply, as they're heard.
 pub fn Exchange.notes(self) -> List<Note> { @call + @reply }

@@ -33,15 +33,19 @@ pub fn compose_finale(rounds: [Round]) -> List<Pair> {
 
   List.filled_by(themes.size, i => {
     first = themes[i].first
-    last = rounds.find_last_where(round => borrow_alike(round, rounds[first]))
-    pair_for(rounds, first, last else panic("a round borrowed the theme"), i == themes.size - 1)
+    pair_for(rounds, first, last_borrowing(rounds, first), i == themes.size - 1)
   })
 }
 
 // The three themes that most rounds borrowed, oldest first.
 fn favorite_themes(rounds: [Round]) -> List<Theme> {
+  claim are_favorites_before(rounds.size, result, rounds)
+  claim never panics
+
   var favorites = List<Theme>()
   for first, round in rounds {
+    invariant are_favorites_before(first, favorites, rounds)
+
     if round.exchange.motif.size < shortest_theme { continue }
     if rounds[..first].any(other => borrow_alike(other, round)) { continue }
     favorites.push(Theme { first, times: rounds.count(other => borrow_alike(other, round)) })
@@ -53,6 +57,12 @@ fn favorite_themes(rounds: [Round]) -> List<Theme> {
 
 // Of those that tie, it's the youngest.
 fn least_borrowed(themes: [Theme]) -> Int {
+  require themes.size >= 1
+  claim 0 <= result < themes.size
+  claim every i, theme in themes {
+    theme.times > themes[result].times or (theme.times == themes[result].times and i <= result)
+  }
+
   var least = 0
   for i, theme in themes {
     if theme.times <= themes[least].times { least = i }
@@ -61,14 +71,32 @@ fn least_borrowed(themes: [Theme]) -> Int {
   least
 }
 
+fn last_borrowing(rounds: [Round], first: Size) -> Size {
+  require first < rounds.size
+  claim is_last_borrowing(result, first, rounds)
+  claim never panics
+
+  for later in reverse first + 1..rounds.size {
+    if borrow_alike(rounds[later], rounds[first]) { return later }
+  }
+
+  first
+}
+
 fn borrow_alike(a: Round, b: Round) -> Bool {
   claim result == has_same_steps(a, b)
+  claim never panics
 
   a.exchange.motif.size == b.exchange.motif.size
     and opens_with(a.exchange.shape(), b.exchange.shape())
 }
 
 fn pair_for(rounds: [Round], first: Size, last: Size, is_final: Bool) -> Pair {
+  require last < rounds.size
+  claim result.first == first and result.last == last
+  claim result.call == rounds[last].exchange.shape() and is_brought_home(result, is_final)
+  claim never panics
+
   call = rounds[last].exchange.shape()
   drop = if is_home(last_degree(call)) { octave } else { last_degree(call) }
   var reply = call.map(note => Note { ..note, degree: note.degree - drop })
@@ -115,6 +143,25 @@ spec fn are_favorites(pairs: [Pair], rounds: [Round]) -> Bool {
       if begins_theme(other, rounds) and every pair in pairs { pair.first != other } {
         pairs.size == 3 and every pair in pairs { outranks(pair.first, other, rounds) }
       }
+    }
+}
+
+// The same rule, for the themes that began before round `end`.
+spec fn are_favorites_before(end: Int, themes: [Theme], rounds: [Round]) -> Bool {
+  themes.size <= 3
+    and every theme in themes {
+      theme.first < end
+        and begins_theme(theme.first, rounds)
+        and theme.times == times_borrowed(theme.first, rounds)
+    }
+    and every i in 1..themes.size { themes[i - 1].first < themes[i].first }
+    and every other in 0..end {
+      if begins_theme(other, rounds) and every theme in themes { theme.first != other } {
+        themes.size == 3 and every theme in themes { outranks(theme.first, other, rounds) }
+      }
+    }
+    and if themes.is_empty() {
+      every i in 0..end { rounds.get(i)?.exchange.motif.size is some(1 | 2) }
     }
 }
 

@@ -33,6 +33,8 @@ pub fn credit_for(call: [Note], earlier: [Round]) -> Credit? {
 
   var best: Credit? = none
   for i, round in earlier {
+    invariant is_theme_credit(best, call, earlier[..i])
+
     shape = round.exchange.shape()
     is_longest = if best is some(credit) { shape.size > credit.size() } else { true }
     if shape.size >= shortest_theme and is_longest and opens_with(call, shape) {
@@ -57,12 +59,18 @@ pub fn opens_with(notes: [Note], shape: [Note]) -> Bool {
 
 // Whether this is just the credit that README.md gives the call, after the earlier rounds.
 pub spec fn is_earned(credit: Credit?, call: [Note], earlier: [Round]) -> Bool {
+  if takes_up_question(call, earlier) {
+    credit is some(:question)
+  } else {
+    is_theme_credit(credit, call, earlier)
+  }
+}
+
+spec fn is_theme_credit(credit: Credit?, call: [Note], earlier: [Round]) -> Bool {
   match credit {
-    some(:question) => takes_up_question(call, earlier)
-    some(:theme(first, size)) =>
-      not takes_up_question(call, earlier) and is_best_theme(first, size, call, earlier)
-    none => not takes_up_question(call, earlier)
-      and every round in earlier { not brings_back(call, round) }
+    some(:question) => false
+    some(:theme(first, size)) => is_best_theme(first, size, call, earlier)
+    none => every round in earlier { not brings_back(call, round) }
   }
 }
 
