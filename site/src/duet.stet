@@ -66,6 +66,10 @@ pub type Duet {
   claim every i, round in @rounds {
     is_earned(round.exchange.credit, round.exchange.call, @rounds[..i])
   }
+  // Each exchange follows from its phrase and the rounds before it, and from nothing else.
+  claim every i, round in @rounds {
+    round.exchange == exchange_after(@rounds[..i], round.exchange.call)
+  }
   // A finale is always this duet's own.
   claim if @turn is :concluding(finale) { is_finale_of(finale.pairs, @rounds) }
   // He goes through his questions in turn, whatever comes between them.
@@ -99,6 +103,29 @@ pub type Duet {
 
 spec fn questions_in(rounds: [Round]) -> Int { rounds.count(round => round.exchange.was_settled()) }
 
+spec fn exchange_after(earlier: [Round], call: Phrase) -> Exchange {
+  answer(call, earlier.size, nth_question(questions_in(earlier)), credit: credit_for(call, earlier))
+}
+
+// Two duets with the same phrases, in which he gave way in the same places, have the same replies
+// and credits. `resume` claims that of a duet and the one that it was saved from.
+pub proof fn same_phrases_same_duet(a: Duet, b: Duet, size: Size) {
+  require size <= a.rounds.size == b.rounds.size
+  require every i, round in a.rounds {
+    round.exchange.call == b.rounds[i].exchange.call and round.cut_at == b.rounds[i].cut_at
+  }
+
+  claim a.rounds[..size] == b.rounds[..size]
+
+  if size > 0 { same_phrases_same_duet(a, b, size - 1) }
+}
+
+pub proof fn reload_changes_no_round(duet: Duet) {
+  claim Duet.resume(duet.to_save()).rounds == duet.rounds
+
+  same_phrases_same_duet(Duet.resume(duet.to_save()), duet, duet.rounds.size)
+}
+
 // In any duet, a question ends on another note of the scale than each of the three before it.
 pub proof fn each_question_is_fresh(duet: Duet, earlier: Size, later: Size) {
   require earlier < later < duet.rounds.size
@@ -127,7 +154,15 @@ pub fn Duet.resume(saved: [SavedRound]) -> Duet {
   }
 
   var duet = Duet()
-  for round in saved { duet.add_round(round.call, round.cut_at) }
+  for count, round in saved {
+    invariant duet.turn is :waiting and duet.rounds.size == count
+    invariant every i, added in duet.rounds {
+      added.exchange.call == saved[i].call and added.cut_at == saved[i].cut_at
+    }
+
+    duet.add_round(round.call, round.cut_at)
+  }
+
   duet
 }
 
@@ -413,6 +448,15 @@ pub fn Duet.answer_to(self, call: Phrase) -> Exchange {
 
 fn Duet.add_round(edit self, call: Phrase, cut_at: Int?) {
   require @turn is not :performing(_) | :concluding(_)
+  claim @current == old @rounds.size and @rounds.size == @current + 1
+  claim @rounds[@current].exchange.call == call and @rounds[@current].cut_at == cut_at
+  claim every i, round in old @rounds { identical(@rounds[i], round) }
+  claim identical(self, Duet {
+    ..old self,
+    rounds: @rounds,
+    current: @current,
+    next_question: @next_question,
+  })
 
   @current = @rounds.size
   exchange = @answer_to(call)

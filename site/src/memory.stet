@@ -1,6 +1,6 @@
 // What the Maestro remembers of a duet, and the credit that a phrase earns by opening with it.
 import ./exchange { Credit, Exchange }
-import ./phrase { Note }
+import ./phrase { Note, Phrase }
 import ./scale { within_reach }
 
 // A shape that he has borrowed is a theme if it has at least this many notes.
@@ -22,8 +22,10 @@ pub fn last_question(rounds: [Round]) -> List<Int>? {
   exchange.reply[exchange.ending_start..].map(note => within_reach(note.degree))
 }
 
-pub fn credit_for(call: [Note], earlier: [Round]) -> Credit? {
+pub fn credit_for(call: Phrase, earlier: [Round]) -> Credit? {
   claim is_earned(result, call, earlier)
+  claim if result is some(credit) { 3 <= credit.size() <= min(call.size, 5) }
+  claim never panics
 
   if last_question(earlier) is some(keys)
       and call.size >= 3
