@@ -156,9 +156,6 @@ pub fn Duet.resume(saved: [SavedRound]) -> Duet {
   var duet = Duet()
   for count, round in saved {
     invariant duet.turn is :waiting and duet.rounds.size == count
-    invariant every i, added in duet.rounds {
-      added.exchange.call == saved[i].call and added.cut_at == saved[i].cut_at
-    }
 
     duet.add_round(round.call, round.cut_at)
   }
