@@ -240,15 +240,19 @@ fn Duet.place_in_reply(self) -> Int? {
 
 // The keys of his question, from its last note until the next exchange, unless he gave way.
 pub fn Duet.open_question(self) -> List<Int>? {
-  spec is_still_asking = @turn is :performing(reply)
-    and reply.occasion == :reply
-    and reply.played < @rounds[@current].exchange.call.size + @rounds[@current].exchange.reply.size
-  claim (result is not none) == (ends_on_question(@rounds) and not is_still_asking)
+  claim (result is not none) == (ends_on_question(@rounds) and not is_in_mid_reply(self))
   claim if result is some(keys) {
     keys.size == 3 and every i in 0..3 { is_question_key(@rounds, i, keys[i]) }
   }
 
   if @place_in_reply() is none { last_question(@rounds) } else { none }
+}
+
+spec fn is_in_mid_reply(duet: Duet) -> Bool {
+  duet.turn is :performing(reply)
+    and reply.occasion == :reply
+    and duet.rounds.get(duet.current) is some(round)
+    and reply.played < round.exchange.call.size + round.exchange.reply.size
 }
 
 // Plays again from the start of a round, unless the player is in the middle of a phrase.
@@ -282,7 +286,7 @@ pub fn Duet.play_finale(edit self, now: Int) {
 
   // At most, he gives way in a reply that's under way, as he does for an encore.
   claim @next_question == old @next_question
-  claim if (old self).place_in_reply() is none { identical(@rounds, old @rounds) }
+  claim if not is_in_mid_reply(old self) { identical(@rounds, old @rounds) }
 
   if not @can_play_again() { return }
   @stop()
