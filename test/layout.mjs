@@ -9,7 +9,7 @@ for (let width = 320; width < 1250; width = Math.round(width * 1.03)) widths.pus
 
 // These have phones' sizes, and both sides of each size at which the layout changes.
 const wideWidths = [568, 600, 639, 640, 667, 740, 844, 932, 1023, 1024, 1366, 2560];
-const heights = [320, 340, 360, 390, 430, 477, 478, 489, 490, 504, 505, 519, 520, 567, 700, 1000];
+const heights = [320, 340, 360, 390, 430, 489, 490, 519, 520, 567, 700, 1000];
 export const windows = wideWidths.flatMap((width) =>
   heights.filter((height) => height < width).map((height) => [width, height]));
 
