@@ -1,6 +1,6 @@
 # After You, Maestro
 
-A duet for a beginning improviser. Play a few notes and pause. The Maestro bows, borrows your motif, and walks it down the scale. If you stopped away from the home note he brings it home, and if you came home he asks a new question. You both bow lower every time, with consequences for the wig.
+A duet for a beginning improviser. Play a few notes and pause. The Maestro bows, borrows your motif, and walks it down the scale. If you stopped away from the home note he brings it home, and if you came home he asks a new question. He notices when you take up that question or bring back an earlier idea, and he can end the duet with a finale. You both bow lower every time, with consequences for the wig.
 
 It's a web page, written in Stet, that synthesizes its own sound. Stet's pages are experimental, and this one has only been tried in Chromium.
 
@@ -19,11 +19,11 @@ It's a web page, written in Stet, that synthesizes its own sound. Stet's pages a
 - On the score, gold notes have your motif's shape and red ones are his own ending. Brackets say what he borrowed and how far he moved it. Their labels keep clear of the notes and of other brackets, so over a narrow bracket, "borrowed" stands on a stem above your highest note. Hollow notes are still to come, or were when he gave way.
 - **Show me how** plays a phrase for you, and a key before his first note drops it and begins your own. **Encore** replays the whole duet, and each exchange can be replayed from the list below it. A replay uses the mood that's chosen now.
 - **Mood** changes the scale, and **His patience** sets how long he waits before he bows. These two are remembered. The duet outlasts a reload, and ends when you close its tab.
-- In a window that's wider than it's tall, from 568 by 320 up, the keys, both figures and every note, bracket and label are in sight without scrolling. For that, the stage stands beside the score in windows under 490 px high, or under 520 if they're less than 640 wide. The buttons may need a scroll, and so may the comment in a window that's only just taller than that.
+- In a window that's wider than it's tall, from 568 by 320 up, the keys, both figures and every note, mark, bracket and label are in sight without scrolling, during a curtain call too. For that, the stage stands beside the score in windows under 490 px high, or under 520 if they're less than 640 wide. The buttons may need a scroll, and so may the comment in a window that's only just taller than that.
 
 ## What he remembers
 
-- **His question** is open from its last note until the next exchange, unless he gave way. Meanwhile the three keys that lit as he played it are numbered, and a ribbon above the keys invites you to begin with them. A phrase that opens with those keys, in that order and any rhythm, takes it up. The high do is no stand-in for the low one.
+- **His question** is open from its last note until the next exchange, unless he gave way. Meanwhile the three keys that lit as he played it are numbered, and a ribbon above the keys invites you to begin with them. On the low do, the number takes the house's place. A phrase that opens with those keys, in that order and any rhythm, takes it up. The high do is no stand-in for the low one.
 - **A theme** is any shape of three or more notes that he has borrowed in this duet, even if he gave way. Shapes with the same steps are one theme, named for the exchange that first borrowed it. A phrase that opens with those steps, on any keys and in any rhythm, brings it back, and the longest theme that fits wins.
 - Taking up the question comes first, and a phrase never earns both. It opens with the first of the notes that he answers, and a demonstration counts like any phrase.
 - A repeat within your phrase is still the main motif. If there's none, he borrows the opening that earned the credit, as you just played it.
@@ -59,18 +59,22 @@ These hold for every phrase and any order of presses.
 
 - **He answers what you played:** all the keys that you pressed before his first note, in order, up to the last 24. Each lasts until the next press, within 80 ms to 2 s, and the last is at least as long as any other. (phrase.stet, duet.stet)
 - **Every reply opens with a run of those notes,** in the same rhythm, moved down by a whole number of degrees. It comes two or three times with no gap, lower each time, and an ending of two or three notes follows at once. The run has at least two notes if your phrase has. (exchange.stet)
-- **That run is the main motif,** by the rules above, including ties, pairs and phrases with no repeat. Each repeat that he reports has the same steps as the first playing and a like rhythm, and he skips no later one unless it overlaps the one before. (motif.stet, exchange.stet)
+- **That run is the main motif,** by the rules above, including ties, pairs, and phrases with no repeat, credited or not. Each repeat that he reports has the same steps as the first playing and a like rhythm, and he skips no later one unless it overlaps the one before. (motif.stet, exchange.stet)
 - If the notes that he answers have two to five notes played twice in a row, on the same keys and in a like rhythm, he finds a repeated motif. It may be another shape than that one. (exchange.stet)
 - **A phrase that ends away from home gets a reply that ends on it,** and one that ends at home gets a question, which rises to some other note. (exchange.stet)
 - **A question is fresh.** In any duet it ends on another note of the scale than each of the three questions before it, counting any that you cut short. (duet.stet)
+- **You're credited just when you've earned it.** In any duet, each exchange has exactly the credit that the rules above give its phrase, with the right theme and the right exchange's name. (memory.stet, duet.stet)
+- The keys to be numbered are the last three notes of his question, in order, from its last note until the next exchange, unless he gave way. They're the keys that earn the credit. (memory.stet, duet.stet)
+- **A finale is made only of shapes that you played, and ends on home.** It has just the themes, order, rhythms and drops that the rules above give, and no note is more than an octave below the keys. (finale.stet, duet.stet)
+- A finale begins unless the duet is empty or it's your turn. Its notes come in order, each as soon as he's asked after the one before has had its length, and the curtain call comes only after the last. Neither changes an exchange, where he gave way, or his next question. (duet.stet)
 - Every phrase has a reply, of at most 13 notes, and none is more than an octave below the keys. (exchange.stet)
-- **He yields.** Pressing a key makes it your turn, and it stays yours while any key is down and for a full pause and his bow afterward, unless the duet is stopped. He starts no note during your turn (duet.stet), and every press first tells his clarinet to hush (app.stet).
+- **He yields.** Pressing a key makes it your turn, even in a finale or a curtain call, and it stays yours while any key is down and for a full pause and his bow afterward, unless the duet is stopped. He starts no note during your turn (duet.stet), and every press first tells his clarinet to hush (app.stet).
 - A finger that lifts lets go of its key. When he's next asked after the pause, he bows, and when he's asked 0.7 s later, he begins a reply, unless you've played on or lengthened the pause. Its notes come in order, and none comes before the one before it has had its length. Then he falls silent, and only an encore goes on to the next exchange. (duet.stet)
-- **A reply's notes, and only those, go to the clarinet,** each once as it comes, with its own degree and length. In a replay, yours go to the harp. (duet.stet, session.stet, app.stet)
+- **His notes of a reply or a finale, and only those, go to the clarinet,** each once as it comes, with its own degree and length. In a replay or a finale, yours go to the harp. (duet.stet, session.stet, app.stet)
 - **Each answer adds one exchange, along with its first note, and deepens the bow** by at least a degree for the first 18, and by a sliver up to 10,000. Nothing else changes a duet's count, and a bow that comes to nothing deepens no later one. (duet.stet, manners.stet)
-- A duet that's resumed has every phrase that was saved, and where he gave way (duet.stet). Starting over waits for your yes (app.stet).
+- **A duet that's resumed has the same phrases, replies and credits** as the one that was saved, and where he gave way. A replay rewrites no exchange (duet.stet). Starting over waits for your yes (app.stet).
 - As your phrase begins, or goes on after his bow, he begs your pardon just if he had begun a reply and had notes of it still to play. (manners.stet)
-- The notes to be bracketed are each playing of the motif, each echo and the ending. That covers the whole reply, and no note twice. (engraving.stet)
+- In an exchange, the notes to be bracketed are each playing of the motif, each echo and the ending. That covers the whole reply, and no note twice. (engraving.stet)
 
 The proofs begin where the duet is told of a press, a release or the time. They stop at the calls to the synthesizer, and at the numbers that are drawn. Those in session.stet and app.stet rely on Stet's experimental model of a page.
 
@@ -80,20 +84,22 @@ The proofs begin where the duet is told of a press, a release or the time. They 
 - That keys are let go just when a context menu opens, wherever it's asked for.
 - That a page too busy to hear each key at once still gets your rhythm, however you press the keys.
 - The exact length of your last note, how far each echo drops, an ending's tune and pace, and each mood's pitches.
-- That the duet is saved, and has the same replies after a reload.
-- What's drawn and said, including where the brackets go, their words, and how the figures bend.
+- That the duet is written to the tab's storage and read back, and that older saved duets open.
+- What's drawn and said, including where the brackets and a credit's mark go, their words, the numbers on the keys, the program note's counts, the curtains, and how the figures bend.
+- That Finale brings the stage into view, and that it and Stop hush the clarinet.
 - That no key moves or changes its size during a duet.
-- That the keys, the figures and the score are all in sight, with none covering another and each key at least 44 px each way, in 131 wide windows and two fonts.
+- That the keys, the figures and the score are all in sight, with none covering another and each key at least 44 px each way, in 131 wide windows and two fonts, with a credit or a curtain call too.
 - **The sound.** Scripts record the real synthesizer in Chromium. Within a tenth of a second of your press, his note is under a tenth of its level, and the hall's echo of it is gone within a second. Both instruments are in tune. Eight keys at once don't clip in any mood, even over his reply or struck again and again. Nobody has yet judged it by ear.
-- **That labels keep clear,** at 51 widths from 320 up, in Liberation Serif, Liberation Sans, DejaVu Serif and DejaVu Serif Condensed. The page prefers Iowan Old Style, Palatino and Georgia, which haven't been measured, but a bracket picks its label by how wide the figures are in whichever font it has.
+- **That labels keep clear,** at 51 widths from 320 up, in Liberation Serif, Liberation Sans, DejaVu Serif and DejaVu Serif Condensed, and a credit's and a finale's in the first and third of those. The page prefers Iowan Old Style, Palatino and Georgia, which haven't been measured, but a bracket picks its label by how wide the figures are in whichever font it has.
 
 ## The code
 
-It's all in site/src, with each file's tests and styles beside it, and the motif's lemmas in proofs/. The layout for a phone on its side is in site/style.css. The scripts that listen to the built page, slow it down, resize it and change its font are in test/.
+It's all in site/src, with each file's tests and styles beside it, and the motif's lemmas in site/src/proofs/. The proofs/ at the top holds what the prover saved from its long searches. The layout for a phone on its side is in site/style.css. The scripts that listen to the built page, slow it down, resize it and change its font are in test/.
 
 | | |
 |-|-|
 | The music | scale, phrase, motif, endings, exchange, ideas |
+| Remembering | memory, finale |
 | Taking turns | duet |
 | What to draw and say | engraving, manners, commentary |
 | State and sound | session, preferences, sound |
