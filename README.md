@@ -21,9 +21,18 @@ It's a web page, written in Stet, that synthesizes its own sound. Stet's pages a
 - **Mood** changes the scale, and **His patience** sets how long he waits before he bows. These two are remembered. The duet outlasts a reload, and ends when you close its tab.
 - In a window that's wider than it's tall, from 568 by 320 up, the keys, both figures and every note, mark, bracket and label are in sight without scrolling, during a curtain call too. For that, the stage stands beside the score in windows under 490 px high, or under 520 if they're less than 640 wide. The buttons may need a scroll, and so may the comment in a window that's only just taller than that.
 
+## How long he replies
+
+- He echoes a brief motif three times, and any other twice. **If that would last more than 6 s, he leaves out echoes,** the last one first, until it fits. That counts from the start of his first note to the end of his last, and exactly 6 s fits.
+- **He never leaves out the first echo,** because the brief says that every reply has a run of your steps. So after a very slow phrase, one echo and the ending may still last more than 6 s: five notes 1 s apart get 7 s or so, and the longest reply is 12.5 s.
+- He doesn't speed up or borrow less, and the echoes that stay drop as far as they would have. His ending follows at once, and sets out from where the last of them landed.
+- A single echo can land on the high ti. The score and the keys end at the high do, so he can't circle home from above, as he does from the low ti. He comes home by “la do”.
+- A finale may be longer than 6 s.
+- A duet that was saved when his replies were longer gets the shorter ones, and keeps its credits. If he gave way, he still did, and at least his last note is hollow.
+
 ## What he remembers
 
-- **His question** is open from its last note until the next exchange, unless he gave way. Meanwhile the three keys that lit as he played it are numbered, and a ribbon above the keys invites you to begin with them. On the low do, the number takes the house's place. A phrase that opens with those keys, in that order and any rhythm, takes it up. The high do is no stand-in for the low one.
+- **His question** is open from its last note until the next exchange, unless he gave way. Meanwhile the three keys that lit as he played it are marked 1st, 2nd and 3rd, and a ribbon above the keys invites you to begin with them. On the low do, the mark takes the house's place. A phrase that opens with those keys, in that order and any rhythm, takes it up. The high do is no stand-in for the low one.
 - **A theme** is any shape of three or more notes that he has borrowed in this duet, even if he gave way. Shapes with the same steps are one theme, named for the exchange that first borrowed it. A phrase that opens with those steps, on any keys and in any rhythm, brings it back, and the longest theme that fits wins.
 - Taking up the question comes first, and a phrase never earns both. It opens with the first of the notes that he answers, and a demonstration counts like any phrase.
 - A repeat within your phrase is still the main motif. If there's none, he borrows the opening that earned the credit, as you just played it.
