@@ -2,7 +2,7 @@
 import ./scale { is_home, octave }
 
 // A degree that the last echo of a motif can end on, and so where an ending sets out from.
-pub type Landing = Int where -5 <= it <= 5
+pub type Landing = Int where -5 <= it <= 6
 
 pub table Question | tune: [Int] {
   up_to_sol        | [2, 3, 4]
@@ -45,15 +45,17 @@ pub fn cadence_from(landing: Landing) -> List<Int> {
   claim every degree in result { -7 <= degree <= 7 }
   claim (result[0] - landing).abs() <= 2
 
+  // The score and the keys end at the high do, so from the ti below it he can't circle above.
+  if landing == 6 { return [5, 7] }
   home_below = landing - landing.floor_mod(octave)
   way_home(landing - home_below).map(degree => home_below + degree)
 }
 
-// Asks the question in whichever octave is nearer. Like a spoken one, it rises at the end.
+// Asks the question in the nearer octave of the score. Like a spoken one, it rises at the end.
 pub fn question_from(landing: Landing, question: Question) -> List<Int> {
   claim result.size == 3 and not is_home(result[2]) and result[2] > result[1]
   claim every degree in result { -7 <= degree <= 7 }
-  claim (result[0] - landing).abs() <= 3
+  claim (result[0] - landing).abs() <= if landing == 6 { 4 } else { 3 }
   claim result[2].floor_mod(7) == question.tune[2]
 
   drop = if question.tune[0] - landing > 3 { octave } else { 0 }

@@ -11,6 +11,11 @@ test "from home or next door, a cadence circles before it lands" {
   expect cadence_from(-1) == [1, 0]
 }
 
+test "from the high ti, neither ending goes above the keys" {
+  expect cadence_from(6) == [5, 7]
+  expect question_from(6, :up_to_sol) == [2, 3, 4]
+}
+
 test "a question is asked in the nearer octave" {
   expect question_from(-1, :up_to_sol) == [2, 3, 4]
   expect question_from(-2, :up_to_sol) == [-5, -4, -3]
