@@ -21,8 +21,12 @@ const phrases = [
   evenly([0, 1, 2, 0, 0, 1, 2, 0], 300),
   evenly([0, 1, 2, 0, 1, 2, 4], 300),
   evenly([5, 6, 7], 200),
-  // A quick ending, after slow echoes that are higher than it.
+  // A quick ending, after one or two slow echoes that are higher than it.
   ...[2, 4, 7].map((last) => [[0, 3, 1, 5, last], [80, 1000, 1000, 1000, 1000]]),
+  ...[2, 4, 7].map((last) => [[0, 3, 1, 5, last], [80, 600, 600, 600, 600]]),
+  // The narrowest single echo, and the highest.
+  evenly([7], 2000),
+  evenly([4, 2, 5, 7, 6, 1], 700),
   // A quick pair at each end of a phrase, and then beside a much wider playing of itself.
   [[6, 5, 6, 5, 7, 0, 3, 3, 1], [80, 80, 80, 80, 1000, 1000, 1000, 1000, 1000]],
   evenly(ramble, 80),

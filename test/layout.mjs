@@ -38,7 +38,9 @@ export function faultsOfWords(font) {
   const labeled = ".score > .staff .bracket:not(.role-motif)";
   const labels = boxesOf(`${labeled} span`).length;
   const isFinale = document.querySelector(".bracket.role-borrowed").textContent.startsWith("exchange");
-  if (labels < (isFinale ? 2 : 4) || labels !== boxesOf(labeled).length) faults.push("a label is missing");
+  const hasOneEcho = /” \d steps? lower/.test(document.querySelector(".comment").textContent);
+  const fewest = isFinale ? 2 : hasOneEcho ? 3 : 4;
+  if (labels < fewest || labels !== boxesOf(labeled).length) faults.push("a label is missing");
   return faults;
 }
 

@@ -11,16 +11,16 @@ await withTab(async (tab) => {
   await test("a key silences the clarinet, and the rest of the reply never comes", async () => {
     // A long "mi" is answered by a long "re" and a long "do". The high "do" that interrupts him has
     // nothing at their pitches.
-    for (const [pitch, into] of [[67, 100], [67, 1000], [65, 2300]]) {
+    for (const [pitch, into] of [[67, 100], [67, 1000], [65, 2000]]) {
       await tab.load();
       const heard = await tab.run(async (pitch, delay) => {
         const sound = await record(12_000, async () => {
-          await play([2], [2000]);
+          await play([2], [1700]);
           await wait(delay);
           keyDown(7);
           await wait(5000);
         });
-        const pressed = 2000 + delay;
+        const pressed = 1700 + delay;
         const levelAt = (time) => sound.level(pitch, pressed + time, pressed + time + 50);
         const later = sound.peak(pressed + 3000);
         return { before: levelAt(-50), soon: levelAt(50), echo: levelAt(800), later };

@@ -52,7 +52,7 @@ test "seven slow taps are one phrase" {
   expect tab.texts(exchanges) == ["1. He brings it home"]
   expect phrase_shown(tab) == "do re mi do re mi sol"
   expect tab.texts(lines)[1]
-    == "He echoes “do re mi” 1 and 2 steps lower. He heard you play that shape twice."
+    == "He echoes “do re mi” 1 step lower. He heard you play that shape twice."
 }
 
 test "a bow that comes to nothing uses up no question or descent" {

@@ -1,6 +1,6 @@
 // Says in plain words what's happening, and what to try next.
 import ./duet { Duet }
-import ./exchange { Credit, Exchange }
+import ./exchange { Credit, Echo, Exchange }
 import ./finale { Pair }
 import ./memory { Round }
 import ./phrase { Note, last_degree }
@@ -70,9 +70,7 @@ fn outcome(round: Round) -> Text {
 fn borrowing(exchange: Exchange) -> Text {
   motif = exchange.motif
   shape = spell(exchange.shape())
-  drops = exchange.echoes.map(echo => "{echo.drop}")
-  last = drops.size - 1
-  echoes = "He echoes “{shape}” {drops[..last].join(", ")} and {drops[last]} steps lower."
+  echoes = "He echoes “{shape}” {spell_drops(exchange.echoes)} lower."
   account = match motif.times_played() {
     1 if exchange.credit is not none => echoes
     1 if motif.size == 1 => "{echoes} Give him a few more notes to work with."
@@ -89,6 +87,13 @@ pub fn praise(credit: Credit) -> Text {
     :question => "You took up his question."
     :theme(first, _) => "You brought back the theme from exchange {first + 1}."
   }
+}
+
+// As in "1 step" or "1, 2 and 3 steps".
+fn spell_drops(echoes: [Echo]) -> Text {
+  last = echoes[echoes.size - 1].drop.with_noun("step", "steps")
+  earlier = echoes[..echoes.size - 1].map(echo => "{echo.drop}")
+  if earlier.is_empty() { last } else { "{earlier.join(", ")} and {last}" }
 }
 
 fn spell(notes: [Note]) -> Text { notes.map(note => syllable(note.degree)).join(" ") }

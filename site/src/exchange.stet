@@ -10,6 +10,9 @@ import ./scale { highest_degree, is_home, lowest_degree }
 // A motif that's over within this many milliseconds is echoed three times, and any other twice.
 const brief_motif = 1300
 
+// He leaves out echoes to keep a reply within this many milliseconds.
+const longest_reply = 6000
+
 // The motif as it's played from note `start` of a reply, `drop` degrees lower than the player's.
 pub data Echo { start: Size, drop: Int }
 
@@ -36,7 +39,7 @@ pub type Exchange {
 }
   // The reply opens with a run of the player's own notes, and repeats it lower each time.
   claim min(2, @call.size) <= @motif.size <= 5 and @motif.start + @motif.size <= @call.size
-  claim @echoes.size >= 2 and @echoes[0].start == 0 and @echoes[0].drop >= 1
+  claim @echoes.size >= 1 and @echoes[0].start == 0 and @echoes[0].drop >= 1
   claim every i in 1..@echoes.size { @echoes[i].drop > @echoes[i - 1].drop }
   claim every echo in @echoes {
     is_echoed(@call[@motif.start..@motif.start + @motif.size], @reply, echo)
@@ -80,23 +83,24 @@ pub fn answer(call: Phrase, round: Size, question: Question, credit: Credit? = n
   motif = main_motif(call, credited: credit?.size())
   run = call[motif.start..motif.start + motif.size]
   (first, second, third) = descent(round)
+  asked = if is_home(last_degree(call)) { some(question) } else { none }
 
-  var reply = lowered(run, first) + lowered(run, second)
-  var echoes: List<Echo> = [Echo { start: 0, drop: first }, Echo { start: run.size, drop: second }]
-  if is_brief(run) {
+  // The first echo stays even if it doesn't fit, or the reply would have nothing of the player's.
+  var reply = lowered(run, first)
+  var echoes: List<Echo> = [Echo { start: 0, drop: first }]
+  has_third = is_brief(run) and fits(run, 3, third, asked)
+  if has_third or fits(run, 2, second, asked) {
+    echoes.push(Echo { start: reply.size, drop: second })
+    reply.extend(lowered(run, second))
+  }
+
+  if has_third {
     echoes.push(Echo { start: reply.size, drop: third })
     reply.extend(lowered(run, third))
   }
 
   ending_start = reply.size
-  landing = last_degree(reply)
-  ending = if is_home(last_degree(call)) {
-    question_from(landing, question)
-  } else {
-    cadence_from(landing)
-  }
-
-  reply.extend(in_tempo(ending, run))
+  reply.extend(ending_after(run, echoes[echoes.size - 1].drop, asked))
   Exchange { call, credit, motif, reply, echoes, ending_start }
 }
 
@@ -127,12 +131,29 @@ fn descent(round: Size) -> (Int, Int, Int) {
   }
 }
 
-fn is_brief(run: [Note]) -> Bool {
-  run.size <= 3 and run.sum(note => note.length) <= brief_motif
+fn is_brief(run: [Note]) -> Bool { run.size <= 3 and duration(run) <= brief_motif }
+
+// Whether there's time for `count` echoes and an ending. Its length depends on where they land.
+fn fits(run: [Note], count: Int, last_drop: Int, asked: Question?) -> Bool {
+  count * duration(run) + duration(ending_after(run, last_drop, asked)) <= longest_reply
 }
+
+fn duration(notes: [Note]) -> Int { notes.sum(note => note.length) }
 
 fn lowered(run: [Note], drop: Int) -> List<Note> {
   run.map(note => Note { ..note, degree: note.degree - drop })
+}
+
+// What follows an echo that dropped so far: the question if one is asked, and else the way home.
+fn ending_after(run: [Note], drop: Int, asked: Question?) -> List<Note> {
+  landing = last_degree(run) - drop
+  tune = if asked is some(question) {
+    question_from(landing, question)
+  } else {
+    cadence_from(landing)
+  }
+
+  in_tempo(tune, run)
 }
 
 // An ending moves at the pace of the motif's quickest note, and lingers on its last.

@@ -30,9 +30,10 @@ pub fn play_letters(tab: BrowserTab, letters: Str) {
 // Taps a phrase that's written as "do mi sol DO", and stops 300 milliseconds after the last tap.
 pub fn sing(tab: BrowserTab, phrase: Str) { play_notes(tab, notes_of(phrase)) }
 
-pub fn notes_of(phrase: Str) -> List<Note> {
+pub fn notes_of(phrase: Str, apart: Int = 300) -> List<Note> {
   names: List<Text> = ["do", "re", "mi", "fa", "sol", "la", "ti", "DO"]
-  even_notes(phrase.words().list().map(name => names.find(name) else panic("{name} isn't a key")))
+  degrees = phrase.words().list().map(name => names.find(name) else panic("{name} isn't a key"))
+  degrees.map(degree => Note { degree, length: apart })
 }
 
 // Opens a new duet and plays the phrases, hearing out each reply.

@@ -93,9 +93,11 @@ test "whatever is played, on any screen, every label is clear and on the paper" 
 test "labels are clear over the narrowest brackets" {
   set_time_limit(120s)
   notes = each(
-    // A quick ending, after slow echoes that are higher than it.
+    // A quick ending, after one or two slow echoes that are higher than it.
     timed_notes([0, 3, 1, 7, 2], [80, 1000, 1000, 1000, 1000]),
     timed_notes([0, 3, 1, 5, 4], [80, 1000, 1000, 1000, 1000]),
+    timed_notes([0, 3, 1, 7, 2], [80, 600, 600, 600, 600]),
+    timed_notes([0, 3, 1, 5, 4], [80, 600, 600, 600, 600]),
     // A quick pair at each end of a slow phrase, and then beside a much wider playing of itself.
     timed_notes([6, 5, 6, 5, 7, 0, 3, 3, 1], [80, 80, 80, 80, 1000, 1000, 1000, 1000, 1000]),
     timed_notes([0, 0, 1, 3, 6, 2, 7, 1, 5, 0, 7, 5, 7, 6, 7, 6], [80; 16]),
