@@ -107,3 +107,30 @@ test "a shape that he echoed once is a theme, and a quicker return gets both ech
   expect detail(tab)
     == "He echoes “re fa la sol” 2 and 3 steps lower. You brought back the theme from exchange 1."
 }
+
+// Opens a duet of one slow phrase, as the page saved it when he echoed that twice.
+fn open_older_duet(phrase: Str, cut_at: Str) -> BrowserTab {
+  call = notes_of(phrase, apart: 700).map(note => `{"degree":` + "{note.degree}" + `,"length":700}`)
+  tab = open_tab("/")
+  saved = `[{"call":[` + call.join(",") + `],"cut_at":` + cut_at + `}]`
+  tab.store(:tab, "duet", saved, is_heard: false)
+  tab.reload()
+  tab
+}
+
+test "an older duet in which he gave way still says so, and replays the shorter reply" {
+  (cut_at, hollow) = each(("9", "do"), ("6", "do"), ("3", "mi re do"))
+  tab = open_older_duet("do mi sol fa", cut_at)
+  expect tab.texts(css(".history li")) == ["1. He gives way"]
+  expect tab.texts(css(".unheard")).join(" ") == hollow
+  expect listen(() => tab.click("1. He gives way")) == echoes([-1, 1, 3, 2], 700) + ending([1, 0])
+  expect tab.texts(css(".comment > *"))
+    == ["He gave way before he could finish.", "He echoes “do mi sol fa” 1 step lower. {advice}"]
+}
+
+test "an older question is open only if he finished it, however short his reply is now" {
+  (cut_at, credits) = each(("null", 1), ("8", 0))
+  tab = open_older_duet("sol mi do", cut_at)
+  _ = reply_to(tab, "mi fa sol mi re do", 800)
+  expect tab.count(css(".credit")) == credits
+}

@@ -526,5 +526,9 @@ pub fn Duet.sounding(self) -> Cue? {
 pub fn Duet.notes_heard(self) -> Int {
   if @turn is :performing(performance) { return performance.played }
   round = @rounds.get(@current) else return 0
-  round.exchange.call.size + (round.cut_at else round.exchange.reply.size)
+  exchange = round.exchange
+  cut_at = round.cut_at else return exchange.call.size + exchange.reply.size
+
+  // An older page may have saved his place in a longer reply. He still never reached its last note.
+  exchange.call.size + min(cut_at, exchange.reply.size - 1)
 }
