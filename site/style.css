@@ -106,7 +106,7 @@ main {
   main .keyboard .invitation { left: 0; translate: none; }
   main .keyboard .invitation small { display: none; }
 
-  /* A short key has its house or its number beside its name. */
+  /* A short key has its house or its ordinal beside its name. */
   main .piano-key {
     display: grid;
     grid-template-columns: auto auto;
@@ -119,4 +119,9 @@ main {
 
   main .piano-key span { grid-column: 2; padding-inline: 3px; }
   main .piano-key kbd { grid-column: 1 / -1; }
+}
+
+/* On the narrowest of those keys, a name in a wide font is set smaller to leave room for "3rd". */
+@media (568px <= width < 40rem) and (height < 32.5rem) {
+  main .piano-key span { font-size-adjust: ch-width 0.5; }
 }

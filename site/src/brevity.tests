@@ -1,6 +1,6 @@
 // Slow phrases and his shorter replies, as the player meets them on the page.
 import test_tabs { BrowserTab, css, open_tab, wait }
-import ./helpers { Silence, harp_pitches, notes_of, play_notes }
+import ./helpers { Silence, harp_pitches, notes_of, numbered_keys, play_letters, play_notes }
 import ./sound { Sound }
 
 with test_tabs, Sound = Silence {}
@@ -80,6 +80,17 @@ test "a question after one echo is taken up, and a reload and an encore keep the
   tab.reload()
   expect tab.texts(page) == shown
   expect listen(() => tab.click("Encore")) == first + second
+}
+
+test "his question's keys are marked from its last note, and 1, 2 and 3 still play do, re and mi" {
+  tab = open_tab("/")
+  play_notes(tab, notes_of("sol mi do", apart: 700))
+  wait(4250ms)
+  expect numbered_keys(tab) == ""
+  wait(100ms)
+  expect numbered_keys(tab) == "1st mi, 2nd fa, 3rd sol"
+  play_letters(tab, "123")
+  expect harp_pitches()[3..] == [65, 67, 69]
 }
 
 test "a finale may be longer than 6 s" {

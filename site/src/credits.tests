@@ -15,7 +15,7 @@ test "a phrase that opens with his question takes it up, and he borrows those no
   tab = after_phrases(["sol mi do"])
   expect tab.texts(css(".invitation")) == ["Begin with mi, fa, sol to take up his question"]
   always(
-    () => numbered_keys(tab) == "1 mi, 2 fa, 3 sol",
+    () => numbered_keys(tab) == "1st mi, 2nd fa, 3rd sol",
     () => {
       sing(tab, "mi fa sol mi re do")
       wait(1500ms)
@@ -27,8 +27,8 @@ test "a phrase that opens with his question takes it up, and he borrows those no
   if each(false, true) { tab.reload() }
   expect tab.texts(css(".note, .bracket, .credit, .comment > *, .history li")) == shown
   expect tab.texts(css(".history li:first-child small")) == ["You took up his question."]
-  expect numbered_keys(tab) == "2 do, 3 re, 1 mi"
-  expect tab.texts(css("[aria-label=do] .order")) == ["2"]
+  expect numbered_keys(tab) == "2nd do, 3rd re, 1st mi"
+  expect tab.texts(css("[aria-label=do] .order")) == ["2nd"]
   expect tab.texts(css(".comment > *")) == [
     "You came home, so he leaves a question on re.",
     "He echoes “mi fa sol” 2, 3 and 4 steps lower. You took up his question.",
@@ -64,7 +64,7 @@ test "the keys that lit for his question are numbered from its last note, and th
 
   expect lit + tab.texts(css(".shown span")) == ["mi", "fa", "sol"]
   always(
-    () => numbered_keys(tab) == "1 mi, 2 fa, 3 sol",
+    () => numbered_keys(tab) == "1st mi, 2nd fa, 3rd sol",
     () => {
       tab.click("Encore")
       wait(1s)

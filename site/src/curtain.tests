@@ -101,7 +101,7 @@ test "a key opens the curtains, and the same duet goes on" {
   wait(1m)
   expect harp_pitches()[plucked..] == [72, 69, 65, 69, 70, 72]
   expect clarinet_pitches()[blown..] == [60, 57, 53, 62, 64, 65]
-  expect tab.count(curtain_call) == 1 and numbered_keys(tab) == "2 do, 3 re, 1 mi"
+  expect tab.count(curtain_call) == 1 and numbered_keys(tab) == "2nd do, 3rd re, 1st mi"
   expect tab.texts(detail)[0].contains("2 exchanges, 1 question taken up and no theme brought back")
   sing(tab, "mi")
   expect tab.count(curtain_call) == 0

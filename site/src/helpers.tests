@@ -48,7 +48,7 @@ pub fn hear_out(tab: BrowserTab, phrase: Str) {
   wait(10s)
 }
 
-// Each numbered key, as in "1 mi", from left to right.
+// Each numbered key, as in "1st mi", from left to right.
 pub fn numbered_keys(tab: BrowserTab) -> Text {
   names = tab.texts(css(".order + span"))
   numbers = tab.texts(css(".order"))

@@ -70,8 +70,8 @@
 
 .order {
   flex: none;
-  width: 20px;
-  border-radius: 50%;
+  padding-inline: 3px;
+  border-radius: 6px;
   background: var(--maestro);
   color: white;
   font-size: 13px;

@@ -5,6 +5,9 @@ import ./session
 
 const letters: List<Text> = ["A", "S", "D", "F", "G", "H", "J", "K"]
 
+// A bare figure would read as the computer's key to type.
+const ordinals: List<Text> = ["1st", "2nd", "3rd"]
+
 // The key that would play the note that's being performed.
 live shown_key = session.duet.sounding().map(cue => within_reach(cue.note.degree))
 
@@ -82,7 +85,7 @@ view PianoKey(degree: Key) {
     on.contextmenu={event.prevent_default()}
   >
     if @question?.find(degree) is some(place) {
-      <b class="order">{place + 1}</b>
+      <b class="order">{ordinals[place]}</b>
     } else if is_home(degree) {
       <Icon name={icons.house}/>
     }

@@ -1,0 +1,80 @@
+#!/usr/bin/env node
+// Measures 1st, 2nd and 3rd on the keys, for each of his four questions.
+import assert from "node:assert/strict";
+import { test } from "node:test";
+import { withTab } from "./browser.mjs";
+import { faultsOfWords } from "./layout.mjs";
+
+// Each has its keys and their length in milliseconds, and ends at home.
+const phrases = [[[4, 2, 0], 700], [[2, 3, 4, 2, 1, 0], 800], [[0], 300], [[0], 300]];
+
+// A key's name is at its full size again from 640 wide.
+const screens = [[568, 320], [640, 320], [844, 390], [320, 640], [1280, 800]];
+
+// The narrowest fonts for a key's name and its marks, and the widest.
+const fontPairs = [["Liberation Serif", "Liberation Sans"], ["DejaVu Serif", "DejaVu Sans"]];
+
+function useFonts(heading, body) {
+  document.documentElement.style.setProperty("--font-heading", `"${heading}"`);
+  for (const key of document.querySelectorAll(".piano-key")) key.style.fontFamily = `"${body}"`;
+}
+
+const playOut = (keys, length) => play(keys, keys.map(() => length)).then(() => wait(30_000));
+
+function placesOfKeys() {
+  const keys = [...document.querySelectorAll(".piano-key")];
+  return JSON.stringify(keys.map((key) => key.getBoundingClientRect()));
+}
+
+function faultsOfOrdinals() {
+  const boxOf = (element) => element.getBoundingClientRect();
+  const overlap = (a, b) =>
+    a.left < b.right && b.left < a.right && a.top < b.bottom && b.top < a.bottom;
+  const isInside = (a, b) =>
+    b.left <= a.left && a.right <= b.right && b.top <= a.top && a.bottom <= b.bottom;
+
+  const ordinals = [...document.querySelectorAll(".order")];
+  const marks = [...document.querySelectorAll(".piano-key > *, .invitation")];
+  const words = ordinals.map((ordinal) => ordinal.textContent).sort().join(" ");
+  const faults = words === "1st 2nd 3rd" ? [] : [`the keys say “${words}”`];
+  for (const ordinal of ordinals) {
+    const key = ordinal.parentElement;
+    const letters = new Range();
+    letters.selectNodeContents(ordinal);
+    const shown = [...key.children].map(boxOf).filter((box) => box.width > 0);
+    const others = marks.filter((mark) => mark !== ordinal).map(boxOf);
+    const checks = {
+      "is too small": parseFloat(getComputedStyle(ordinal).fontSize) >= 13,
+      "spills from its badge": isInside(boxOf(letters), boxOf(ordinal)),
+      "doesn't fit on its key": shown.every((box) => isInside(box, boxOf(key))),
+      "covers something": !others.some((box) => overlap(box, boxOf(ordinal))),
+    };
+    for (const [fault, holds] of Object.entries(checks)) {
+      if (!holds) faults.push(`${ordinal.textContent} on ${key.ariaLabel} ${fault}`);
+    }
+  }
+
+  return faults;
+}
+
+// The numbers are Chromium's. A touch screen's keys have no letters.
+for (const [device, pointer] of [["a mouse", 4], ["a touch screen", 2]]) {
+  await withTab(async (tab) => {
+    for (const [width, height] of screens) {
+      await test(`with ${device} at ${width} by ${height}, each fits and no key moves`, async () => {
+        await tab.resize(width, height);
+        for (const [heading, body] of fontPairs) {
+          await tab.load();
+          await tab.run(useFonts, heading, body);
+          const places = await tab.run(placesOfKeys);
+          for (const [keys, length] of phrases) {
+            await tab.run(playOut, keys, length);
+            assert.deepEqual(await tab.run(faultsOfOrdinals), [], heading);
+            assert.deepEqual(await tab.run(faultsOfWords, heading), [], heading);
+            assert.equal(await tab.run(placesOfKeys), places);
+          }
+        }
+      });
+    }
+  }, [`--blink-settings=primaryPointerType=${pointer}`]);
+}
