@@ -524,6 +524,11 @@ pub fn Duet.sounding(self) -> Cue? {
 
 // How many notes of the current round have been heard, counting its call.
 pub fn Duet.notes_heard(self) -> Int {
+  // At rest, some of a reply is unheard just if he gave way.
+  claim if @turn is not :performing(_) and @rounds.get(@current) is some(round) {
+    (result < round.exchange.call.size + round.exchange.reply.size) == (round.cut_at is not none)
+  }
+
   if @turn is :performing(performance) { return performance.played }
   round = @rounds.get(@current) else return 0
   exchange = round.exchange

@@ -5,7 +5,7 @@ import ./motif {
   Motif, has_run_twice_in_a_row, is_main_motif, longest_motif, main_motif, really_repeats,
 }
 import ./phrase { Note, Phrase, last_degree }
-import ./scale { highest_degree, is_home, lowest_degree }
+import ./scale { highest_degree, is_home, lowest_degree, within_reach }
 
 // A motif that's over within this many milliseconds is echoed three times, and any other twice.
 const brief_motif = 1300
@@ -64,11 +64,41 @@ pub type Exchange {
   // No note is too low to hear or off the score, and he never hogs the stage.
   claim every note in @reply { lowest_degree <= note.degree <= highest_degree }
   claim @reply.size <= 13
+  // A reply fits in six seconds, unless it's down to the echo that he never leaves out.
+  claim time_of(@reply) <= if @echoes.size == 1 { 12_500 } else { 6000 }
 
 spec fn is_echoed(run: [Note], reply: [Note], echo: Echo) -> Bool {
   echo.start + run.size <= reply.size and every i in 0..run.size {
     reply[echo.start + i].degree == run[i].degree - echo.drop
       and reply[echo.start + i].length == run[i].length
+  }
+}
+
+spec fn time_of(notes: [Note]) -> Int { notes.sum(note => note.length) }
+
+// How many echoes a shape gets when there's time for them all.
+spec fn usual_echoes(shape: [Note]) -> Int {
+  if shape.size <= 3 and time_of(shape) <= 1300 { 3 } else { 2 }
+}
+
+// How far echo `i` of a round drops, counting both from 0.
+spec fn usual_drop(round: Int, i: Int) -> Int {
+  match round.floor_mod(3) {
+    0 => 1 + i
+    1 => 2 + i
+    else => 1 + 2 * i
+  }
+}
+
+// The ending that sets out from where an echo lands, if the shape has dropped so far.
+spec fn usual_ending(shape: [Note], drop: Int, asked: Question?) -> [Note] {
+  require shape.size >= 1 and -5 <= shape[shape.size - 1].degree - drop <= 6
+
+  landing = shape[shape.size - 1].degree - drop
+  if asked is some(question) {
+    in_tempo(question_from(landing, question), shape)
+  } else {
+    in_tempo(cadence_from(landing), shape)
   }
 }
 
@@ -79,6 +109,30 @@ pub fn answer(call: Phrase, round: Size, question: Question, credit: Credit? = n
   claim result.call == call and result.credit == credit
   claim if result.was_settled() { last_degree(result.reply).floor_mod(7) == question.tune[2] }
   claim never panics
+
+  // The echoes that stay are the first ones, and the ending sets out from the last of them.
+  spec shape = result.shape()
+  spec to_ask = if result.was_settled() { some(question) } else { none }
+  claim result.echoes.size <= usual_echoes(shape)
+  claim every i, echo in result.echoes { echo.drop == usual_drop(round, i) }
+  claim result.reply[result.ending_start..]
+    == usual_ending(shape, usual_drop(round, result.echoes.size - 1), to_ask)
+
+  // With any more of its echoes, the reply would be too long. So one that fits whole has them all.
+  claim if result.echoes.size < 2 {
+    2 * time_of(shape) + time_of(usual_ending(shape, usual_drop(round, 1), to_ask)) > 6000
+  }
+
+  claim if result.echoes.size < 3 and usual_echoes(shape) == 3 {
+    3 * time_of(shape) + time_of(usual_ending(shape, usual_drop(round, 2), to_ask)) > 6000
+  }
+
+  // A question lights the same keys wherever he lands, so leaving out an echo changes no credit.
+  claim if result.was_settled() {
+    every i in 0..3 {
+      within_reach(result.reply[result.ending_start + i].degree) == question.tune[i]
+    }
+  }
 
   motif = main_motif(call, credited: credit?.size())
   run = call[motif.start..motif.start + motif.size]
@@ -99,6 +153,7 @@ pub fn answer(call: Phrase, round: Size, question: Question, credit: Credit? = n
     reply.extend(lowered(run, third))
   }
 
+  prove time_of(reply) == echoes.size * time_of(run)
   ending_start = reply.size
   reply.extend(ending_after(run, echoes[echoes.size - 1].drop, asked))
   Exchange { call, credit, motif, reply, echoes, ending_start }
@@ -135,12 +190,18 @@ fn is_brief(run: [Note]) -> Bool { run.size <= 3 and duration(run) <= brief_moti
 
 // Whether there's time for `count` echoes and an ending. Its length depends on where they land.
 fn fits(run: [Note], count: Int, last_drop: Int, asked: Question?) -> Bool {
+  require 1 <= run.size <= 5 and 2 <= count <= 3 and -5 <= last_degree(run) - last_drop <= 6
+  claim result == (count * time_of(run) + time_of(usual_ending(run, last_drop, asked)) <= 6000)
+  claim never panics
+
   count * duration(run) + duration(ending_after(run, last_drop, asked)) <= longest_reply
 }
 
 fn duration(notes: [Note]) -> Int { notes.sum(note => note.length) }
 
 fn lowered(run: [Note], drop: Int) -> List<Note> {
+  claim time_of(result) == time_of(run)
+
   run.map(note => Note { ..note, degree: note.degree - drop })
 }
 
