@@ -24,7 +24,7 @@ It's a web page, written in Stet, that synthesizes its own sound. Stet's pages a
 ## How long he replies
 
 - He echoes a brief motif three times, and any other twice. **If that would last more than 6 s, he leaves out echoes,** the last one first, until it fits. That counts from the start of his first note to the end of his last, and exactly 6 s fits.
-- **He never leaves out the first echo,** because the brief says that every reply has a run of your steps. So after a very slow phrase, one echo and the ending may still last more than 6 s: five notes 1 s apart get 7 s or so, and the longest reply is 12.5 s.
+- **He never leaves out the first echo,** because the brief says that every reply has a run of your steps. So after a very slow phrase, one echo and the ending may still last more than 6 s: five notes 1 s apart get at least 7 s, and the longest reply is 12.5 s.
 - He doesn't speed up or borrow less, and the echoes that stay drop as far as they would have. His ending follows at once, and sets out from where the last of them landed.
 - A single echo can land on the high ti. The score and the keys end at the high do, so he can't circle home from above, as he does from the low ti. He comes home by “la do”.
 - A finale may be longer than 6 s.
@@ -67,13 +67,15 @@ It's a web page, written in Stet, that synthesizes its own sound. Stet's pages a
 These hold for every phrase and any order of presses.
 
 - **He answers what you played:** all the keys that you pressed before his first note, in order, up to the last 24. Each lasts until the next press, within 80 ms to 2 s, and the last is at least as long as any other. (phrase.stet, duet.stet)
-- **Every reply opens with a run of those notes,** in the same rhythm, moved down by a whole number of degrees. It comes two or three times with no gap, lower each time, and an ending of two or three notes follows at once. The run has at least two notes if your phrase has. (exchange.stet)
+- **Every reply opens with a run of those notes,** in the same rhythm, moved down by a whole number of degrees. It comes one to three times with no gap, lower each time, and an ending of two or three notes follows at once. The run has at least two notes if your phrase has. (exchange.stet)
+- **A reply's notes add up to at most 6 s, unless it's down to one echo,** and then to at most 12.5 s. He leaves out only the last echoes, and only if the reply would be over 6 s with any more of them, so a reply that fits whole is played whole. Each echo that stays has its usual drop, and the ending is the one for where the last of them landed. (exchange.stet)
+- A question lights the same three keys however many echoes come before it, so a shorter reply changes no credit. (exchange.stet)
 - **That run is the main motif,** by the rules above, including ties, pairs, and phrases with no repeat, credited or not. Each repeat that he reports has the same steps as the first playing and a like rhythm, and he skips no later one unless it overlaps the one before. (motif.stet, exchange.stet)
 - If the notes that he answers have two to five notes played twice in a row, on the same keys and in a like rhythm, he finds a repeated motif. It may be another shape than that one. (exchange.stet)
 - **A phrase that ends away from home gets a reply that ends on it,** and one that ends at home gets a question, which rises to some other note. (exchange.stet)
 - **A question is fresh.** In any duet it ends on another note of the scale than each of the three questions before it, counting any that you cut short. (duet.stet)
 - **You're credited just when you've earned it.** In any duet, each exchange has exactly the credit that the rules above give its phrase, with the right theme and the right exchange's name. (memory.stet, duet.stet)
-- The keys to be numbered are the last three notes of his question, in order, from its last note until the next exchange, unless he gave way. They're the keys that earn the credit. (memory.stet, duet.stet)
+- The keys to be marked are the last three notes of his question, in order, from its last note until the next exchange, unless he gave way. They're the keys that earn the credit. (memory.stet, duet.stet)
 - **A finale is made only of shapes that you played, and ends on home.** It has just the themes, order, rhythms and drops that the rules above give, and no note is more than an octave below the keys. (finale.stet, duet.stet)
 - A finale begins unless the duet is empty or it's your turn. Its notes come in order, each as soon as he's asked after the one before has had its length, and the curtain call comes only after the last. Neither changes an exchange, where he gave way, or his next question. (duet.stet)
 - Every phrase has a reply, of at most 13 notes, and none is more than an octave below the keys. (exchange.stet)
@@ -89,14 +91,16 @@ The proofs begin where the duet is told of a press, a release or the time. They 
 
 ### Only tested
 
+- That a reply is over on time by the page's clock. A busy page starts a note late, and the rest follow it.
 - That presses, releases and the clock reach those rules, and that only starting over stops the duet during your own phrase.
 - That keys are let go just when a context menu opens, wherever it's asked for.
 - That a page too busy to hear each key at once still gets your rhythm, however you press the keys.
-- The exact length of your last note, how far each echo drops, an ending's tune and pace, and each mood's pitches.
+- The exact length of your last note, an ending's tune and pace, and each mood's pitches.
 - That the duet is written to the tab's storage and read back, and that older saved duets open.
-- What's drawn and said, including where the brackets and a credit's mark go, their words, the numbers on the keys, the program note's counts, the curtains, and how the figures bend.
+- What's drawn and said, including where the brackets and a credit's mark go, their words, the marks on the keys, the program note's counts, the curtains, and how the figures bend.
 - That Finale brings the stage into view, and that it and Stop hush the clarinet.
 - That no key moves or changes its size during a duet.
+- That 1st, 2nd and 3rd fit on their keys and cover nothing, for each of his questions, in five windows and in a narrow font and a wide one.
 - That the keys, the figures and the score are all in sight, with none covering another and each key at least 44 px each way, in 131 wide windows and two fonts, with a credit or a curtain call too.
 - **The sound.** Scripts record the real synthesizer in Chromium. Within a tenth of a second of your press, his note is under a tenth of its level, and the hall's echo of it is gone within a second. Both instruments are in tune. Eight keys at once don't clip in any mood, even over his reply or struck again and again. Nobody has yet judged it by ear.
 - **That labels keep clear,** at 51 widths from 320 up, in Liberation Serif, Liberation Sans, DejaVu Serif and DejaVu Serif Condensed, and a credit's and a finale's in the first and third of those. The page prefers Iowan Old Style, Palatino and Georgia, which haven't been measured, but a bracket picks its label by how wide the figures are in whichever font it has.
