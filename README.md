@@ -23,7 +23,7 @@ It's a web page, written in Stet, that synthesizes its own sound. Stet's pages a
 
 ## How long he replies
 
-- He echoes a brief motif three times, and any other twice. **If that would last more than 6 s, he leaves out echoes,** the last one first, until it fits. That counts from the start of his first note to the end of his last, and exactly 6 s fits.
+- He echoes a motif three times if it has at most three notes and lasts at most 1.3 s, and otherwise twice. **If that would last more than 6 s, he leaves out echoes,** the last one first, until it fits. That counts from the start of his first note to the end of his last, and exactly 6 s fits.
 - **He never leaves out the first echo,** because the brief says that every reply has a run of your steps. So after a very slow phrase, one echo and the ending may still last more than 6 s: five notes 1 s apart get at least 7 s, and the longest reply is 12.5 s.
 - He doesn't speed up or borrow less, and the echoes that stay drop as far as they would have. His ending follows at once, and sets out from where the last of them landed.
 - A single echo can land on the high ti. The score and the keys end at the high do, so he can't circle home from above, as he does from the low ti. He comes home by “la do”.
@@ -66,33 +66,47 @@ It's a web page, written in Stet, that synthesizes its own sound. Stet's pages a
 
 These hold for every phrase and any order of presses.
 
-- **He answers what you played:** all the keys that you pressed before his first note, in order, up to the last 24. Each lasts until the next press, within 80 ms to 2 s, and the last is at least as long as any other. (phrase.stet, duet.stet)
-- **Every reply opens with a run of those notes,** in the same rhythm, moved down by a whole number of degrees. It comes one to three times with no gap, lower each time, and an ending of two or three notes follows at once. The run has at least two notes if your phrase has. (exchange.stet)
-- **A reply's notes add up to at most 6 s, unless it's down to one echo,** and then to at most 12.5 s. He leaves out only the last echoes, and only if the reply would be over 6 s with any more of them, so a reply that fits whole is played whole. Each echo that stays has its usual drop, and the ending is the one for where the last of them landed. (exchange.stet)
-- A question lights the same three keys however many echoes come before it, so a shorter reply changes no credit. (exchange.stet)
-- **That run is the main motif,** by the rules above, including ties, pairs, and phrases with no repeat, credited or not. Each repeat that he reports has the same steps as the first playing and a like rhythm, and he skips no later one unless it overlaps the one before. (motif.stet, exchange.stet)
-- If the notes that he answers have two to five notes played twice in a row, on the same keys and in a like rhythm, he finds a repeated motif. It may be another shape than that one. (exchange.stet)
-- **A phrase that ends away from home gets a reply that ends on it,** and one that ends at home gets a question, which rises to some other note. (exchange.stet)
-- **A question is fresh.** In any duet it ends on another note of the scale than each of the three questions before it, counting any that you cut short. (duet.stet)
-- **You're credited just when you've earned it.** In any duet, each exchange has exactly the credit that the rules above give its phrase, with the right theme and the right exchange's name. (memory.stet, duet.stet)
-- The keys to be marked are the last three notes of his question, in order, from its last note until the next exchange, unless he gave way. They're the keys that earn the credit. (memory.stet, duet.stet)
-- **A finale is made only of shapes that you played, and ends on home.** It has just the themes, order, rhythms and drops that the rules above give, and no note is more than an octave below the keys. (finale.stet, duet.stet)
-- A finale begins unless the duet is empty or it's your turn. Its notes come in order, each as soon as he's asked after the one before has had its length, and the curtain call comes only after the last. Neither changes an exchange, where he gave way, or his next question. (duet.stet)
-- Every phrase has a reply, of at most 13 notes, and none is more than an octave below the keys. (exchange.stet)
-- **He yields.** Pressing a key makes it your turn, even in a finale or a curtain call, and it stays yours while any key is down and for a full pause and his bow afterward, unless the duet is stopped. He starts no note during your turn (duet.stet), and every press first tells his clarinet to hush (app.stet).
-- A finger that lifts lets go of its key. When he's next asked after the pause, he bows, and when he's asked 0.7 s later, he begins a reply, unless you've played on or lengthened the pause. Its notes come in order, and none comes before the one before it has had its length. Then he falls silent, and only an encore goes on to the next exchange. (duet.stet)
-- **His notes of a reply or a finale, and only those, go to the clarinet,** each once as it comes, with its own degree and length. In a replay or a finale, yours go to the harp. (duet.stet, session.stet, app.stet)
-- **Each answer adds one exchange, along with its first note, and deepens the bow** by at least a degree for the first 18, and by a sliver up to 10,000. Nothing else changes a duet's count, and a bow that comes to nothing deepens no later one. (duet.stet, manners.stet)
-- **A duet that's resumed has the same phrases, replies and credits** as the one that was saved, and where he gave way. A replay rewrites no exchange (duet.stet). Starting over waits for your yes (app.stet).
-- As your phrase begins, or goes on after his bow, he begs your pardon just if he had begun a reply and had notes of it still to play. (manners.stet)
-- In an exchange, the notes to be bracketed are each playing of the motif, each echo and the ending. That covers the whole reply, and no note twice. (engraving.stet)
+**His reply**
 
-The proofs begin where the duet is told of a press, a release or the time. They stop at the calls to the synthesizer, and at the numbers that are drawn. Those in session.stet and app.stet rely on Stet's experimental model of a page.
+- **He answers what you played:** all the keys that you pressed before his first note, in order, up to the last 24. Each lasts until the next press, within 80 ms to 2 s, and the last is at least as long as any other. (phrase.stet, duet.stet)
+- **Every reply opens with an echo,** which is a run of those notes in the same rhythm, moved down by a whole number of degrees. The run has at least two notes if your phrase has. He plays one to three echoes with no gap, and then an ending of two or three notes. (exchange.stet)
+- **That run is the main motif,** by the rules above. Each repeat that he reports has the same steps as the first playing and a like rhythm. He skips no later repeat, unless it overlaps the one before. (motif.stet, exchange.stet)
+- If the notes that he answers have two to five notes played twice in a row, on the same keys and in a like rhythm, he finds a repeated motif, though it may be another one. (exchange.stet)
+- Each echo is lower than the last. They drop 1, 2 and 3 steps in the first exchange, 2, 3 and 4 in the second, and 1, 3 and 5 in the third, and then that order begins again. The ending sets out from the last echo that he plays. (exchange.stet, duet.stet)
+- **A reply's notes add up to at most 6 s, unless it's down to one echo,** and then to at most 12.5 s. He leaves out only the last echoes, and never one that would have fitted. (exchange.stet)
+- **A phrase that ends away from home gets a reply that ends on it.** One that ends at home gets a question, which rises to some other note. (exchange.stet)
+- **A question is fresh.** It ends on another note of the scale than each of the three questions before it, counting any that you cut short. (duet.stet)
+- Every phrase has a reply, of at most 13 notes, and none is more than an octave below the keys. (exchange.stet)
+- The notes to be bracketed are each playing of the motif, each echo and the ending. That covers the whole reply, and no note twice. (engraving.stet)
+
+**Taking turns**
+
+- **He yields.** Pressing a key makes it your turn, even in a finale or a curtain call, and every press first tells his clarinet to hush. He starts no note during your turn. It lasts while any key is down, and for a full pause and his bow afterward, unless you start over. (duet.stet, app.stet)
+- **He answers when you stop.** A finger that lifts lets go of its key. After the pause he bows, and 0.7 s later he replies, unless you've played on or chosen more patience. (duet.stet)
+- A reply's notes come in order, and none comes early. Then he falls silent, and only an encore goes on to the next exchange. (duet.stet)
+- **The clarinet plays his notes and no others,** each once, with its own degree and length. In a replay or a finale, yours go to the harp. (duet.stet, session.stet, app.stet)
+- When you come in, he begs your pardon only if he had begun a reply and had notes of it still to play, and then he always does. (manners.stet)
+- **Each answer adds one exchange, at its first note, and deepens the bow.** The first 18 each add at least a degree, and the rest a sliver, up to 10,000. Nothing else adds an exchange or deepens a later bow. (duet.stet, manners.stet)
+
+**What he remembers**
+
+- **You're credited just when you've earned it,** by the rules above, with the right theme and the right exchange's name. (memory.stet, duet.stet)
+- The keys to be marked are the three notes of his question, in order, from its last note until the next exchange, unless he gave way. They're the keys that earn the credit, and leaving out an echo doesn't change them. (exchange.stet, memory.stet, duet.stet)
+- **A finale is made only of shapes that you played, and ends on home.** It has just the themes, order, rhythms and drops that the rules above give, and no note is more than an octave below the keys. (finale.stet, duet.stet)
+- A finale begins unless the duet is empty or it's your turn. Its notes come in order with no gaps, and the curtain call comes only after the last. **It cuts short a reply that's under way,** and otherwise changes nothing that he remembers. (duet.stet)
+- **A duet that this version of the page saved comes back the same,** with its phrases, replies and credits, and where he gave way. A replay changes no phrase, reply or credit, and starting over waits for your yes. (duet.stet, app.stet)
+
+**Where the proofs stop**
+
+- They take the presses, the releases, the clock and your settings as given, and they stop short of what's heard, drawn and stored.
+- They go by his own record of where he gave way, which decides whether a question is open and so whether you can take it up. That the record is right is only tested.
+- Those in session.stet and app.stet rely on Stet's experimental model of a page.
 
 ### Only tested
 
-- That a reply is over on time by the page's clock. A busy page starts a note late, and the rest follow it.
-- That presses, releases and the clock reach those rules, and that only starting over stops the duet during your own phrase.
+- That his notes come on time by the page's clock. A busy page starts a note late, and the rest follow it.
+- That presses, releases, the clock, and the patience and mood that you chose reach those rules, and that only starting over stops the duet during your own phrase.
+- That a reply is recorded as cut short when you interrupt it, and not when you hear it out.
 - That keys are let go just when a context menu opens, wherever it's asked for.
 - That a page too busy to hear each key at once still gets your rhythm, however you press the keys.
 - The exact length of your last note, an ending's tune and pace, and each mood's pitches.
