@@ -86,6 +86,9 @@ async function openTab(browser, url) {
   });
 
   return {
+    // Sends a command of the DevTools protocol.
+    send,
+
     // Runs a function in the page, where it sees in_page.js and its arguments, and nothing of ours.
     async run(code, ...args) {
       const { result, exceptionDetails } = await send("Runtime.evaluate", {
@@ -97,13 +100,30 @@ async function openTab(browser, url) {
       return result.value;
     },
 
-    async load() {
+    async visit(address) {
       const loaded = once(browser.messages, "Page.loadEventFired");
-      await send("Page.navigate", { url });
+      await send("Page.navigate", { url: address });
       await loaded;
+    },
+
+    async load() {
+      await this.visit(url);
       await this.run(async () => {
         while (!document.querySelector(".keyboard")) await nextFrame();
       });
+    },
+
+    // Goes Back for -1, and Forward for 1.
+    async go(steps) {
+      const { currentIndex, entries } = await send("Page.getNavigationHistory");
+      const arrived = once(browser.messages, "Page.frameNavigated");
+      await send("Page.navigateToHistoryEntry", { entryId: entries[currentIndex + steps].id });
+      await arrived;
+      await this.run(() => new Promise(requestAnimationFrame));
+    },
+
+    wait(milliseconds) {
+      return this.run((time) => wait(time), milliseconds);
     },
 
     resize(width, height) {

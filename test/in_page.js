@@ -10,6 +10,7 @@
   sessionStorage.clear();
 
   performance.now = () => now;
+  Object.defineProperty(Event.prototype, "timeStamp", { get: () => now });
   window.clearTimeout = (id) => timers.delete(id);
   window.setTimeout = (run, delay = 0) => {
     timers.set(++lastTimer, { id: lastTimer, due: now + delay, run });
@@ -36,6 +37,15 @@
   };
 
   window.nextFrame = () => new Promise(requestAnimationFrame);
+
+  // When each note began. The harp is on the left, and the clarinet on the right.
+  window.sounded = { harp: [], clarinet: [] };
+  window.StereoPannerNode = class extends StereoPannerNode {
+    constructor(context, options) {
+      super(context, options);
+      sounded[options.pan < 0 ? "harp" : "clarinet"].push(now);
+    }
+  };
 
   // Each of the next notes keeps the page busy for so many milliseconds, as on a slow phone.
   window.slowNotes = (delays) => {
