@@ -5,6 +5,26 @@ export function sendDigit(tab, type, digit) {
   return tab.send("Input.dispatchKeyEvent", { type, code: `Digit${digit}`, key: `${digit}` });
 }
 
+// The box of a key, which is a degree from 0 to 7, and its middle.
+export function findKey(tab, key) {
+  return tab.run((key) => {
+    const { left, right, top, bottom } = document.querySelectorAll(".piano-key")[key].getBoundingClientRect();
+    return { left, right, x: (left + right) / 2, y: (top + bottom) / 2 };
+  }, key);
+}
+
+// `type` is "touchStart", "touchMove" or "touchEnd".
+export function sendTouch(tab, type, ...places) {
+  const touchPoints = places.map(({ x, y }, id) => ({ x, y, id }));
+  return tab.send("Input.dispatchTouchEvent", { type, touchPoints });
+}
+
+// `down` has the buttons that are down afterward.
+export function sendMouse(tab, type, { x, y }, button, down) {
+  const buttons = (down.includes("left") ? 1 : 0) + (down.includes("right") ? 2 : 0);
+  return tab.send("Input.dispatchMouseEvent", { type, x, y, button, buttons, clickCount: 1 });
+}
+
 // Taps the digits 300 ms apart, and stops as the last one lifts.
 export async function tapDigits(tab, digits) {
   for (const [i, digit] of digits.entries()) {

@@ -3,7 +3,7 @@
 import assert from "node:assert/strict";
 import { test } from "node:test";
 import { withTab } from "./browser.mjs";
-import { readDuet, sendDigit, tapDigits } from "./hands.mjs";
+import { findKey, readDuet, sendDigit, sendMouse, sendTouch, tapDigits } from "./hands.mjs";
 
 const elsewhere = "data:text/html,Elsewhere";
 
@@ -32,3 +32,51 @@ await withTab(async (tab) => {
     assert.equal(after.headline, "You stopped on re, so he brings it home.");
   });
 });
+
+// Each holds mi, and never lets it go.
+const holds = {
+  "a digit": (tab) => sendDigit(tab, "keyDown", 3),
+  async Enter(tab) {
+    await tab.run(() => document.querySelectorAll(".piano-key")[2].focus());
+    await tab.send("Input.dispatchKeyEvent", { type: "keyDown", code: "Enter", key: "Enter" });
+  },
+  "a mouse": async (tab) => sendMouse(tab, "mousePressed", await findKey(tab, 2), "left", ["left"]),
+  "a finger": async (tab) => sendTouch(tab, "touchStart", await findKey(tab, 2)),
+};
+
+// Each leaves the page, and comes back to it.
+const trips = {
+  "Back": (tab) => tab.go(-1).then(() => tab.go(1)),
+  "another address": (tab) => tab.visit(elsewhere).then(() => tab.go(-1)),
+  async "another tab"(tab) {
+    await tab.send("Target.createTarget", { url: elsewhere });
+    await tab.send("Page.bringToFront");
+  },
+  async "a minimized window"(tab) {
+    const { windowId } = await tab.send("Browser.getWindowForTarget");
+    for (const windowState of ["minimized", "normal"]) {
+      await tab.send("Browser.setWindowBounds", { windowId, bounds: { windowState } });
+    }
+  },
+  async "a phone's sleep"(tab) {
+    for (const state of ["frozen", "active"]) await tab.send("Page.setWebLifecycleState", { state });
+  },
+};
+
+for (const [trip, leave] of Object.entries(trips)) {
+  for (const [holder, hold] of Object.entries(holds)) {
+    await test(`after ${trip}, ${holder} holds no key, and he answers its note`, () =>
+      withTab(async (tab) => {
+        await tab.resize(1280, 800);
+        await tab.visit(elsewhere);
+        await tab.load();
+        await hold(tab);
+        assert.deepEqual((await tab.run(readDuet)).down, ["mi"]);
+        await leave(tab);
+        assert.deepEqual((await tab.run(readDuet)).down, []);
+        await tab.wait(1900);
+        const { phrase, harp, clarinet } = await tab.run(readDuet);
+        assert.deepEqual({ phrase, harp, clarinet }, { phrase: "mi", harp: [0], clarinet: [1900] });
+      }));
+  }
+}
