@@ -142,12 +142,13 @@ task keep_duet {
   if @to_save != @saved.value { @saved.set(@to_save) }
 }
 
-// A key that's let go in another window or a menu is never reported, and he would wait forever.
+// A key that's let go elsewhere or in a menu is never reported, and he would wait forever.
 task release_on_leaving {
   // A long touch asks for a menu too, but its key refuses, and stays down.
   window.on_contextmenu(event => if not event.default_prevented { release_all() })
   loop {
-    await Window.wait_for(["blur"])
+    // A page that the browser keeps for Back and Forward is hidden, but never loses the focus.
+    await Window.wait_for(["blur", "pagehide", "visibilitychange"])
     release_all()
   }
 }
