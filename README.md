@@ -12,6 +12,7 @@ It's a web page, written in Stet, that synthesizes its own sound. Stet's pages a
 ## Playing
 
 - Click or touch the eight keys, or use the row from **A** to **K**, or **1** to **8**. Both ends are home. The letters are QWERTY's, and keys go by their place, so on AZERTY the one marked A is played by Q.
+- **One press is one note.** A touch plays the key that it lands on, wherever it rolls. Only a mouse's left button plays or holds a key, whatever the others do. A click with no press before it, as from a screen reader, is a tap.
 - Opening a context menu lets go of every key. No menu opens on a key, so a long touch goes on holding it.
 - Leaving lets go of every key too, whether for another window, tab or page. **He still answers the notes from before you left,** as if you had lifted the keys then, and after Back and Forward he does so when you return. If the browser loads the page afresh, he forgets them, as he does on a reload.
 - He bows after your pause, but **the phrase is yours until his first note,** 0.7 s later. A key during his bow continues it, and the buttons, the comment and a reload treat it as still being played. So if you choose more patience then, he holds his bow for longer.

@@ -16,7 +16,7 @@ pub type Voice = player | maestro
 pub data Cue { voice: Voice, note: Note }
 
 // What's holding a key down. Two fingers can hold the same key.
-pub type Finger = pointer(id: Int) | keyboard(code: Text) | unseen
+pub type Finger = pointer(id: Int) | mouse | keyboard(code: Text) | unseen
 pub data Touch { finger: Finger, key: Key }
 
 // A round as it's saved. The reply is left out, since he can compose it again.

@@ -1,5 +1,6 @@
 // The eight keys, for a mouse, fingers and the computer's keyboard.
 import icons { Icon }
+import ./duet { Finger }
 import ./scale { Key, is_home, syllable, within_reach }
 import ./session
 
@@ -49,24 +50,53 @@ pub view Keyboard() {
   </div>
 }
 
+// A mouse's own events have no pointer's id. A pen sends them too, so it counts as the mouse.
+fn finger_of(event: PointerEvent) -> Finger {
+  if event.touch { :pointer(event.id) } else { :mouse }
+}
+
 view PianoKey(degree: Key) {
-  var lifted_at: Moment? = none
+  // When a press ended here, for as long as its click may follow.
+  var lifted_at: F64? = none
+
+  fn has_just_lifted(event: PointerEvent) -> Bool {
+    @lifted_at is some(lifted) and event.time_stamp - lifted < 1000.0
+  }
 
   fn press(event: PointerEvent) {
-    if event.button == 0 { session.press(:pointer(event.id), degree, event.time_stamp) }
+    @lifted_at = none
+    if event.button == 0 { session.press(finger_of(event), degree, event.time_stamp) }
+  }
+
+  // A mouse's pointer goes down with its first button and up with its last, so only its own events
+  // tell of the left button while another is down. Otherwise they repeat a pointer's press.
+  fn press_if_unheard(event: PointerEvent) {
+    is_held = session.duet.held.any(touch => touch.finger == :mouse)
+    if not is_held and not has_just_lifted(event) { press(event) }
   }
 
   fn lift(event: PointerEvent) {
-    session.release(:pointer(event.id), event.time_stamp)
-    @lifted_at = Clock.now()
+    let_go(event)
+    if event.button == 0 { @lifted_at = event.time_stamp }
+  }
+
+  fn let_go(event: PointerEvent) { session.release(finger_of(event), event.time_stamp) }
+
+  // A touch that has rolled would send its click to the next key.
+  fn refuse_click(event: BasicEvent) {
+    event.prevent_default()
+    @lifted_at = none
   }
 
   // A screen reader or a voice command sends a click with no press before it. A pointer's own click
   // comes just after it lifts, if it comes at all.
   fn tap_if_unpressed(event: PointerEvent) {
-    if @lifted_at.take() is some(lifted) and Clock.now() - lifted < 1s { return }
-    session.press(:unseen, degree, event.time_stamp)
-    session.release(:unseen, event.time_stamp)
+    if not has_just_lifted(event) {
+      session.press(:unseen, degree, event.time_stamp)
+      session.release(:unseen, event.time_stamp)
+    }
+
+    @lifted_at = none
   }
 
   <button
@@ -77,8 +107,11 @@ view PianoKey(degree: Key) {
     aria-label={if degree == 7 { "high do" } else { syllable(degree) }}
     on.pointerdown={press(event)}
     on.pointerup={lift(event)}
-    on.pointerleave={session.release(:pointer(event.id), event.time_stamp)}
-    on.pointercancel={session.release(:pointer(event.id), event.time_stamp)}
+    on.pointerleave={let_go(event)}
+    on.pointercancel={let_go(event)}
+    on.mousedown={press_if_unheard(event)}
+    on.mouseup={if event.button == 0 { lift(event) }}
+    on.touchend={refuse_click(event)}
     on.keydown={if event.key is "Enter" | " " { hold(event, degree) }}
     on.keyup={if event.key == " " { event.prevent_default() }}
     on.click={tap_if_unpressed(event)}
