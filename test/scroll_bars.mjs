@@ -3,33 +3,60 @@
 import assert from "node:assert/strict";
 import { test } from "node:test";
 import { withTab } from "./browser.mjs";
+import { windows } from "./layout.mjs";
 
-// This goes from a new duet to the next one, and names each point at which a key had moved.
-async function movesInDuet() {
-  const all = (selector) => [...document.querySelectorAll(selector)];
-  const places = () => JSON.stringify(all(".piano-key").map((key) => key.getBoundingClientRect()));
-  const atFirst = places();
-  const moves = [];
+const upright = [[320, 640], [390, 750], [390, 1000], [639, 900], [640, 900], [1080, 1920]];
 
-  async function look(when, time) {
-    await wait(time);
-    scrollTo(0, 0);
-    if (places() !== atFirst) moves.push(when);
+const press = (label, time) => (tab) =>
+  tab.run((label, time) => {
+    [...document.querySelectorAll("button")].find((it) => it.textContent === label).click();
+    return wait(time);
+  }, label, time);
+
+// These go from a new duet to the next one.
+const moments = {
+  "his bow": (tab) => tab.run(() => play([4, 2, 0], [300, 300, 0]).then(() => wait(1300))),
+  "his first note": (tab) => tab.wait(600),
+  "his question": (tab) => tab.wait(10_000),
+  "the finale": press("Finale", 100),
+  "the curtain call": (tab) => tab.wait(10_000),
+  "a long list": (tab) =>
+    tab.run(async () => {
+      for (let i = 0; i < 30; i++) await play([i % 8], [100]).then(() => wait(2000));
+    }),
+  "the dialog": press("Start over", 500),
+  "the new duet": press("New duet", 500),
+};
+
+function placesOfKeys() {
+  scrollTo(0, 0);
+  const keys = [...document.querySelectorAll(".piano-key")];
+  return JSON.stringify(keys.map((key) => key.getBoundingClientRect()));
+}
+
+// Names each window and moment in which a key wasn't as it was before the first tap.
+async function movesInDuet(tab, sizes) {
+  async function measure() {
+    const places = [];
+    for (const [width, height] of sizes) {
+      await tab.resize(width, height);
+      places.push(await tab.run(placesOfKeys));
+    }
+
+    return places;
   }
 
-  const click = (label) => all("button").find((button) => button.textContent === label).click();
-  await play([4, 2, 0], [300, 300, 0]);
-  await look("his bow", 1300);
-  await look("his first note", 600);
-  await look("his question", 10_000);
-  click("Finale");
-  await look("the finale", 100);
-  await look("the curtain call", 10_000);
-  click("Start over");
-  await look("the dialog", 500);
-  click("New duet");
-  await look("the new duet", 500);
-  if (all(".history").length > 0) throw new Error("the duet didn't start over");
+  await tab.load();
+  const atFirst = await measure();
+  const moves = [];
+  for (const [moment, reach] of Object.entries(moments)) {
+    await reach(tab);
+    for (const [i, places] of (await measure()).entries()) {
+      if (places !== atFirst[i]) moves.push(`${sizes[i].join(" by ")}, at ${moment}`);
+    }
+  }
+
+  assert.ok(await tab.run(() => document.querySelector(".history") === null));
   return moves;
 }
 
@@ -44,9 +71,11 @@ await withTab(async (tab) => {
 
   for (const [width, height] of [[1280, 800], [1366, 657], [1920, 1080], [768, 1024]]) {
     await test(`at ${width} by ${height}, no key moves or changes its size`, async () => {
-      await tab.resize(width, height);
-      await tab.load();
-      assert.deepEqual(await tab.run(movesInDuet), []);
+      assert.deepEqual(await movesInDuet(tab, [[width, height]]), []);
     });
   }
+
+  await test("in any window, no key moves or changes its size", async () => {
+    assert.deepEqual(await movesInDuet(tab, [...windows, ...upright]), []);
+  });
 });
