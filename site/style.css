@@ -20,6 +20,11 @@ html, body, main {
   background: var(--house);
 }
 
+/* The list makes the page longer, and a scroll bar that then took up room would move the keys. */
+html {
+  overflow-y: scroll;
+}
+
 /* It fills the window, so that a click on the background leaves the focus in it. */
 main {
   display: flex;
