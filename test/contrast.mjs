@@ -3,6 +3,7 @@
 import assert from "node:assert/strict";
 import { test } from "node:test";
 import { withTab } from "./browser.mjs";
+import { sendMouse } from "./hands.mjs";
 
 // For each element, this gives the luminance of the color that most of it has, and the least
 // contrast of any of its words with what's behind them.
@@ -59,6 +60,24 @@ async function expectToStandOut(tab, selector, name) {
   assert.deepEqual(all.filter((one) => one.legibility < 4.5), []);
 }
 
+const keyNames = ["do", "re", "mi", "fa", "sol", "la", "ti", "high do"];
+
+const choices = {
+  "Mood": ["Wistful", "Mysterious", "Sunny"],
+  "His patience": ["Eager", "Saintly", "Polite"],
+};
+
+// The mouse stays on the button.
+async function click(tab, label) {
+  const place = await tab.run((label) => {
+    const button = [...document.querySelectorAll("button")].find((it) => it.textContent === label);
+    const { x, y, width, height } = button.getBoundingClientRect();
+    return { x: x + width / 2, y: y + height / 2 };
+  }, label);
+  await sendMouse(tab, "mousePressed", place, "left", ["left"]);
+  await sendMouse(tab, "mouseReleased", place, "left", []);
+}
+
 await withTab(async (tab) => {
   await tab.resize(1280, 800);
   for (const scheme of ["dark", "light"]) {
@@ -86,6 +105,49 @@ await withTab(async (tab) => {
       await tab.load();
       await expectToStandOut(tab, "[aria-label=Mood] button", "Sunny");
       await expectToStandOut(tab, "[aria-label='His patience'] button", "Polite");
+    });
+
+    await test(`in a ${scheme} theme, any key that's held stands out, marked or not`, async () => {
+      await tab.load();
+      await tab.run(() => play([4, 2, 0], [300, 300, 300]).then(() => wait(10_000)));
+      for (const [key, name] of keyNames.entries()) {
+        await tab.run((key) => keyDown(key), key);
+        await expectToStandOut(tab, ".piano-key", name);
+        await tab.run((key) => keyUp(key), key);
+      }
+    });
+
+    await test(`in a ${scheme} theme, any choice stands out, and each button can be read`, async () => {
+      await tab.load();
+      await tab.run(() => play([2], [300]).then(() => wait(10_000)));
+      for (const [group, labels] of Object.entries(choices)) {
+        for (const label of labels) {
+          await click(tab, label);
+          await expectToStandOut(tab, `[aria-label='${group}'] button`, label);
+        }
+      }
+
+      for (const label of ["Encore", "Finale"]) {
+        await click(tab, label);
+        const buttons = await look(tab, ".controls button");
+        assert.deepEqual(buttons.filter((button) => button.legibility < 4.5), []);
+      }
+    });
+
+    await test(`in a ${scheme} theme, the score shows the pause and each note as it sounds`, async () => {
+      await tab.load();
+      await tab.run(() => play([4, 2, 0], [300, 300, 300]));
+      const [paper, meter] = await look(tab, ".score, .meter div");
+      assert.ok(contrast(paper, meter) >= 3, "the pause's meter can't be seen");
+
+      await tab.wait(10_000);
+      await click(tab, "Finale");
+      await tab.wait(50);
+      for (const name of ["sol", "mi", "do", "sol", "mi", "do"]) {
+        await expectToStandOut(tab, ".note span", name);
+        await expectToStandOut(tab, ".piano-key", name);
+        await tab.wait(300);
+      }
     });
   }
 });
