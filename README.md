@@ -21,6 +21,8 @@ It's a web page, written in Stet, that synthesizes its own sound. Stet's pages a
 - On the score, gold notes have your motif's shape and red ones are his own ending. Brackets say what he borrowed and how far he moved it. Their labels keep clear of the notes and of other brackets, so over a narrow bracket, "borrowed" stands on a stem above your highest note. Hollow notes are still to come, or were when he gave way.
 - **Show me how** plays a phrase for you, and a key before his first note drops it and begins your own. **Encore** replays the whole duet, and each exchange can be replayed from the list below it. A replay uses the mood that's chosen now.
 - **Mood** changes the scale, and **His patience** sets how long he waits before he bows. These two are remembered. The duet outlasts a reload, and ends when you close its tab.
+- In a high-contrast theme, a key that you hold and the chosen mood and patience take the theme's highlight. A key that he plays, and its note on the score, swap light for dark.
+- No key moves or changes its size during a duet. For that, a scroll bar that takes up room is there from the start.
 - In a window that's wider than it's tall, from 568 by 320 up, the keys, both figures and every note, mark, bracket and label are in sight without scrolling, during a curtain call too. For that, the stage stands beside the score in windows under 490 px high, or under 520 if they're less than 640 wide. The buttons may need a scroll, and so may the comment in a window that's only just taller than that.
 
 ## How long he replies

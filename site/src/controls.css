@@ -15,10 +15,13 @@
   min-width: 6.5rem;
 }
 
-.segmented, .actions button:not(.primary) {
-  background: var(--velvet);
-}
+/* A high-contrast theme has its own colors for these. */
+@media (forced-colors: none) {
+  .segmented, .actions button:not(.primary) {
+    background: var(--velvet);
+  }
 
-.controls [aria-pressed="true"], .actions button:not(.primary):hover {
-  background: var(--lit-velvet);
+  .controls [aria-pressed="true"], .actions button:not(.primary):hover {
+    background: var(--lit-velvet);
+  }
 }

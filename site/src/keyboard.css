@@ -94,3 +94,22 @@ kbd {
     display: none;
   }
 }
+
+/* A high-contrast theme would drop the colors above, so the keys take the theme's own. Unlit keys
+   do too, since Chromium doesn't repaint what's on a key when its forced-color-adjust changes. */
+@media (forced-colors: active) {
+  .piano-key {
+    forced-color-adjust: none;
+    border-color: ButtonText;
+    outline-color: CanvasText;
+    background: ButtonFace;
+    box-shadow: none;
+    color: ButtonText;
+    transition: none;
+  }
+
+  .piano-key.shown { background: ButtonText; color: ButtonFace; }
+  .piano-key.down { background: Highlight; box-shadow: none; color: HighlightText; }
+  .order { background: ButtonText; color: ButtonFace; }
+  kbd { border-color: currentColor; }
+}

@@ -280,3 +280,14 @@
   .staff { margin-left: 0.8rem; }
   .home-line span { translate: 2px -50%; rotate: 180deg; writing-mode: vertical-rl; }
 }
+
+/* A high-contrast theme drops the glow of a note and the color of the meter. */
+@media (forced-colors: active) {
+  .sounding span, .meter div {
+    forced-color-adjust: none;
+    border-color: CanvasText;
+    background: CanvasText;
+    box-shadow: none;
+    color: Canvas;
+  }
+}
