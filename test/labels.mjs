@@ -1,0 +1,48 @@
+#!/usr/bin/env node
+// Plays the lowest notes on the score, which come down to the labels “You” and “Maestro”.
+import assert from "node:assert/strict";
+import { test } from "node:test";
+import { withTab } from "./browser.mjs";
+import { faultsOfSight, fonts } from "./layout.mjs";
+
+async function beginFinale(keys) {
+  await play(keys, keys.map(() => 300));
+  await wait(30_000);
+  [...document.querySelectorAll("button")].find((it) => it.textContent === "Finale").click();
+  await wait(50);
+}
+
+function coveredLabels() {
+  for (const animation of document.getAnimations()) animation.finish();
+  const notes = [...document.querySelectorAll(".note span")];
+  function touches(note, label) {
+    const [a, b] = [note.getBoundingClientRect(), label.getBoundingClientRect()];
+    return a.left <= b.right && b.left <= a.right && a.top <= b.bottom && b.top <= a.bottom;
+  }
+
+  const labels = [...document.querySelectorAll(".bar-line span")];
+  return labels.filter((label) => notes.some((note) => touches(note, label))).map((it) => it.textContent);
+}
+
+await withTab(async (tab) => {
+  for (const [width, height] of [[568, 320], [844, 390], [320, 640], [1280, 800]]) {
+    await test(`at ${width} by ${height}, a finale from the low do covers no label`, async () => {
+      await tab.resize(width, height);
+      for (const keys of [[0, 2, 0], [0, 1, 2, 1, 0], [0]]) {
+        await tab.load();
+        await tab.run(beginFinale, keys);
+        const drop = await tab.run(() => document.querySelector(".role-echo .long").textContent);
+        assert.equal(drop, "7 steps lower");
+
+        // This sees each note as it sounds, and then the curtain call.
+        for (const time of [...Array(2 * keys.length - 1).fill(300), 10_000, 0]) {
+          assert.deepEqual(await tab.run(coveredLabels), []);
+          if (width > height) assert.deepEqual(await tab.run(faultsOfSight, fonts[0]), []);
+          await tab.wait(time);
+        }
+
+        assert.ok(await tab.run(() => document.querySelector(".curtain-call") !== null));
+      }
+    });
+  }
+});
