@@ -3,7 +3,7 @@
 import assert from "node:assert/strict";
 import { test } from "node:test";
 import { withTab } from "./browser.mjs";
-import { faultsOfSight, fonts } from "./layout.mjs";
+import { faultsAtEverySize, faultsOfSight, fonts } from "./layout.mjs";
 
 async function beginFinale(keys) {
   await play(keys, keys.map(() => 300));
@@ -45,4 +45,13 @@ await withTab(async (tab) => {
       }
     });
   }
+
+  // Five long notes fill his side, so no note can be lower than this row or beyond its ends.
+  await test("at any size, every label is clear of a whole row of the lowest note", async () => {
+    await tab.load();
+    await tab.run(() => play([0, 0, 0, 0, 0], [1000, 1000, 1000, 1000, 1000]));
+    await tab.run(beginFinale, []);
+    await tab.wait(30_000);
+    assert.deepEqual(await faultsAtEverySize(tab), []);
+  });
 });

@@ -28,7 +28,7 @@ export function faultsOfWords(font) {
   const [paper] = boxesOf(".score");
   const drawn = boxesOf(".bracket, .note span");
   const faults = [];
-  for (const words of boxesOf(".bracket span, .credit, .credit span, .comment > *")) {
+  for (const words of boxesOf(".score span:not(.note span), .credit, .comment > *")) {
     const text = words.element.textContent;
     if (!isInside(words, paper)) faults.push(`“${text}” is off the paper`);
     if (drawn.some((other) => overlap(words, other))) faults.push(`“${text}” overlaps something`);
