@@ -18,7 +18,7 @@ It's a web page, written in Stet, that synthesizes its own sound. Stet's pages a
 - He bows after your pause, but **the phrase is yours until his first note,** 0.7 s later. A key during his bow continues it, and the buttons, the comment and a reload treat it as still being played. So if you choose more patience then, he holds his bow for longer.
 - An exchange counts from his first note. His bow already has that exchange's depth, and the score shows the reply that he has in mind, but a bow that comes to nothing leaves no trace.
 - Each exchange deepens the bow, but the later ones gain little: the 19th less than a degree, and the 50th a fifth of one.
-- On the score, gold notes have your motif's shape and red ones are his own ending. Brackets say what he borrowed and how far he moved it. Their labels keep clear of the notes and of other brackets, so over a narrow bracket, "borrowed" stands on a stem above your highest note. Hollow notes are still to come, or were when he gave way.
+- On the score, gold notes have your motif's shape and red ones are his own ending. Brackets say what he borrowed and how far he moved it. Their labels keep clear of the notes and of other brackets, so over a narrow bracket, "borrowed" stands on a stem above your highest note. "You" and "Maestro" are below the lowest note that he can play. Hollow notes are still to come, or were when he gave way.
 - **Show me how** plays a phrase for you, and a key before his first note drops it and begins your own. **Encore** replays the whole duet, and each exchange can be replayed from the list below it. A replay uses the mood that's chosen now.
 - **Mood** changes the scale, and **His patience** sets how long he waits before he bows. These two are remembered. The duet outlasts a reload, and ends when you close its tab.
 - In a high-contrast theme, a key that you hold and the chosen mood and patience take the theme's highlight. A key that he plays, and its note on the score, swap light for dark.

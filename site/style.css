@@ -87,8 +87,8 @@ main {
     clip-path: polygon(0 0, 80% 0, 100% 100%);
   }
 
-  /* The fifteen degrees share what's left by the padding, the brackets and the comment. */
-  main .score { --step: calc((var(--top-row) - 98px) / 15); padding: 6px 6px 0; }
+  /* The staff has what's left by the padding and the comment. */
+  main .score { --staff-height: calc(var(--top-row) - 62px); padding: 6px 6px 0; }
   main .score .staff { margin-left: 0.8rem; }
   main .score .home-line span { translate: 2px -50%; rotate: 180deg; writing-mode: vertical-rl; }
 

@@ -1,6 +1,8 @@
 .score {
-  /* The height of one degree. There are fifteen, with room above them for brackets. */
-  --step: clamp(10px, 1.75dvh, 18px);
+  /* A step is the height of one degree. The staff has fourteen, with 36px above them for brackets
+     and 18px below for the lowest note and the two names. */
+  --staff-height: calc(clamp(150px, 26.25dvh, 270px) + 36px);
+  --step: calc((var(--staff-height) - 36px - 18px) / 14);
   --credit: #6b3a9c;
   position: relative;
   padding: 0.5rem 0.75rem 0.75rem;
@@ -16,7 +18,7 @@
 
 .staff {
   position: relative;
-  height: calc(15 * var(--step) + 36px);
+  height: var(--staff-height);
   margin-left: 2.25rem;
   background: linear-gradient(#33222b0f 1px, transparent 0) 0 36px / 100% var(--step);
 }
@@ -49,9 +51,11 @@
   text-transform: uppercase;
 }
 
+/* The names are below the lowest note, so that no note can cover one. */
 .bar-line span {
   position: absolute;
-  bottom: -0.4rem;
+  top: calc(36px + 14 * var(--step) + 12px);
+  line-height: 1.2;
 }
 
 .bar-line span:first-child { right: 0.7rem; color: var(--player); }
@@ -256,13 +260,13 @@
   .comment { font-size-adjust: ch-width 0.5; }
 }
 
-/* The player's notes never go below home, which leaves that corner free. */
+/* The player's notes never go below home, which leaves that corner free as far as “You”. */
 @media (width >= 64rem) {
   .comment {
     position: absolute;
     top: calc(36px + 9.2 * var(--step));
     left: 4rem;
-    width: calc(43% - 4rem);
+    width: calc(43% - 5rem);
     margin: 0;
     text-align: left;
   }
