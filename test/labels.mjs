@@ -1,9 +1,9 @@
 #!/usr/bin/env node
-// Plays the lowest notes on the score, which come down to the labels “You” and “Maestro”.
+// Measures the foot of the score, where the lowest notes, “You”, “Maestro” and the comment meet.
 import assert from "node:assert/strict";
 import { test } from "node:test";
 import { withTab } from "./browser.mjs";
-import { faultsAtEverySize, faultsOfSight, fonts } from "./layout.mjs";
+import { faultsAtEverySize, faultsOfSight, faultsOfWords, fonts } from "./layout.mjs";
 
 async function beginFinale(keys) {
   await play(keys, keys.map(() => 300));
@@ -53,5 +53,12 @@ await withTab(async (tab) => {
     await tab.run(beginFinale, []);
     await tab.wait(30_000);
     assert.deepEqual(await faultsAtEverySize(tab), []);
+  });
+
+  await test("in a wide font at 1024 by 600, the advice stays on the paper", async () => {
+    await tab.resize(1024, 600);
+    await tab.load();
+    await tab.run(() => play([4, 2, 0], [300, 300, 300]).then(() => wait(30_000)));
+    assert.deepEqual(await tab.run(faultsOfWords, "DejaVu Serif"), []);
   });
 });
