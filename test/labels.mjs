@@ -61,4 +61,10 @@ await withTab(async (tab) => {
     await tab.run(() => play([4, 2, 0], [300, 300, 300]).then(() => wait(30_000)));
     assert.deepEqual(await tab.run(faultsOfWords, "DejaVu Serif"), []);
   });
+
+  await test("at any size, the longest advice is clear and on the paper", async () => {
+    await tab.load();
+    await tab.run(() => play([4, 4, 4, 4, 0], [100, 200, 400, 800, 300]).then(() => wait(30_000)));
+    assert.deepEqual(await faultsAtEverySize(tab), []);
+  });
 });
