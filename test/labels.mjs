@@ -66,5 +66,11 @@ await withTab(async (tab) => {
     await tab.load();
     await tab.run(() => play([4, 4, 4, 4, 0], [100, 200, 400, 800, 300]).then(() => wait(30_000)));
     assert.deepEqual(await faultsAtEverySize(tab), []);
+
+    // From these sizes up, a wide font is at its full size.
+    for (const [width, height] of [[1152, 490], [1024, 752]]) {
+      await tab.resize(width, height);
+      assert.deepEqual(await tab.run(faultsOfWords, "DejaVu Serif"), []);
+    }
   });
 });

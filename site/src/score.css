@@ -256,7 +256,7 @@
 }
 
 /* There's no line to spare here, so a wide font is set smaller. */
-@media (width < 52rem) {
+@media (width < 52rem), (64rem <= width < 72rem) and (height < 47rem) {
   .comment { font-size-adjust: ch-width 0.5; }
 }
 
