@@ -20,6 +20,8 @@ It's a web page, written in Stet, that synthesizes its own sound. Stet's pages a
 - Each exchange deepens the bow, but the later ones gain little: the 19th less than a degree, and the 50th a fifth of one.
 - On the score, gold notes have your motif's shape and red ones are his own ending. Brackets say what he borrowed and how far he moved it. Their labels keep clear of the notes and of other brackets, so over a narrow bracket, "borrowed" stands on a stem above your highest note. "You" and "Maestro" are below the lowest note that he can play. Hollow notes are still to come, or were when he gave way.
 - **Show me how** plays a phrase for you, and a key before his first note drops it and begins your own. **Encore** replays the whole duet, and each exchange can be replayed from the list below it. A replay uses the mood that's chosen now.
+- After a replay, the score stays on that exchange so that you can study it. The keys and the ribbon show which question is open.
+- The list says "You bring it home" whenever you did, even if he then gave way. A replay plays his whole reply, and its comment still says that he gave way.
 - **Mood** changes the scale, and **His patience** sets how long he waits before he bows. These two are remembered. The duet outlasts a reload, and ends when you close its tab.
 - In a high-contrast theme, a key that you hold and the chosen mood and patience take the theme's highlight. A key that he plays, and its note on the score, swap light for dark.
 - No key moves or changes its size during a duet. For that, a scroll bar that takes up room is there from the start.

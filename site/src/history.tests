@@ -1,6 +1,8 @@
 import random
 import test_tabs { BrowserTab, css, open_tab, wait }
-import ./helpers { Silence, clarinet_pitches, harp_pitches, play_letters }
+import ./helpers {
+  Silence, after_phrases, clarinet_pitches, harp_pitches, numbered_keys, play_letters,
+}
 import ./sound { Sound }
 
 with test_tabs, Sound = Silence {}
@@ -37,6 +39,26 @@ test "an exchange is replayed whole, and then shows where he gave way" {
   expect clarinet_pitches()[7..] == [70, 67, 69, 65, 67, 64, 67, 65]
   expect tab.is_visible("He gave way before he could finish.")
   expect tab.count(css(".unheard")) == 6 and tab.count(css(".history li")) == 2
+}
+
+test "after a replay the score stays on it, and the keys show the question that's open" {
+  tab = after_phrases(["sol mi do", "re fa do"])
+  tab.click("1. You bring it home")
+  wait(10s)
+  expect tab.texts(css(".note.role-ending")) == ["mi", "fa", "sol"]
+  expect numbered_keys(tab) == "2nd do, 3rd re, 1st mi"
+  expect tab.has_text(css(".invitation"), "Begin with mi, do, re")
+}
+
+test "a phrase that came home is listed so, though he gave way" {
+  tab = open_tab("/")
+  play_letters(tab, "gda")
+  wait(1700ms)
+  tab.press("h")
+  wait(10s)
+  tab.click("1. You bring it home")
+  wait(10s)
+  expect tab.is_visible("He gave way before he could finish.")
 }
 
 test "an encore plays every exchange in order" {
