@@ -113,21 +113,23 @@ These hold for every phrase and any order of presses.
 - That his notes come on time by the page's clock. A busy page starts a note late, and the rest follow it.
 - That presses, releases, the clock, and the patience and mood that you chose reach those rules, and that only starting over stops the duet during your own phrase.
 - That a reply is recorded as cut short when you interrupt it, and not when you hear it out.
-- That keys are let go just when a context menu opens, wherever it's asked for.
+- That keys are let go just when a context menu opens, wherever it's asked for, and when you leave in any of five ways, whatever held them.
+- That one press is one note, for a touch anywhere between two keys on three screens, for every order of six moves of two mouse buttons, and for a click with no press. The touches are emulated, and no real screen reader has been tried.
 - That a page too busy to hear each key at once still gets your rhythm, however you press the keys.
 - The exact length of your last note, an ending's tune and pace, and each mood's pitches.
 - That the duet is written to the tab's storage and read back, and that older saved duets open.
 - What's drawn and said, including where the brackets and a credit's mark go, their words, the marks on the keys, the program note's counts, the curtains, and how the figures bend.
 - That Finale brings the stage into view, and that it and Stop hush the clarinet.
-- That no key moves or changes its size during a duet.
+- That no key moves or changes its size during a duet, with scroll bars in 137 windows, and without them in fewer.
+- That in Chromium's emulated high-contrast themes, dark and light, a lit key, a sounding note and a chosen setting have a contrast of 3 to 1 with the others, and their words 4.5 to 1.
 - That 1st, 2nd and 3rd fit on their keys and cover nothing, for each of his questions, in five windows and in a narrow font and a wide one.
 - That the keys, the figures and the score are all in sight, with none covering another and each key at least 44 px each way, in 131 wide windows and two fonts, with a credit or a curtain call too.
 - **The sound.** Scripts record the real synthesizer in Chromium. Within a tenth of a second of your press, his note is under a tenth of its level, and the hall's echo of it is gone within a second. Both instruments are in tune. Eight keys at once don't clip in any mood, even over his reply or struck again and again. Nobody has yet judged it by ear.
-- **That labels keep clear,** at 51 widths from 320 up, in Liberation Serif, Liberation Sans, DejaVu Serif and DejaVu Serif Condensed, and a credit's and a finale's in the first and third of those. The page prefers Iowan Old Style, Palatino and Georgia, which haven't been measured, but a bracket picks its label by how wide the figures are in whichever font it has.
+- **That labels keep clear,** at 51 widths from 320 up, in Liberation Serif, Liberation Sans, DejaVu Serif and DejaVu Serif Condensed, and a credit's, a finale's and the longest advice in the first and third of those. That includes "You", "Maestro" and "home", even beside a whole row of the lowest note. The page prefers Iowan Old Style, Palatino and Georgia, which haven't been measured, but a bracket picks its label by how wide the figures are in whichever font it has.
 
 ## The code
 
-It's all in site/src, with each file's tests and styles beside it, and the motif's lemmas in site/src/proofs/. The proofs/ at the top holds what the prover saved from its long searches. The layout for a phone on its side is in site/style.css. The scripts that listen to the built page, slow it down, resize it and change its font are in test/.
+It's all in site/src, with each file's tests and styles beside it, and the motif's lemmas in site/src/proofs/. The proofs/ at the top holds what the prover saved from its long searches. The layout for a phone on its side is in site/style.css. The scripts that listen to the built page, slow it down, resize it, touch it, leave it and change its font and colors are in test/.
 
 | | |
 |-|-|
