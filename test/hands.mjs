@@ -19,10 +19,12 @@ export function sendTouch(tab, type, ...places) {
   return tab.send("Input.dispatchTouchEvent", { type, touchPoints });
 }
 
-// `down` has the buttons that are down afterward.
-export function sendMouse(tab, type, { x, y }, button, down) {
-  const buttons = (down.includes("left") ? 1 : 0) + (down.includes("right") ? 2 : 0);
-  return tab.send("Input.dispatchMouseEvent", { type, x, y, button, buttons, clickCount: 1 });
+const buttonBits = { left: 1, right: 2, middle: 4 };
+
+// `down` has the buttons that are down afterward. `pointerType` is "mouse" or "pen".
+export function sendMouse(tab, type, { x, y }, button, down, pointerType = "mouse") {
+  const buttons = down.reduce((bits, name) => bits | buttonBits[name], 0);
+  return tab.send("Input.dispatchMouseEvent", { type, x, y, button, buttons, pointerType, clickCount: 1 });
 }
 
 // Taps the digits 300 ms apart, and stops as the last one lifts.
@@ -44,6 +46,8 @@ export async function readDuet() {
   return {
     down: all(".piano-key.down").map((key) => key.ariaLabel),
     phrase: call.map((note) => note.textContent).join(" "),
+    reply: all(".score > .staff .note").slice(call.length).map((note) => note.textContent).join(" "),
+    remark: document.querySelector(".remark").textContent,
     headline: document.querySelector(".comment strong").textContent,
     exchanges: all(".history li").length,
     ...sounded,

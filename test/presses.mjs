@@ -3,7 +3,7 @@
 import assert from "node:assert/strict";
 import { test } from "node:test";
 import { withTab } from "./browser.mjs";
-import { findKey, readDuet, sendMouse, sendTouch } from "./hands.mjs";
+import { findKey, readDuet, sendDigit, sendMouse, sendTouch } from "./hands.mjs";
 
 const [lowDo, mi, sol] = [0, 2, 4];
 
@@ -146,6 +146,47 @@ await withTab(async (tab) => {
       await useButtons(tab, place, letters, { down: ["left"] });
       assert.deepEqual(await hearOut(tab), { phrase: "mi", notes: 1, exchanges: 1 }, letters);
     }
+  });
+
+  await test("three taps of a pen are three notes", async () => {
+    await tab.load();
+    const place = await findKey(tab, mi);
+    for (let tap = 0; tap < 3; tap++) {
+      await sendMouse(tab, "mousePressed", place, "left", ["left"], "pen");
+      await sendMouse(tab, "mouseReleased", place, "left", [], "pen");
+      await tab.wait(300);
+    }
+
+    assert.deepEqual(await hearOut(tab), { phrase: "mi mi mi", notes: 3, exchanges: 1 });
+    assert.equal((await tab.run(readDuet)).reply, "re re re do do do ti ti ti re do");
+  });
+
+  await test("the middle button plays nothing", async () => {
+    await tab.load();
+    const place = await findKey(tab, mi);
+    for (const [type, buttons] of [["mousePressed", ["middle"]], ["mouseReleased", []]]) {
+      await sendMouse(tab, type, place, "middle", buttons);
+      const { harp, down, remark } = await tab.run(readDuet);
+      assert.deepEqual({ harp, down, remark }, { harp: [], down: [], remark: "After you." });
+    }
+  });
+
+  await test("a key that a mouse and a digit both hold is down until both let go", async () => {
+    await tab.load();
+    const place = await findKey(tab, mi);
+    await sendMouse(tab, "mousePressed", place, "left", ["left"]);
+    await tab.wait(300);
+    await sendDigit(tab, "keyDown", 3);
+    await tab.wait(300);
+    await sendMouse(tab, "mouseReleased", place, "left", []);
+    await tab.wait(5000);
+    const { harp, down, remark } = await tab.run(readDuet);
+    assert.deepEqual({ harp, down, remark }, { harp: [0, 300], down: ["mi"], remark: "I am all ears." });
+
+    await sendDigit(tab, "keyUp", 3);
+    await tab.wait(10_000);
+    const { clarinet, reply } = await tab.run(readDuet);
+    assert.deepEqual([clarinet[0], reply], [5600 + 1900, "re re ti do"]);
   });
 
   await test("a screen reader's clicks are a phrase", async () => {

@@ -73,6 +73,21 @@ test "the keys that lit for his question are numbered from its last note, and th
   )
 }
 
+test "the ribbon invites each of his four questions in turn, and then the first again" {
+  tab = after_phrases([])
+  for (reply, invited) in [
+    ("ti la sol mi fa sol", "mi, fa, sol"),
+    ("la sol fa mi do re", "mi, do, re"),
+    ("ti sol mi sol la ti", "sol, la, ti"),
+    ("ti la sol fa mi la", "fa, mi, la"),
+    ("la sol fa mi fa sol", "mi, fa, sol"),
+  ] {
+    hear_out(tab, "DO")
+    expect tab.texts(css(".note.role-echo, .note.role-ending")).join(" ") == reply
+    expect tab.texts(css(".invitation")) == ["Begin with {invited} to take up his question"]
+  }
+}
+
 test "a repeat is still the main motif, and the question is credited too" {
   tab = after_phrases(["sol mi do", "mi fa sol DO ti DO ti la"])
   expect detail(tab)

@@ -1,7 +1,8 @@
 import random
 import test_tabs { BrowserTab, css, open_tab, wait }
 import ./helpers {
-  Silence, after_phrases, clarinet_pitches, harp_pitches, numbered_keys, play_letters,
+  Silence, after_phrases, clarinet_pitches, harp_pitches, hear_out, numbered_keys, play_letters,
+  sing,
 }
 import ./sound { Sound }
 
@@ -98,6 +99,29 @@ test "starting over asks first, and silences a reply that's coming or under way"
   wait(10s)
   expect clarinet_pitches().size == 7 + notes and tab.count(css(".history li")) == 0
   expect tab.is_visible("After you.") and tab.is_disabled("Encore")
+}
+
+test "starting over forgets the duet, and keeps the mood and his patience" {
+  tab = open_tab("/")
+  for button in ["Wistful", "Eager"] { tab.click(button) }
+  hear_out(tab, "sol mi do")
+  for button in ["Start over", "New duet"] { tab.click(button) }
+  expect tab.texts(css("[aria-pressed=true]")) == ["Wistful", "Eager"]
+  expect tab.count(css(".history, .rose")) == 0 and tab.is_visible("After you.")
+
+  // His first note comes 1.4 s after the last tap.
+  blown = clarinet_pitches().size
+  sing(tab, "sol mi do")
+  wait(1090ms)
+  expect clarinet_pitches().size == blown
+  wait(20ms)
+  expect clarinet_pitches().size == blown + 1
+  wait(10s)
+  expect tab.count(css(".credit")) == 0
+    and tab.texts(css(".comment > *")) == [
+      "You came home, so he leaves a question on sol.",
+      "He echoes “sol mi do” 1, 2 and 3 steps lower. Play a little shape twice in a row, and he’ll spot it.",
+    ]
 }
 
 test "a reload keeps the duet" {

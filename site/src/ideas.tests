@@ -1,4 +1,4 @@
-import test_tabs { css, open_tab, wait }
+import test_tabs { becomes_true, css, open_tab, wait }
 import ./helpers { Silence, harp_pitches }
 import ./motif { main_motif }
 import ./sound { Sound }
@@ -19,6 +19,35 @@ test "an idea is played on the keys and answered, and the next is another"
   wait(15s)
   expect tab.texts(css(".history li span")) == ["2. You bring it home", "1. He brings it home"]
   expect tab.texts(css(".history small")) == ["You brought back the theme from exchange 1."]
+}
+
+test "the six ideas come round again, and a finale recalls three of them"
+    with test_tabs, Sound = Silence {} {
+  set_time_limit(120s)
+  tab = open_tab("/")
+  var borrowed = List<Text>()
+  for _ in 0..7 {
+    tab.click("Show me how")
+    wait(20s)
+    borrowed.push(tab.texts(css(".note.role-borrowed")).join(" "))
+  }
+
+  expect borrowed
+    == ["fa sol la", "do re mi do", "la la", "ti sol do", "ti la sol", "re fa la", "fa sol la"]
+  expect tab.texts(css(".history li:has(small) span"))
+    == ["7. He brings it home", "2. You bring it home"]
+  expect tab.texts(css(".history small"))
+    == List.filled(2, "You brought back the theme from exchange 1.")
+
+  tab.click("Finale")
+  for (theme, drop) in [("fa sol la", 5), ("do re mi do", 7), ("ti sol do", 7)] {
+    words = "The harp recalls “{theme}”, and he brings it home, {drop} steps lower."
+    expect becomes_true(5s, () => tab.is_visible(words))
+  }
+
+  wait(10s)
+  expect tab.texts(css(".comment span"))
+    == ["It had 7 exchanges, no question taken up and 2 themes brought back. Play on!"]
 }
 
 test "an idea gives way to the player, even during its pause" with test_tabs, Sound = Silence {} {

@@ -1,5 +1,5 @@
 import random
-import test_tabs { BrowserTab, open_tab, wait }
+import test_tabs { BrowserTab, css, open_tab, wait }
 import ./helpers { Silence, clarinet_pitches, harp_pitches, play_letters }
 
 with test_tabs, Sound = Silence {}
@@ -12,6 +12,31 @@ test "a phrase on the harp is answered on the clarinet, in its own rhythm" {
   expect clarinet_pitches() == [67, 69, 70, 65, 67, 69, 64, 65, 67, 64, 65]
   lengths = Sound.play_clarinet.calls.map(call => call.args.length)
   expect lengths == [300, 300, 600, 300, 300, 600, 300, 300, 600, 300, 900]
+}
+
+// README.md shows this one in Sunny, so it's typed here just as it says.
+test "a first duet has the same degrees and the same comment in any mood" {
+  (mood, harp, clarinet) = each(
+    ("Sunny", [65, 67, 69, 65, 67, 69, 72], [64, 65, 67, 62, 64, 65, 60, 62, 64, 67, 65]),
+    ("Mysterious", [65, 66, 69, 65, 66, 69, 72], [63, 65, 66, 61, 63, 65, 60, 61, 63, 66, 65]),
+  )
+
+  tab = open_tab("/")
+  tab.click(mood)
+  for letter in "asdasdg".chars {
+    tab.press("{letter}")
+    wait(300ms)
+  }
+
+  wait(10s)
+  expect harp_pitches() == harp and clarinet_pitches() == clarinet
+  expect Sound.play_clarinet.calls.map(call => call.args.length) == List.filled(10, 300) + [900]
+  expect tab.texts(css(".note.role-echo, .note.role-ending")).join(" ")
+    == "ti do re la ti do sol la ti re do"
+  expect tab.texts(css(".comment > *")) == [
+    "You stopped on sol, so he brings it home.",
+    "He echoes “do re mi” 1, 2 and 3 steps lower. He heard you play that shape twice.",
+  ]
 }
 
 test "a key hushes him in the middle of a note, and he waits for as long as it's held" {

@@ -1,5 +1,5 @@
 import test_tabs { BrowserTab, css, open_tab, wait }
-import ./helpers { Silence, play_letters }
+import ./helpers { Silence, after_phrases, hear_out, play_letters }
 import ./sound { Sound }
 
 with test_tabs, Sound = Silence {}
@@ -59,6 +59,18 @@ test "both heads sink with each exchange, until the cap and then the wig fall of
     expect tab.count(css(".rose")) == min(exchange, 10)
     before = eyes
   }
+}
+
+test "his remarks and the roses run out, and the list goes on" {
+  set_time_limit(120s)
+  tab = after_phrases(["mi"; 10])
+  expect tab.texts(css(".remark")) == ["I may need help getting up."]
+  for _ in 11..=13 {
+    hear_out(tab, "mi")
+    expect tab.texts(css(".remark")) == ["After you… Maestro."]
+  }
+
+  expect tab.count(css(".history li")) == 13 and tab.count(css(".rose")) == 10
 }
 
 test "a reply that's cut short deepens the bow, an encore doesn't, and a new duet begins afresh" {
