@@ -5,15 +5,11 @@ import ./exchange { Exchange, answer }
 import ./finale { Pair, compose_finale, is_finale_of }
 import ./memory { Round, credit_for, ends_on_question, is_earned, is_question_key, last_question }
 import ./phrase { Note, Phrase, Press, Recording, is_as_played, last_degree }
+import ./playback { Cue, Playhead }
 import ./scale { Key }
 
 // The Maestro bows for this long before he replies.
 const bow_time = 700
-
-pub type Voice = player | maestro
-
-// A note that's to be sounded now.
-pub data Cue { voice: Voice, note: Note }
 
 // What's holding a key down. Two fingers can hold the same key.
 pub type Finger = pointer(id: Int) | mouse | keyboard(code: Text) | unseen
@@ -26,12 +22,11 @@ SavedRound is Json
 // A replay is one round played again, and an encore is all of them.
 pub type Occasion = reply | replay | encore
 
-// `played` counts the notes of the current round that have begun, from the first of its call.
-pub data Performance { occasion: Occasion, played: Size, due: Int }
+// The playhead is in the duet's current round.
+pub data Performance { occasion: Occasion, playhead: Playhead }
 
-// `played` counts the notes of the current pair that have begun, from the first on the harp.
-pub data Finale { pairs: List<Pair>, current: Size, played: Size, due: Int }
-  where current < pairs.size
+// The playhead is in pair `current`.
+pub data Finale { pairs: List<Pair>, current: Size, playhead: Playhead } where current < pairs.size
 
 pub fn Finale.pair(self) -> read Pair { @pairs[@current] }
 
@@ -60,7 +55,8 @@ pub type Duet {
   claim if @turn is :performing(_) { @current < @rounds.size }
   // A reply doesn't play the call again, and isn't under way until he has played a note of it.
   claim if @turn is :performing(performance) and performance.occasion == :reply {
-    performance.played > @rounds[@current].exchange.call.size and @current == @rounds.size - 1
+    performance.playhead.played > @rounds[@current].exchange.call.size
+      and @current == @rounds.size - 1
   }
   // Each phrase has just the credit that it earned, by what came before it.
   claim every i, round in @rounds {
@@ -218,8 +214,8 @@ pub fn Duet.stop(edit self) {
     if i == old @current
         and old @turn is :performing(reply)
         and reply.occasion == :reply
-        and reply.played < round.exchange.call.size + round.exchange.reply.size {
-      @rounds[i].cut_at == reply.played - round.exchange.call.size
+        and reply.playhead.played < round.exchange.call.size + round.exchange.reply.size {
+      @rounds[i].cut_at == reply.playhead.played - round.exchange.call.size
     } else {
       @rounds[i].cut_at == round.cut_at
     }
@@ -234,7 +230,7 @@ pub fn Duet.stop(edit self) {
 fn Duet.place_in_reply(self) -> Int? {
   :performing(performance) = @turn else return none
   exchange = @rounds[@current].exchange
-  heard: Int = performance.played - exchange.call.size
+  heard: Int = performance.playhead.played - exchange.call.size
   if performance.occasion == :reply and heard < exchange.reply.size { heard } else { none }
 }
 
@@ -252,7 +248,7 @@ spec fn is_in_mid_reply(duet: Duet) -> Bool {
   duet.turn is :performing(reply)
     and reply.occasion == :reply
     and duet.rounds.get(duet.current) is some(round)
-    and reply.played < round.exchange.call.size + round.exchange.reply.size
+    and reply.playhead.played < round.exchange.call.size + round.exchange.reply.size
 }
 
 // Plays again from the start of a round, unless the player is in the middle of a phrase.
@@ -262,13 +258,13 @@ pub fn Duet.play_again(edit self, round: Size, occasion: Occasion, now: Int) {
   claim if old @turn is not :listening(_) | :bowing(_, _) and round < @rounds.size {
     @current == round
       and @turn is :performing(again)
-      and again == Performance { occasion, played: 0, due: now }
+      and again == Performance { occasion, playhead: Playhead { due: now } }
   }
 
   if @is_players_turn() or round >= @rounds.size { return }
   @stop()
   @current = round
-  @turn = :performing(Performance { occasion, played: 0, due: now })
+  @turn = :performing(Performance { occasion, playhead: Playhead { due: now } })
 }
 
 pub fn Duet.can_play_again(self) -> Bool { not @rounds.is_empty() and not @is_players_turn() }
@@ -280,8 +276,7 @@ pub fn Duet.play_finale(edit self, now: Int) {
   } else {
     @turn is :concluding(finale)
       and finale.current == 0
-      and finale.played == 0
-      and finale.due == now
+      and finale.playhead == Playhead { played: 0, due: now }
   }
 
   // At most, he gives way in a reply that's under way, as he does for an encore.
@@ -290,7 +285,11 @@ pub fn Duet.play_finale(edit self, now: Int) {
 
   if not @can_play_again() { return }
   @stop()
-  @turn = :concluding(Finale { pairs: compose_finale(@rounds), current: 0, played: 0, due: now })
+  @turn = :concluding(Finale {
+    pairs: compose_finale(@rounds),
+    current: 0,
+    playhead: Playhead { due: now },
+  })
 }
 
 // When `advance` next has something to do. He bows after a silence of `pause`.
@@ -303,8 +302,8 @@ pub fn Duet.next_due(self, pause: Int) -> Int? {
     :listening(_) => if @held.is_empty() { @released_at + pause } else { none }
     // The player may have chosen a longer pause since he began to bow.
     :bowing(_, since) => max(since, @released_at + pause) + bow_time
-    :performing(performance) => performance.due
-    :concluding(finale) => finale.due
+    :performing(performance) => performance.playhead.due
+    :concluding(finale) => finale.playhead.due
   }
 }
 
@@ -332,7 +331,7 @@ pub fn Duet.advance(edit self, now: Int, pause: Int) -> Cue? {
     @turn is :performing(reply)
       and @current == old @rounds.size
       and reply.occasion == :reply
-      and reply.played == @rounds[@current].exchange.call.size + 1
+      and reply.playhead.played == @rounds[@current].exchange.call.size + 1
       and last_degree(@rounds[@current].exchange.call) == recording.latest
       and is_as_played(@rounds[@current].exchange.call, recording.presses)
   }
@@ -348,11 +347,11 @@ pub fn Duet.advance(edit self, now: Int, pause: Int) -> Cue? {
   // What's performed is the round's own notes, in order, and none of them early.
   claim if old @turn is :performing(performance) {
     exchange = (old @rounds)[old @current].exchange
-    next = (exchange.call + exchange.reply).get(performance.played)
-    if now >= performance.due and next is not none {
+    next = (exchange.call + exchange.reply).get(performance.playhead.played)
+    if now >= performance.playhead.due and next is not none {
       result?.note == next
         and @turn is :performing(after)
-        and after.played == performance.played + 1
+        and after.playhead.played == performance.playhead.played + 1
         and after.occasion == performance.occasion
         and @current == old @current
     } else {
@@ -361,39 +360,41 @@ pub fn Duet.advance(edit self, now: Int, pause: Int) -> Cue? {
   }
 
   // After a round's last note he falls silent, unless an encore has another round to go.
-  claim if old @turn is :performing(performance) and now >= performance.due and result is none {
+  claim if old @turn is :performing(performance)
+      and now >= performance.playhead.due
+      and result is none {
     if performance.occasion == :encore and old @current + 1 < @rounds.size {
       @current == old @current + 1
         and @turn is :performing(next)
-        and next == Performance { occasion: :encore, played: 0, due: now }
+        and next == Performance { occasion: :encore, playhead: Playhead { due: now } }
     } else {
       @turn is :waiting
     }
   }
 
   // Asking early skips nothing, and each note gets its whole length.
-  claim if old @turn is :performing(performance) and now < performance.due {
+  claim if old @turn is :performing(performance) and now < performance.playhead.due {
     identical(self, old self)
   }
 
   claim if result is some(cue) and old @turn is not :concluding(_) {
-    @turn is :performing(after) and after.due == now + cue.note.length
+    @turn is :performing(after) and after.playhead.due == now + cue.note.length
   }
 
   // The reply's notes are his, and the call's are the player's.
   claim if old @turn is :performing(performance) and result is some(cue) {
     exchange = @rounds[@current].exchange
     match cue.voice {
-      :player => exchange.call.get(performance.played) == cue.note
-      :maestro => exchange.reply.get(performance.played - exchange.call.size) == cue.note
+      :player => exchange.call.get(performance.playhead.played) == cue.note
+      :maestro => exchange.reply.get(performance.playhead.played - exchange.call.size) == cue.note
     }
   }
 
   // A finale's notes come in order and none early, and each pair follows the last with no gap. The
   // curtains close once its last note has had its length.
   claim if old @turn is :concluding(before) {
-    is_pair_over = before.played >= 2 * before.pairs[before.current].call.size
-    if now < before.due {
+    is_pair_over = before.playhead.played >= 2 * before.pairs[before.current].call.size
+    if now < before.playhead.due {
       result is none and identical(self, old self)
     } else if is_pair_over and before.current == before.pairs.size - 1 {
       result is none and @turn is :curtain_call(last) and last == before.pairs[before.current]
@@ -401,10 +402,10 @@ pub fn Duet.advance(edit self, now: Int, pause: Int) -> Cue? {
       @turn is :concluding(after)
         and after.pairs == before.pairs
         and after.current == before.current + (if is_pair_over { 1 } else { 0 })
-        and after.played == (if is_pair_over { 1 } else { before.played + 1 })
+        and after.playhead.played == (if is_pair_over { 1 } else { before.playhead.played + 1 })
         and result is some(cue)
-        and is_note_of(after.pairs[after.current], after.played - 1, cue)
-        and after.due == now + cue.note.length
+        and is_note_of(after.pairs[after.current], after.playhead.played - 1, cue)
+        and after.playhead.due == now + cue.note.length
     }
   }
 
@@ -422,8 +423,8 @@ pub fn Duet.advance(edit self, now: Int, pause: Int) -> Cue? {
       none
     }
     :bowing(recording, _) => @begin_reply(copy recording, now)
-    :performing(performance) => @play_next(copy performance, now)
-    :concluding(finale) => @play_on(copy finale, now)
+    :performing(performance) => @play_round_note(copy performance, now)
+    :concluding(finale) => @play_finale_note(copy finale, now)
   }
 }
 
@@ -439,7 +440,8 @@ fn Duet.begin_reply(edit self, recording: Recording, now: Int) -> Cue? {
 
   call = recording.phrase(@released_at)
   @add_round(call, none)
-  @play_next(Performance { occasion: :reply, played: call.size, due: now }, now)
+  playhead = Playhead { played: call.size, due: now }
+  @play_round_note(Performance { occasion: :reply, playhead }, now)
 }
 
 // The exchange that this call would make, if he answered it next.
@@ -465,49 +467,43 @@ fn Duet.add_round(edit self, call: Phrase, cut_at: Int?) {
   @rounds.push(Round { exchange, cut_at })
 }
 
-fn Duet.play_next(edit self, performance: Performance, now: Int) -> Cue? {
+fn Duet.play_round_note(edit self, take performance: Performance, now: Int) -> Cue? {
   require @held.is_empty()
   proved require @current < @rounds.size
   proved require if performance.occasion == :reply {
-    performance.played >= @rounds[@current].exchange.call.size and @current == @rounds.size - 1
+    performance.playhead.played >= @rounds[@current].exchange.call.size
+      and @current == @rounds.size - 1
   }
 
-  played = performance.played
   exchange = @rounds[@current].exchange
-  cue = cue_at(exchange.call, exchange.reply, played) else {
+  cue = performance.playhead.play(exchange.call, exchange.reply, now) else {
     @turn = :waiting
     if performance.occasion == :encore { @play_again(@current + 1, :encore, now) }
     return none
   }
 
-  due = now + cue.note.length
-  @turn = :performing(Performance { ..performance, played: played + 1, due })
+  @turn = :performing(performance)
   cue
 }
 
-fn Duet.play_on(edit self, take finale: Finale, now: Int) -> Cue? {
+fn Duet.play_finale_note(edit self, take finale: Finale, now: Int) -> Cue? {
   require @held.is_empty()
   proved require is_finale_of(finale.pairs, @rounds)
 
-  if finale.played >= 2 * finale.pair().call.size and finale.current + 1 < finale.pairs.size {
+  is_pair_over = finale.playhead.played >= 2 * finale.pair().call.size
+  if is_pair_over and finale.current + 1 < finale.pairs.size {
     finale.current += 1
-    finale.played = 0
+    finale.playhead.played = 0
   }
 
-  cue = cue_at(finale.pair().call, finale.pair().reply, finale.played) else {
-    @turn = :curtain_call(finale.pair())
+  pair = finale.pairs[finale.current]
+  cue = finale.playhead.play(pair.call, pair.reply, now) else {
+    @turn = :curtain_call(pair)
     return none
   }
 
-  finale.played += 1
-  finale.due = now + cue.note.length
   @turn = :concluding(finale)
   cue
-}
-
-fn cue_at(call: [Note], reply: [Note], position: Int) -> Cue? {
-  if position < call.size { return Cue { voice: :player, note: try call.get(position) } }
-  Cue { voice: :maestro, note: try reply.get(position - call.size) }
 }
 
 // The note that's being performed.
@@ -515,9 +511,9 @@ pub fn Duet.sounding(self) -> Cue? {
   match @turn {
     :performing(performance) => {
       exchange = @rounds[@current].exchange
-      cue_at(exchange.call, exchange.reply, performance.played - 1)
+      performance.playhead.sounding(exchange.call, exchange.reply)
     }
-    :concluding(finale) => cue_at(finale.pair().call, finale.pair().reply, finale.played - 1)
+    :concluding(finale) => finale.playhead.sounding(finale.pair().call, finale.pair().reply)
     else => none
   }
 }
@@ -529,7 +525,7 @@ pub fn Duet.notes_heard(self) -> Int {
     (result < round.exchange.call.size + round.exchange.reply.size) == (round.cut_at is not none)
   }
 
-  if @turn is :performing(performance) { return performance.played }
+  if @turn is :performing(performance) { return performance.playhead.played }
   round = @rounds.get(@current) else return 0
   exchange = round.exchange
   cut_at = round.cut_at else return exchange.call.size + exchange.reply.size

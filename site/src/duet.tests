@@ -1,4 +1,5 @@
 import ./helpers { degrees_of, duet_of }
+import ./playback { Voice }
 
 const pause = 1000
 

@@ -1,6 +1,7 @@
 // How the two figures stand, and what the Maestro says.
-import ./duet { Duet, Finger, Voice }
+import ./duet { Duet, Finger }
 import ./exchange { Exchange }
+import ./playback { Voice }
 import ./scale { Key, is_home }
 
 pub type Pose = bowing | listening | playing
@@ -97,7 +98,7 @@ pub proof fn begs_pardon_if_interrupted(duet: Duet, finger: Finger, key: Key, no
 
   spec is_interrupted = duet.turn is :performing(performance)
     and performance.occasion == :reply
-    and performance.played < duet.rounds[duet.current].exchange.notes().size
+    and performance.playhead.played < duet.rounds[duet.current].exchange.notes().size
   claim (remark(after_press(duet, finger, key, now)) == "Oh, pardon me! After you.")
     == is_interrupted
 }

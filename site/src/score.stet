@@ -24,7 +24,11 @@ pub view Score() {
       sheet = Sheet { ..engrave(session.duet.answer_to(call)), underline: none }
       <Staff sheet={sheet} heard={call.size}/>
     } else if session.duet.turn is :concluding(finale) {
-      <Staff sheet={engrave_pair(finale.pair())} heard={finale.played} key={finale.current}/>
+      <Staff
+        sheet={engrave_pair(finale.pair())}
+        heard={finale.playhead.played}
+        key={finale.current}
+      />
     } else if session.duet.turn is :curtain_call(last) {
       <Staff sheet={engrave_pair(last)}/>
     } else if session.duet.rounds.get(session.duet.current) is some(round) {
