@@ -8,6 +8,8 @@ import ./phrase { Note, Phrase, Press, Recording, is_as_played, last_degree }
 import ./playback { Cue, Playhead }
 import ./scale { Key }
 
+part duet/rules
+
 // The Maestro bows for this long before he replies.
 const bow_time = 700
 
@@ -97,12 +99,6 @@ pub type Duet {
     if @turn is :curtain_call(_) { identical(@turn, old @turn) }
   }
 
-spec fn questions_in(rounds: [Round]) -> Int { rounds.count(round => round.exchange.was_settled()) }
-
-spec fn exchange_after(earlier: [Round], call: Phrase) -> Exchange {
-  answer(call, earlier.size, nth_question(questions_in(earlier)), credit: credit_for(call, earlier))
-}
-
 // Two duets with the same phrases, in which he gave way in the same places, have the same replies
 // and credits. `resume` claims that of a duet and the one that it was saved from.
 pub proof fn same_phrases_same_duet(a: Duet, b: Duet, size: Size) {
@@ -120,19 +116,6 @@ pub proof fn reload_changes_no_round(duet: Duet) {
   claim Duet.resume(duet.to_save()).rounds == duet.rounds
 
   same_phrases_same_duet(Duet.resume(duet.to_save()), duet, duet.rounds.size)
-}
-
-// In any duet, a question ends on another note of the scale than each of the three before it.
-pub proof fn each_question_is_fresh(duet: Duet, earlier: Size, later: Size) {
-  require earlier < later < duet.rounds.size
-
-  spec first = duet.rounds[earlier].exchange
-  spec second = duet.rounds[later].exchange
-  claim if first.was_settled()
-      and second.was_settled()
-      and questions_in(duet.rounds[earlier + 1..later]) <= 2 {
-    last_degree(first.reply).floor_mod(7) != last_degree(second.reply).floor_mod(7)
-  }
 }
 
 pub fn Duet.new() -> Duet { Duet {} }
@@ -211,10 +194,7 @@ pub fn Duet.stop(edit self) {
 
   // Only a reply that had notes to come is marked as cut, and just where it stopped.
   claim every i, round in old @rounds {
-    if i == old @current
-        and old @turn is :performing(reply)
-        and reply.occasion == :reply
-        and reply.playhead.played < round.exchange.call.size + round.exchange.reply.size {
+    if i == old @current and is_in_mid_reply(old self) and old @turn is :performing(reply) {
       @rounds[i].cut_at == reply.playhead.played - round.exchange.call.size
     } else {
       @rounds[i].cut_at == round.cut_at
@@ -242,13 +222,6 @@ pub fn Duet.open_question(self) -> List<Int>? {
   }
 
   if @place_in_reply() is none { last_question(@rounds) } else { none }
-}
-
-spec fn is_in_mid_reply(duet: Duet) -> Bool {
-  duet.turn is :performing(reply)
-    and reply.occasion == :reply
-    and duet.rounds.get(duet.current) is some(round)
-    and reply.playhead.played < round.exchange.call.size + round.exchange.reply.size
 }
 
 // Plays again from the start of a round, unless the player is in the middle of a phrase.
@@ -309,111 +282,17 @@ pub fn Duet.next_due(self, pause: Int) -> Int? {
 
 // Does the next thing that's due. Every note that the Maestro plays is a result of this.
 pub fn Duet.advance(edit self, now: Int, pause: Int) -> Cue? {
-  spec has_paused = (old @held).is_empty() and now >= old @released_at + pause
-  spec has_bowed =
-    old @turn is :bowing(_, since) and now >= since + 700 and now >= old @released_at + pause + 700
-
-  // He never plays over the player, and never takes the turn before a full pause and a bow.
-  claim if old @turn is not :performing(_) | :concluding(_) and not (has_paused and has_bowed) {
-    result is none
-  }
-
-  claim if old @turn is :listening(_) and not has_paused { identical(self, old self) }
-  claim if old @turn is :bowing(_, _) and not has_bowed { identical(self, old self) }
-
-  // After a full pause he always bows, which changes nothing else.
-  claim if old @turn is :listening(recording) and has_paused {
-    identical(self, Duet { ..old self, turn: :bowing(recording, now) })
-  }
-
-  // After his bow he always answers, and what he answers is what was played.
-  claim if old @turn is :bowing(recording, _) and has_bowed {
-    @turn is :performing(reply)
-      and @current == old @rounds.size
-      and reply.occasion == :reply
-      and reply.playhead.played == @rounds[@current].exchange.call.size + 1
-      and last_degree(@rounds[@current].exchange.call) == recording.latest
-      and is_as_played(@rounds[@current].exchange.call, recording.presses)
+  // Each turn has its rule in duet/rules.stet. At rest, time alone changes nothing.
+  claim match old @turn {
+    :waiting | :curtain_call(_) => result is none and identical(self, old self)
+    :listening(_) => result is none and bows_after_pause(old self, self, now, pause)
+    :bowing(_, _) => replies_after_bow(old self, self, result, now, pause)
+    :performing(_) => plays_round_in_order(old self, self, result, now)
+    :concluding(_) => plays_finale_in_order(old self, self, result, now)
   }
 
   // Each answer counts as one exchange, even if it's cut short later. A replay doesn't count.
-  claim @rounds.size == old @rounds.size + if has_bowed { 1 } else { 0 }
-
-  // No exchange is counted in silence. It comes with the first note of its reply.
-  claim if @rounds.size > old @rounds.size {
-    result == Cue { voice: :maestro, note: @rounds[old @rounds.size].exchange.reply[0] }
-  }
-
-  // What's performed is the round's own notes, in order, and none of them early.
-  claim if old @turn is :performing(performance) {
-    exchange = (old @rounds)[old @current].exchange
-    next = (exchange.call + exchange.reply).get(performance.playhead.played)
-    if now >= performance.playhead.due and next is not none {
-      result?.note == next
-        and @turn is :performing(after)
-        and after.playhead.played == performance.playhead.played + 1
-        and after.occasion == performance.occasion
-        and @current == old @current
-    } else {
-      result is none
-    }
-  }
-
-  // After a round's last note he falls silent, unless an encore has another round to go.
-  claim if old @turn is :performing(performance)
-      and now >= performance.playhead.due
-      and result is none {
-    if performance.occasion == :encore and old @current + 1 < @rounds.size {
-      @current == old @current + 1
-        and @turn is :performing(next)
-        and next == Performance { occasion: :encore, playhead: Playhead { due: now } }
-    } else {
-      @turn is :waiting
-    }
-  }
-
-  // Asking early skips nothing, and each note gets its whole length.
-  claim if old @turn is :performing(performance) and now < performance.playhead.due {
-    identical(self, old self)
-  }
-
-  claim if result is some(cue) and old @turn is not :concluding(_) {
-    @turn is :performing(after) and after.playhead.due == now + cue.note.length
-  }
-
-  // The reply's notes are his, and the call's are the player's.
-  claim if old @turn is :performing(performance) and result is some(cue) {
-    exchange = @rounds[@current].exchange
-    match cue.voice {
-      :player => exchange.call.get(performance.playhead.played) == cue.note
-      :maestro => exchange.reply.get(performance.playhead.played - exchange.call.size) == cue.note
-    }
-  }
-
-  // A finale's notes come in order and none early, and each pair follows the last with no gap. The
-  // curtains close once its last note has had its length.
-  claim if old @turn is :concluding(before) {
-    is_pair_over = before.playhead.played >= 2 * before.pairs[before.current].call.size
-    if now < before.playhead.due {
-      result is none and identical(self, old self)
-    } else if is_pair_over and before.current == before.pairs.size - 1 {
-      result is none and @turn is :curtain_call(last) and last == before.pairs[before.current]
-    } else {
-      @turn is :concluding(after)
-        and after.pairs == before.pairs
-        and after.current == before.current + (if is_pair_over { 1 } else { 0 })
-        and after.playhead.played == (if is_pair_over { 1 } else { before.playhead.played + 1 })
-        and result is some(cue)
-        and is_note_of(after.pairs[after.current], after.playhead.played - 1, cue)
-        and after.playhead.due == now + cue.note.length
-    }
-  }
-
-  // Nothing else closes the curtains or begins a finale, and time alone doesn't open them.
-  claim if old @turn is :curtain_call(_) { identical(self, old self) }
-  claim if old @turn is not :concluding(_) | :curtain_call(_) {
-    @turn is not :concluding(_) | :curtain_call(_)
-  }
+  claim @rounds.size == old @rounds.size + if has_bowed(old self, now, pause) { 1 } else { 0 }
 
   if now < try @next_due(pause) { return none }
   match @turn {
@@ -425,13 +304,6 @@ pub fn Duet.advance(edit self, now: Int, pause: Int) -> Cue? {
     :bowing(recording, _) => @begin_reply(copy recording, now)
     :performing(performance) => @play_round_note(copy performance, now)
     :concluding(finale) => @play_finale_note(copy finale, now)
-  }
-}
-
-spec fn is_note_of(pair: Pair, position: Int, cue: Cue) -> Bool {
-  match cue.voice {
-    :player => pair.call.get(position) == cue.note
-    :maestro => pair.reply.get(position - pair.call.size) == cue.note
   }
 }
 

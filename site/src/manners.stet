@@ -1,5 +1,5 @@
 // How the two figures stand, and what the Maestro says.
-import ./duet { Duet, Finger }
+import ./duet { Duet, Finger, is_in_mid_reply }
 import ./exchange { Exchange }
 import ./playback { Voice }
 import ./scale { Key, is_home }
@@ -96,11 +96,8 @@ fn announcement(is_settled: Bool) -> Text {
 pub proof fn begs_pardon_if_interrupted(duet: Duet, finger: Finger, key: Key, now: Int) {
   require duet.turn is not :listening(_)
 
-  spec is_interrupted = duet.turn is :performing(performance)
-    and performance.occasion == :reply
-    and performance.playhead.played < duet.rounds[duet.current].exchange.notes().size
   claim (remark(after_press(duet, finger, key, now)) == "Oh, pardon me! After you.")
-    == is_interrupted
+    == is_in_mid_reply(duet)
 }
 
 fn after_press(duet: Duet, finger: Finger, key: Key, now: Int) -> Duet {
