@@ -1,4 +1,5 @@
-// Whose turn it is, and what has been played so far. Times are in milliseconds.
+// Whose turn it is, and what has been played so far. Times are in milliseconds. The parts in duet/
+// play a round, play a finale, save a duet, and define the words that the claims use.
 import json { Json }
 import ./endings { Question, nth_question, question_after }
 import ./exchange { Exchange, answer }
@@ -8,7 +9,7 @@ import ./phrase { Note, Phrase, Press, Recording, is_as_played, last_degree }
 import ./playback { Cue, Playhead }
 import ./scale { Key }
 
-part duet/rules
+part duet/performing, duet/concluding, duet/saving, duet/rules
 
 // The Maestro bows for this long before he replies.
 const bow_time = 700
@@ -16,21 +17,6 @@ const bow_time = 700
 // What's holding a key down. Two fingers can hold the same key.
 pub type Finger = pointer(id: Int) | mouse | keyboard(code: Text) | unseen
 pub data Touch { finger: Finger, key: Key }
-
-// A round as it's saved. The reply is left out, since he can compose it again.
-pub data SavedRound { call: Phrase, cut_at: Int? }
-SavedRound is Json
-
-// A replay is one round played again, and an encore is all of them.
-pub type Occasion = reply | replay | encore
-
-// The playhead is in the duet's current round.
-pub data Performance { occasion: Occasion, playhead: Playhead }
-
-// The playhead is in pair `current`.
-pub data Finale { pairs: List<Pair>, current: Size, playhead: Playhead } where current < pairs.size
-
-pub fn Finale.pair(self) -> read Pair { @pairs[@current] }
 
 // While he bows, the phrase is still the player's, and a key continues it.
 pub type Turn =
@@ -99,48 +85,9 @@ pub type Duet {
     if @turn is :curtain_call(_) { identical(@turn, old @turn) }
   }
 
-// Two duets with the same phrases, in which he gave way in the same places, have the same replies
-// and credits. `resume` claims that of a duet and the one that it was saved from.
-pub proof fn same_phrases_same_duet(a: Duet, b: Duet, size: Size) {
-  require size <= a.rounds.size == b.rounds.size
-  require every i, round in a.rounds {
-    round.exchange.call == b.rounds[i].exchange.call and round.cut_at == b.rounds[i].cut_at
-  }
-
-  claim a.rounds[..size] == b.rounds[..size]
-
-  if size > 0 { same_phrases_same_duet(a, b, size - 1) }
-}
-
-pub proof fn reload_changes_no_round(duet: Duet) {
-  claim Duet.resume(duet.to_save()).rounds == duet.rounds
-
-  same_phrases_same_duet(Duet.resume(duet.to_save()), duet, duet.rounds.size)
-}
-
 pub fn Duet.new() -> Duet { Duet {} }
 
 pub fn Duet.is_players_turn(self) -> Bool { @turn is :listening(_) | :bowing(_, _) }
-
-pub fn Duet.to_save(self) -> List<SavedRound> {
-  @rounds.map(round => SavedRound { call: round.exchange.call, cut_at: round.cut_at })
-}
-
-pub fn Duet.resume(saved: [SavedRound]) -> Duet {
-  claim result.turn is :waiting and result.rounds.size == saved.size
-  claim every i, round in result.rounds {
-    round.exchange.call == saved[i].call and round.cut_at == saved[i].cut_at
-  }
-
-  var duet = Duet()
-  for count, round in saved {
-    invariant duet.turn is :waiting and duet.rounds.size == count
-
-    duet.add_round(round.call, round.cut_at)
-  }
-
-  duet
-}
 
 pub fn Duet.press(edit self, finger: Finger, key: Key, now: Int) {
   // Whatever the Maestro was doing, he yields.
@@ -206,65 +153,6 @@ pub fn Duet.stop(edit self) {
   @turn = :waiting
 }
 
-// How many notes of his reply he has played, if he's replying and has more to play.
-fn Duet.place_in_reply(self) -> Int? {
-  :performing(performance) = @turn else return none
-  exchange = @rounds[@current].exchange
-  heard: Int = performance.playhead.played - exchange.call.size
-  if performance.occasion == :reply and heard < exchange.reply.size { heard } else { none }
-}
-
-// The keys of his question, from its last note until the next exchange, unless he gave way.
-pub fn Duet.open_question(self) -> List<Int>? {
-  claim (result is not none) == (ends_on_question(@rounds) and not is_in_mid_reply(self))
-  claim if result is some(keys) {
-    keys.size == 3 and every i in 0..3 { is_question_key(@rounds, i, keys[i]) }
-  }
-
-  if @place_in_reply() is none { last_question(@rounds) } else { none }
-}
-
-// Plays again from the start of a round, unless the player is in the middle of a phrase.
-pub fn Duet.play_again(edit self, round: Size, occasion: Occasion, now: Int) {
-  proved require occasion != :reply
-  claim if old @turn is :listening(_) | :bowing(_, _) { identical(self, old self) }
-  claim if old @turn is not :listening(_) | :bowing(_, _) and round < @rounds.size {
-    @current == round
-      and @turn is :performing(again)
-      and again == Performance { occasion, playhead: Playhead { due: now } }
-  }
-
-  if @is_players_turn() or round >= @rounds.size { return }
-  @stop()
-  @current = round
-  @turn = :performing(Performance { occasion, playhead: Playhead { due: now } })
-}
-
-pub fn Duet.can_play_again(self) -> Bool { not @rounds.is_empty() and not @is_players_turn() }
-
-// Begins the finale, unless there's nothing to play or the player is in the middle of a phrase.
-pub fn Duet.play_finale(edit self, now: Int) {
-  claim if old @rounds.size == 0 or old @turn is :listening(_) | :bowing(_, _) {
-    identical(self, old self)
-  } else {
-    @turn is :concluding(finale)
-      and finale.current == 0
-      and finale.playhead == Playhead { played: 0, due: now }
-  }
-
-  // At most, he gives way in a reply that's under way, as he does for an encore.
-  claim @next_question == old @next_question
-  claim if not is_in_mid_reply(old self) { identical(@rounds, old @rounds) }
-
-  if not @can_play_again() { return }
-  @stop()
-  @turn = :concluding(Finale {
-    pairs: compose_finale(@rounds),
-    current: 0,
-    playhead: Playhead { due: now },
-  })
-}
-
 // When `advance` next has something to do. He bows after a silence of `pause`.
 pub fn Duet.next_due(self, pause: Int) -> Int? {
   // The page's timer is only off when he has nothing to answer, or a key is down.
@@ -307,13 +195,26 @@ pub fn Duet.advance(edit self, now: Int, pause: Int) -> Cue? {
   }
 }
 
-fn Duet.begin_reply(edit self, recording: Recording, now: Int) -> Cue? {
-  require @held.is_empty()
+// The note that's being performed.
+pub fn Duet.sounding(self) -> Cue? {
+  match @turn {
+    :performing(performance) => {
+      exchange = @rounds[@current].exchange
+      performance.playhead.sounding(exchange.call, exchange.reply)
+    }
+    :concluding(finale) => finale.playhead.sounding(finale.pair().call, finale.pair().reply)
+    else => none
+  }
+}
 
-  call = recording.phrase(@released_at)
-  @add_round(call, none)
-  playhead = Playhead { played: call.size, due: now }
-  @play_round_note(Performance { occasion: :reply, playhead }, now)
+// The keys of his question, from its last note until the next exchange, unless he gave way.
+pub fn Duet.open_question(self) -> List<Int>? {
+  claim (result is not none) == (ends_on_question(@rounds) and not is_in_mid_reply(self))
+  claim if result is some(keys) {
+    keys.size == 3 and every i in 0..3 { is_question_key(@rounds, i, keys[i]) }
+  }
+
+  if @place_in_reply() is none { last_question(@rounds) } else { none }
 }
 
 // The exchange that this call would make, if he answered it next.
@@ -337,71 +238,4 @@ fn Duet.add_round(edit self, call: Phrase, cut_at: Int?) {
   exchange = @answer_to(call)
   if exchange.was_settled() { @next_question = question_after(@next_question) }
   @rounds.push(Round { exchange, cut_at })
-}
-
-fn Duet.play_round_note(edit self, take performance: Performance, now: Int) -> Cue? {
-  require @held.is_empty()
-  proved require @current < @rounds.size
-  proved require if performance.occasion == :reply {
-    performance.playhead.played >= @rounds[@current].exchange.call.size
-      and @current == @rounds.size - 1
-  }
-
-  exchange = @rounds[@current].exchange
-  cue = performance.playhead.play(exchange.call, exchange.reply, now) else {
-    @turn = :waiting
-    if performance.occasion == :encore { @play_again(@current + 1, :encore, now) }
-    return none
-  }
-
-  @turn = :performing(performance)
-  cue
-}
-
-fn Duet.play_finale_note(edit self, take finale: Finale, now: Int) -> Cue? {
-  require @held.is_empty()
-  proved require is_finale_of(finale.pairs, @rounds)
-
-  is_pair_over = finale.playhead.played >= 2 * finale.pair().call.size
-  if is_pair_over and finale.current + 1 < finale.pairs.size {
-    finale.current += 1
-    finale.playhead.played = 0
-  }
-
-  pair = finale.pairs[finale.current]
-  cue = finale.playhead.play(pair.call, pair.reply, now) else {
-    @turn = :curtain_call(pair)
-    return none
-  }
-
-  @turn = :concluding(finale)
-  cue
-}
-
-// The note that's being performed.
-pub fn Duet.sounding(self) -> Cue? {
-  match @turn {
-    :performing(performance) => {
-      exchange = @rounds[@current].exchange
-      performance.playhead.sounding(exchange.call, exchange.reply)
-    }
-    :concluding(finale) => finale.playhead.sounding(finale.pair().call, finale.pair().reply)
-    else => none
-  }
-}
-
-// How many notes of the current round have been heard, counting its call.
-pub fn Duet.notes_heard(self) -> Int {
-  // At rest, some of a reply is unheard just if he gave way.
-  claim if @turn is not :performing(_) and @rounds.get(@current) is some(round) {
-    (result < round.exchange.call.size + round.exchange.reply.size) == (round.cut_at is not none)
-  }
-
-  if @turn is :performing(performance) { return performance.playhead.played }
-  round = @rounds.get(@current) else return 0
-  exchange = round.exchange
-  cut_at = round.cut_at else return exchange.call.size + exchange.reply.size
-
-  // An older page may have saved his place in a longer reply. He still never reached its last note.
-  exchange.call.size + min(cut_at, exchange.reply.size - 1)
 }

@@ -8,7 +8,7 @@ pub type Voice = player | maestro
 pub data Cue { voice: Voice, note: Note }
 
 // `played` counts the notes that have begun, from the first of the call. The next comes at `due`.
-pub data Playhead { played: Size = 0, due: Int }
+pub data Playhead { played: Size, due: Int }
 
 // Begins the next note, unless there are no more.
 pub fn Playhead.play(edit self, call: [Note], reply: [Note], now: Int) -> Cue? {
