@@ -14,9 +14,12 @@ part duet/performing, duet/concluding, duet/saving, duet/rules
 // The Maestro bows for this long before he replies.
 const bow_time = 700
 
-// What's holding a key down. Two fingers can hold the same key.
-pub type Finger = pointer(id: Int) | mouse | keyboard(code: Text) | unseen
-pub data Touch { finger: Finger, key: Key }
+// What can hold a key down. A pen counts as the mouse, and a voice command as a screen reader. The
+// demonstration is "Show me how".
+pub type Holder = touch(id: Int) | mouse | keyboard(code: Text) | screen_reader | demonstration
+
+// Each holder has at most one key, and several can hold the same one.
+pub data Hold { holder: Holder, key: Key }
 
 // While he bows, the phrase is still the player's, and a key continues it.
 pub type Turn =
@@ -32,7 +35,7 @@ pub type Duet {
   pub readonly rounds: List<Round> = [],
   // The round that's being played, or else the last one that was.
   pub readonly current: Size = 0,
-  pub readonly held: List<Touch> = [],
+  pub readonly held: List<Hold> = [],
   pub readonly released_at: Int = 0,
   // Whether the key that last set him listening cut a reply short.
   pub readonly was_interrupted: Bool = false,
@@ -89,12 +92,12 @@ pub fn Duet.new() -> Duet { Duet {} }
 
 pub fn Duet.is_players_turn(self) -> Bool { @turn is :listening(_) | :bowing(_, _) }
 
-pub fn Duet.press(edit self, finger: Finger, key: Key, now: Int) {
+pub fn Duet.press(edit self, holder: Holder, key: Key, now: Int) {
   // Whatever the Maestro was doing, he yields.
   claim @turn is :listening(recording) and recording.latest == key
-  claim @held.has(Touch { finger, key })
-  claim every touch in old @held { touch.finger == finger or @held.has(touch) }
-  claim every touch in @held { touch == Touch { finger, key } or (old @held).has(touch) }
+  claim @held.has(Hold { holder, key })
+  claim every hold in old @held { hold.holder == holder or @held.has(hold) }
+  claim every hold in @held { hold == Hold { holder, key } or (old @held).has(hold) }
 
   // The press joins the phrase that's being played, or else begins a new one.
   claim @turn is :listening(recording) and match old @turn {
@@ -116,22 +119,22 @@ pub fn Duet.press(edit self, finger: Finger, key: Key, now: Int) {
     @turn = :listening(Recording(key, now))
   }
 
-  @held.retain(touch => touch.finger != finger)
-  @held.push(Touch { finger, key })
+  @held.retain(hold => hold.holder != holder)
+  @held.push(Hold { holder, key })
 }
 
-pub fn Duet.release(edit self, finger: Finger, now: Int) {
-  // Lifting a finger starts the pause afresh, and leaves the turn and the other fingers alone.
-  claim if (old @held).any(touch => touch.finger == finger) { @released_at == now }
+pub fn Duet.release(edit self, holder: Holder, now: Int) {
+  // Letting go starts the pause afresh, and leaves the turn and the other holds alone.
+  claim if (old @held).any(hold => hold.holder == holder) { @released_at == now }
   claim identical(@turn, old @turn)
-  claim every touch in old @held { touch.finger == finger or @held.has(touch) }
+  claim every hold in old @held { hold.holder == holder or @held.has(hold) }
 
-  // No key sticks, and a finger that wasn't down doesn't keep him waiting.
-  claim every touch in @held { touch.finger != finger and (old @held).has(touch) }
-  claim if not (old @held).any(touch => touch.finger == finger) { identical(self, old self) }
+  // No key sticks, and a holder that had none doesn't keep him waiting.
+  claim every hold in @held { hold.holder != holder and (old @held).has(hold) }
+  claim if not (old @held).any(hold => hold.holder == holder) { identical(self, old self) }
 
-  if not @held.any(touch => touch.finger == finger) { return }
-  @held.retain(touch => touch.finger != finger)
+  if not @held.any(hold => hold.holder == holder) { return }
+  @held.retain(hold => hold.holder != holder)
   @released_at = now
 }
 

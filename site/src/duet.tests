@@ -4,8 +4,8 @@ import ./playback { Voice }
 const pause = 1000
 
 fn tap(edit duet: Duet, key: Key, now: Int) {
-  duet.press(:unseen, key, now)
-  duet.release(:unseen, now + 50)
+  duet.press(:mouse, key, now)
+  duet.release(:mouse, now + 50)
 }
 
 // Plays "sol mi", whose last key is let go at 350.
@@ -39,12 +39,12 @@ test "he waits out the pause, bows, and plays each note on time" {
 
 test "the pause begins when the last finger lifts" {
   var duet = Duet()
-  duet.press(:pointer(1), 3, 0)
+  duet.press(:touch(1), 3, 0)
   duet.press(:keyboard("KeyF"), 3, 100)
-  duet.release(:pointer(1), 200)
+  duet.release(:touch(1), 200)
   expect duet.next_due(pause) is none
   duet.release(:keyboard("KeyF"), 5000)
-  duet.release(:pointer(9), 5500)
+  duet.release(:touch(9), 5500)
   expect duet.next_due(pause) == 6000
 }
 

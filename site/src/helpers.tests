@@ -59,8 +59,8 @@ pub fn numbered_keys(tab: BrowserTab) -> Text {
 pub fn play_round(edit duet: Duet, notes: [Note], heard: Int = 99) {
   var now = 0
   for note in notes {
-    duet.press(:unseen, note.degree, now)
-    duet.release(:unseen, now)
+    duet.press(:mouse, note.degree, now)
+    duet.release(:mouse, now)
     now += note.length
   }
 

@@ -1,6 +1,6 @@
 // The eight keys, for a mouse, fingers and the computer's keyboard.
 import icons { Icon }
-import ./duet { Finger }
+import ./duet { Holder }
 import ./scale { Key, is_home, syllable, within_reach }
 import ./session
 
@@ -28,12 +28,12 @@ pub fn key_down(event: KeyEvent) {
   if event.meta { session.release_all() }
   if event.meta or event.ctrl or event.alt { return }
   key = key_for(event.code) else return
-  hold(event, key)
+  hold_key(event, key)
 }
 
 pub fn key_up(event: KeyEvent) { session.release(:keyboard(event.code), event.time_stamp) }
 
-fn hold(event: KeyEvent, key: Key) {
+fn hold_key(event: KeyEvent, key: Key) {
   event.prevent_default()
   if not event.repeat { session.press(:keyboard(event.code), key, event.time_stamp) }
 }
@@ -51,8 +51,8 @@ pub view Keyboard() {
 }
 
 // A mouse's own events have no pointer's id. A pen sends them too, so it counts as the mouse.
-fn finger_of(event: PointerEvent) -> Finger {
-  if event.touch { :pointer(event.id) } else { :mouse }
+fn holder_of(event: PointerEvent) -> Holder {
+  if event.touch { :touch(event.id) } else { :mouse }
 }
 
 view PianoKey(degree: Key) {
@@ -65,13 +65,13 @@ view PianoKey(degree: Key) {
 
   fn press(event: PointerEvent) {
     @lifted_at = none
-    if event.button == 0 { session.press(finger_of(event), degree, event.time_stamp) }
+    if event.button == 0 { session.press(holder_of(event), degree, event.time_stamp) }
   }
 
   // A mouse's pointer goes down with its first button and up with its last, so only its own events
   // tell of the left button while another is down. Otherwise they repeat a pointer's press.
   fn press_if_unheard(event: PointerEvent) {
-    is_held = session.duet.held.any(touch => touch.finger == :mouse)
+    is_held = session.duet.held.any(hold => hold.holder == :mouse)
     if not is_held and not has_just_lifted(event) { press(event) }
   }
 
@@ -80,7 +80,7 @@ view PianoKey(degree: Key) {
     if event.button == 0 { @lifted_at = event.time_stamp }
   }
 
-  fn let_go(event: PointerEvent) { session.release(finger_of(event), event.time_stamp) }
+  fn let_go(event: PointerEvent) { session.release(holder_of(event), event.time_stamp) }
 
   // A touch that has rolled would send its click to the next key.
   fn refuse_click(event: BasicEvent) {
@@ -92,8 +92,8 @@ view PianoKey(degree: Key) {
   // comes just after it lifts, if it comes at all.
   fn tap_if_unpressed(event: PointerEvent) {
     if not has_just_lifted(event) {
-      session.press(:unseen, degree, event.time_stamp)
-      session.release(:unseen, event.time_stamp)
+      session.press(:screen_reader, degree, event.time_stamp)
+      session.release(:screen_reader, event.time_stamp)
     }
 
     @lifted_at = none
@@ -102,7 +102,7 @@ view PianoKey(degree: Key) {
   <button
     class="plain piano-key"
     class.home={is_home(degree)}
-    class.down={session.duet.held.any(touch => touch.key == degree)}
+    class.down={session.duet.held.any(hold => hold.key == degree)}
     class.shown={@shown_key == Int(degree)}
     aria-label={if degree == 7 { "high do" } else { syllable(degree) }}
     on.pointerdown={press(event)}
@@ -112,7 +112,7 @@ view PianoKey(degree: Key) {
     on.mousedown={press_if_unheard(event)}
     on.mouseup={if event.button == 0 { lift(event) }}
     on.touchend={refuse_click(event)}
-    on.keydown={if event.key is "Enter" | " " { hold(event, degree) }}
+    on.keydown={if event.key is "Enter" | " " { hold_key(event, degree) }}
     on.keyup={if event.key == " " { event.prevent_default() }}
     on.click={tap_if_unpressed(event)}
     on.contextmenu={event.prevent_default()}

@@ -1,5 +1,5 @@
 // How the two figures stand, and what the Maestro says.
-import ./duet { Duet, Finger, is_in_mid_reply }
+import ./duet { Duet, Holder, is_in_mid_reply }
 import ./exchange { Exchange }
 import ./playback { Voice }
 import ./scale { Key, is_home }
@@ -93,15 +93,15 @@ fn announcement(is_settled: Bool) -> Text {
 }
 
 // He begs your pardon just when you come in on a reply that he has begun and hasn't finished.
-pub proof fn begs_pardon_if_interrupted(duet: Duet, finger: Finger, key: Key, now: Int) {
+pub proof fn begs_pardon_if_interrupted(duet: Duet, holder: Holder, key: Key, now: Int) {
   require duet.turn is not :listening(_)
 
-  claim (remark(after_press(duet, finger, key, now)) == "Oh, pardon me! After you.")
+  claim (remark(after_press(duet, holder, key, now)) == "Oh, pardon me! After you.")
     == is_in_mid_reply(duet)
 }
 
-fn after_press(duet: Duet, finger: Finger, key: Key, now: Int) -> Duet {
+fn after_press(duet: Duet, holder: Holder, key: Key, now: Int) -> Duet {
   var after = duet
-  after.press(finger, key, now)
+  after.press(holder, key, now)
   after
 }

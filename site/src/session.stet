@@ -1,7 +1,7 @@
 // The page's state, and the clock that moves the duet along.
 import browser
 import storage
-import ./duet { Duet, Finger, Occasion, SavedRound }
+import ./duet { Duet, Holder, Occasion, SavedRound }
 import ./ideas { ideas }
 import ./preferences
 import ./scale { Key, Mood }
@@ -26,27 +26,27 @@ fn time_until(due: Int) -> Duration { Duration.from_ms(max(due - now(), 1)) }
 // first note is starting, so only the stamps have the player's rhythm.
 fn time_of(stamp: F64) -> Int { stamp.to_int() else panic("an event's stamp is finite") }
 
-pub fn press(finger: Finger, key: Key, stamp: F64) {
+pub fn press(holder: Holder, key: Key, stamp: F64) {
   if show_idea.running { stop() }
-  strike(finger, key, time_of(stamp))
+  strike(holder, key, time_of(stamp))
 }
 
-pub fn release(finger: Finger, stamp: F64) { lift(finger, time_of(stamp)) }
+pub fn release(holder: Holder, stamp: F64) { lift(holder, time_of(stamp)) }
 
-fn strike(finger: Finger, key: Key, at: Int) {
+fn strike(holder: Holder, key: Key, at: Int) {
   Sound.hush_clarinet()
-  @duet.press(finger, key, at)
+  @duet.press(holder, key, at)
   Sound.play_harp(preferences.mood.pitch(key))
 }
 
-fn lift(finger: Finger, at: Int) {
+fn lift(holder: Holder, at: Int) {
   // A phone allows sound only once the first finger has lifted.
   if not @duet.held.is_empty() { Sound.wake() }
-  @duet.release(finger, at)
+  @duet.release(holder, at)
 }
 
 pub fn release_all() {
-  for touch in copy @duet.held { lift(touch.finger, now()) }
+  for hold in copy @duet.held { lift(hold.holder, now()) }
 }
 
 pub fn play_again(round: Size, occasion: Occasion) {
@@ -85,10 +85,10 @@ pub action show_idea() {
   @ideas_shown += 1
   var at = now()
   for note in idea {
-    strike(:unseen, note.degree, at)
+    strike(:demonstration, note.degree, at)
     at += note.length
     await sleep(time_until(at))
-    lift(:unseen, at)
+    lift(:demonstration, at)
   }
 
   await until not @is_players_turn
