@@ -1,6 +1,7 @@
 // The eight keys, for a mouse, fingers and the computer's keyboard.
 import icons { Icon }
 import ./duet { Holder }
+import ./presses { Presses, Signal }
 import ./scale { Key, is_home, syllable, within_reach }
 import ./session
 
@@ -50,53 +51,28 @@ pub view Keyboard() {
   </div>
 }
 
-// A mouse's own events have no pointer's id. A pen sends them too, so it counts as the mouse.
-fn holder_of(event: PointerEvent) -> Holder {
-  if event.touch { :touch(event.id) } else { :mouse }
-}
-
+// presses.stet says what a touch, a mouse and a screen reader each do here.
 view PianoKey(degree: Key) {
-  // When a press ended here, for as long as its click may follow.
-  var lifted_at: F64? = none
+  var presses = Presses()
 
-  fn has_just_lifted(event: PointerEvent) -> Bool {
-    @lifted_at is some(lifted) and event.time_stamp - lifted < 1000.0
-  }
-
-  fn press(event: PointerEvent) {
-    @lifted_at = none
-    if event.button == 0 { session.press(holder_of(event), degree, event.time_stamp) }
-  }
-
-  // A mouse's pointer goes down with its first button and up with its last, so only its own events
-  // tell of the left button while another is down. Otherwise they repeat a pointer's press.
-  fn press_if_unheard(event: PointerEvent) {
-    is_held = session.duet.held.any(hold => hold.holder == :mouse)
-    if not is_held and not has_just_lifted(event) { press(event) }
-  }
-
-  fn lift(event: PointerEvent) {
-    let_go(event)
-    if event.button == 0 { @lifted_at = event.time_stamp }
-  }
-
-  fn let_go(event: PointerEvent) { session.release(holder_of(event), event.time_stamp) }
-
-  // A touch that has rolled would send its click to the next key.
-  fn refuse_click(event: BasicEvent) {
-    event.prevent_default()
-    @lifted_at = none
-  }
-
-  // A screen reader or a voice command sends a click with no press before it. A pointer's own click
-  // comes just after it lifts, if it comes at all.
-  fn tap_if_unpressed(event: PointerEvent) {
-    if not has_just_lifted(event) {
-      session.press(:screen_reader, degree, event.time_stamp)
-      session.release(:screen_reader, event.time_stamp)
+  fn hear(signal: Signal, event: PointerEvent) {
+    // A mouse's own events have no pointer's id. A pen sends them too, so it counts as the mouse.
+    holder: Holder = if event.touch { :touch(event.id) } else { :mouse }
+    is_mouse_down = session.duet.held.any(hold => hold.holder == :mouse)
+    match @presses.hear(signal, event, is_mouse_down) {
+      :press => session.press(holder, degree, event.time_stamp)
+      :release => session.release(holder, event.time_stamp)
+      :tap => {
+        session.press(:screen_reader, degree, event.time_stamp)
+        session.release(:screen_reader, event.time_stamp)
+      }
+      :nothing => {}
     }
+  }
 
-    @lifted_at = none
+  fn refuse_click_of_touch(event: BasicEvent) {
+    event.prevent_default()
+    @presses.expect_no_repeats()
   }
 
   <button
@@ -105,16 +81,16 @@ view PianoKey(degree: Key) {
     class.down={session.duet.held.any(hold => hold.key == degree)}
     class.shown={@shown_key == Int(degree)}
     aria-label={if degree == 7 { "high do" } else { syllable(degree) }}
-    on.pointerdown={press(event)}
-    on.pointerup={lift(event)}
-    on.pointerleave={let_go(event)}
-    on.pointercancel={let_go(event)}
-    on.mousedown={press_if_unheard(event)}
-    on.mouseup={if event.button == 0 { lift(event) }}
-    on.touchend={refuse_click(event)}
+    on.pointerdown={hear(:pointer_down, event)}
+    on.pointerup={hear(:pointer_up, event)}
+    on.pointerleave={hear(:pointer_lost, event)}
+    on.pointercancel={hear(:pointer_lost, event)}
+    on.mousedown={hear(:mouse_down, event)}
+    on.mouseup={hear(:mouse_up, event)}
+    on.click={hear(:click, event)}
+    on.touchend={refuse_click_of_touch(event)}
     on.keydown={if event.key is "Enter" | " " { hold_key(event, degree) }}
     on.keyup={if event.key == " " { event.prevent_default() }}
-    on.click={tap_if_unpressed(event)}
     on.contextmenu={event.prevent_default()}
   >
     if @question?.find(degree) is some(place) {
