@@ -77,9 +77,12 @@ async function openTab(browser, url) {
   const { targetId } = await browser.send("Target.createTarget", { url: "about:blank" });
   const { sessionId } = await browser.send("Target.attachToTarget", { targetId, flatten: true });
   const send = (method, params) => browser.send(method, params, sessionId);
-  const source = await readFile(new URL("in_page.js", import.meta.url), "utf8");
   await send("Page.enable");
-  await send("Page.addScriptToEvaluateOnNewDocument", { source });
+  for (const file of ["in_page.js", "looking.js"]) {
+    const source = await readFile(new URL(file, import.meta.url), "utf8");
+    await send("Page.addScriptToEvaluateOnNewDocument", { source });
+  }
+
   await send("Emulation.setScrollbarsHidden", { hidden: true });
   await send("Emulation.setEmulatedMedia", {
     features: [{ name: "prefers-reduced-motion", value: "reduce" }],
@@ -89,7 +92,7 @@ async function openTab(browser, url) {
     // Sends a command of the DevTools protocol.
     send,
 
-    // Runs a function in the page, where it sees in_page.js and its arguments, and nothing of ours.
+    // Runs a function in the page, where it sees only its arguments, in_page.js and looking.js.
     async run(code, ...args) {
       const { result, exceptionDetails } = await send("Runtime.evaluate", {
         expression: `(${code})(...${JSON.stringify(args)})`,

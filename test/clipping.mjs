@@ -16,7 +16,7 @@ const ways = {
 
 async function peakOfChords(mood, sampleRate, { after, chords, length, strum }) {
   const keys = [0, 1, 2, 3, 4, 5, 6, 7];
-  [...document.querySelectorAll("button")].find((button) => button.textContent === mood).click();
+  findButton(mood).click();
   const sound = await record(3500, async () => {
     await play([1], [100]);
     await wait(after);

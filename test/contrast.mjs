@@ -16,7 +16,7 @@ async function measure(picture, selector) {
 
   // The commonest comes first.
   function shadesIn(part) {
-    const { x, y, width, height } = part.getBoundingClientRect();
+    const { x, y, width, height } = boxOf(part);
     const { data } = pen.getImageData(x, y, width, height);
     const counts = new Map();
     for (let i = 0; i < data.length; i += 4) {
@@ -28,13 +28,13 @@ async function measure(picture, selector) {
     return [...counts.keys()].sort((a, b) => counts.get(b) - counts.get(a));
   }
 
-  return [...document.querySelectorAll(selector)].map((element) => {
+  return all(selector).map((element) => {
     let legibility = 21;
     const texts = document.createTreeWalker(element, NodeFilter.SHOW_TEXT);
     while (texts.nextNode()) {
       const words = new Range();
       words.selectNode(texts.currentNode);
-      if (words.getBoundingClientRect().width === 0) continue;
+      if (boxOf(words).width === 0) continue;
       const [ground, ...inks] = shadesIn(words);
       const contrasts = inks.map((ink) => Math.max(ink / ground, ground / ink));
       legibility = Math.min(legibility, Math.max(1, ...contrasts));
@@ -45,7 +45,7 @@ async function measure(picture, selector) {
 }
 
 async function look(tab, selector) {
-  await tab.run(() => wait(0).then(() => document.getAnimations().forEach((it) => it.finish())));
+  await tab.run(() => wait(0).then(finishAnimations));
   const { data } = await tab.send("Page.captureScreenshot", { optimizeForSpeed: true });
   return tab.run(measure, data, selector);
 }
@@ -54,10 +54,10 @@ const contrast = (a, b) => Math.max(a.shade / b.shade, b.shade / a.shade);
 
 // Just the named one of the elements has a contrast of 3 to 1 with all the rest, and each can be read.
 async function expectToStandOut(tab, selector, name) {
-  const all = await look(tab, selector);
-  const standsOut = (one) => all.every((other) => other === one || contrast(one, other) >= 3);
-  assert.deepEqual(all.filter(standsOut).map((one) => one.name), [name]);
-  assert.deepEqual(all.filter((one) => one.legibility < 4.5), []);
+  const seen = await look(tab, selector);
+  const standsOut = (one) => seen.every((other) => other === one || contrast(one, other) >= 3);
+  assert.deepEqual(seen.filter(standsOut).map((one) => one.name), [name]);
+  assert.deepEqual(seen.filter((one) => one.legibility < 4.5), []);
 }
 
 const keyNames = ["do", "re", "mi", "fa", "sol", "la", "ti", "high do"];
@@ -70,8 +70,7 @@ const choices = {
 // The mouse stays on the button.
 async function click(tab, label) {
   const place = await tab.run((label) => {
-    const button = [...document.querySelectorAll("button")].find((it) => it.textContent === label);
-    const { x, y, width, height } = button.getBoundingClientRect();
+    const { x, y, width, height } = boxOf(findButton(label));
     return { x: x + width / 2, y: y + height / 2 };
   }, label);
   await sendMouse(tab, "mousePressed", place, "left", ["left"]);

@@ -3,7 +3,7 @@
 import assert from "node:assert/strict";
 import { test } from "node:test";
 import { withTab } from "./browser.mjs";
-import { faultsAtEverySize } from "./layout.mjs";
+import { faultsAtEverySize } from "./sizes.mjs";
 
 const evenly = (keys, length) => [keys, keys.map(() => length)];
 const sols = Array(10).fill(4);
@@ -30,7 +30,7 @@ await withTab(async (tab) => {
         await tab.run((keys, lengths) => play(keys, lengths).then(() => wait(30_000)), keys, lengths);
       }
 
-      assert.equal(await tab.run(() => document.querySelectorAll(".credit, .invitation").length), 2);
+      assert.equal(await tab.run(() => all(".credit, .invitation").length), 2);
       assert.deepEqual(await faultsAtEverySize(tab), []);
     });
   }

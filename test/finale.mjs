@@ -3,12 +3,13 @@
 import assert from "node:assert/strict";
 import { test } from "node:test";
 import { withTab } from "./browser.mjs";
-import { faultsAtEverySize, faultsOfSight, faultsOfWords, fonts } from "./layout.mjs";
+import { faultsOfSight, faultsOfWords } from "./layout.mjs";
+import { faultsAtEverySize, fonts } from "./sizes.mjs";
 
 const playOut = (keys, length) => play(keys, keys.map(() => length)).then(() => wait(30_000));
 
 function tapFinale() {
-  const button = [...document.querySelectorAll("button")].find((it) => it.textContent === "Finale");
+  const button = findButton("Finale");
   button.scrollIntoView();
   button.click();
 }
@@ -28,15 +29,10 @@ const cases = [
 
 // The keys' places on the page, and whatever is wrong with their numbers or with the stage.
 function lookAtKeys() {
-  const boxesOf = (selector) =>
-    [...document.querySelectorAll(selector)].map((element) => element.getBoundingClientRect());
-  const overlap = (a, b) =>
-    a.left < b.right && b.left < a.right && a.top < b.bottom && b.top < a.bottom;
-  const words = boxesOf(".piano-key > *, .invitation, .comment > *");
   const [stage] = boxesOf(".stage");
   return {
-    places: boxesOf(".piano-key").map((key) => [key.x, key.y + scrollY, key.width, key.height]),
-    isClear: words.every((box, i) => !words.slice(0, i).some((other) => overlap(box, other))),
+    places: placesOfKeys(scrollY),
+    isClear: !anyOverlap(boxesOf(".piano-key > *, .invitation, .comment > *")),
     isStageInView: stage.top >= 0 && stage.bottom <= innerHeight,
   };
 }

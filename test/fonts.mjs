@@ -3,7 +3,8 @@
 import assert from "node:assert/strict";
 import { test } from "node:test";
 import { withTab } from "./browser.mjs";
-import { faultsOfWords, fonts, widths } from "./layout.mjs";
+import { faultsOfWords } from "./layout.mjs";
+import { fonts, widths } from "./sizes.mjs";
 
 const evenly = (keys, length) => [keys, keys.map(() => length)];
 const ramble = [0, 0, 1, 3, 6, 2, 7, 1, 5, 0, 7, 5, 7, 6, 7, 6];

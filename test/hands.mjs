@@ -8,7 +8,7 @@ export function sendDigit(tab, type, digit) {
 // The box of a key, which is a degree from 0 to 7, and its middle.
 export function findKey(tab, key) {
   return tab.run((key) => {
-    const { left, right, top, bottom } = document.querySelectorAll(".piano-key")[key].getBoundingClientRect();
+    const { left, right, top, bottom } = boxOf(all(".piano-key")[key]);
     return { left, right, x: (left + right) / 2, y: (top + bottom) / 2 };
   }, key);
 }
@@ -39,14 +39,14 @@ export async function tapDigits(tab, digits) {
 // This is run in the page. The phrase is the player's side of the score.
 export async function readDuet() {
   await wait(0);
-  const all = (selector) => [...document.querySelectorAll(selector)];
-  const leftOf = (element) => element.getBoundingClientRect().left;
-  const barLine = leftOf(document.querySelector(".bar-line"));
-  const call = all(".score > .staff .note").filter((note) => leftOf(note) < barLine);
+  const barLine = boxOf(document.querySelector(".bar-line")).left;
+  const notes = all(".score > .staff .note");
+  const call = notes.filter((note) => boxOf(note).left < barLine);
+  const spell = (notes) => notes.map((note) => note.textContent).join(" ");
   return {
     down: all(".piano-key.down").map((key) => key.ariaLabel),
-    phrase: call.map((note) => note.textContent).join(" "),
-    reply: all(".score > .staff .note").slice(call.length).map((note) => note.textContent).join(" "),
+    phrase: spell(call),
+    reply: spell(notes.slice(call.length)),
     remark: document.querySelector(".remark").textContent,
     headline: document.querySelector(".comment strong").textContent,
     exchanges: all(".history li").length,

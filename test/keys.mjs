@@ -11,18 +11,15 @@ const screens = [
 
 // This presses every key, and lasts until he has made every remark.
 async function faultsInDuet(font) {
-  document.documentElement.style.setProperty("--font-heading", `"${font}"`);
-  const boxesOf = (selector) =>
-    [...document.querySelectorAll(selector)].map((element) => element.getBoundingClientRect());
-  const places = () => JSON.stringify(boxesOf(".piano-key"));
-  const atFirst = places();
+  useFont(font);
+  const atFirst = placesOfKeys();
   const faults = new Set();
 
   async function lookAfter(time) {
     await wait(time);
     const words = document.querySelector(".remark").textContent;
     const [stage, remark] = boxesOf(".stage, .remark");
-    if (places() !== atFirst) faults.add(`a key has moved at “${words}”`);
+    if (placesOfKeys() !== atFirst) faults.add(`a key has moved at “${words}”`);
     if (remark.left < stage.left || remark.right > stage.right || remark.top < stage.top) {
       faults.add(`“${words}” is cut off`);
     }

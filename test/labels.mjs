@@ -3,25 +3,24 @@
 import assert from "node:assert/strict";
 import { test } from "node:test";
 import { withTab } from "./browser.mjs";
-import { faultsAtEverySize, faultsOfSight, faultsOfWords, fonts } from "./layout.mjs";
+import { faultsOfSight, faultsOfWords } from "./layout.mjs";
+import { faultsAtEverySize, fonts } from "./sizes.mjs";
 
 async function beginFinale(keys) {
   await play(keys, keys.map(() => 300));
   await wait(30_000);
-  [...document.querySelectorAll("button")].find((it) => it.textContent === "Finale").click();
+  findButton("Finale").click();
   await wait(50);
 }
 
+// This asks more than `overlap` does, since a note may not even meet a label's edge.
 function coveredLabels() {
-  for (const animation of document.getAnimations()) animation.finish();
-  const notes = [...document.querySelectorAll(".note span")];
-  function touches(note, label) {
-    const [a, b] = [note.getBoundingClientRect(), label.getBoundingClientRect()];
-    return a.left <= b.right && b.left <= a.right && a.top <= b.bottom && b.top <= a.bottom;
-  }
-
-  const labels = [...document.querySelectorAll(".bar-line span")];
-  return labels.filter((label) => notes.some((note) => touches(note, label))).map((it) => it.textContent);
+  finishAnimations();
+  const meet = (a, b) =>
+    a.left <= b.right && b.left <= a.right && a.top <= b.bottom && b.top <= a.bottom;
+  const notes = boxesOf(".note span");
+  const covered = boxesOf(".bar-line span").filter((label) => notes.some((note) => meet(note, label)));
+  return covered.map((label) => label.element.textContent);
 }
 
 await withTab(async (tab) => {

@@ -37,7 +37,7 @@ await withTab(async (tab) => {
 const holds = {
   "a digit": (tab) => sendDigit(tab, "keyDown", 3),
   async Enter(tab) {
-    await tab.run(() => document.querySelectorAll(".piano-key")[2].focus());
+    await tab.run(() => all(".piano-key")[2].focus());
     await tab.send("Input.dispatchKeyEvent", { type: "keyDown", code: "Enter", key: "Enter" });
   },
   "a mouse": async (tab) => sendMouse(tab, "mousePressed", await findKey(tab, 2), "left", ["left"]),

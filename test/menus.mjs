@@ -5,12 +5,11 @@ import { test } from "node:test";
 import { withTab } from "./browser.mjs";
 
 async function faultsWithMenus(hasDialog) {
-  const all = (selector) => [...document.querySelectorAll(selector)];
   const keys = all(".piano-key");
   const event = { bubbles: true, cancelable: true };
   await play([4, 2], [300, 300]);
   await wait(10_000);
-  if (hasDialog) document.querySelector(".history header button").click();
+  if (hasDialog) findButton("Start over").click();
   await wait(0);
 
   const faults = new Set();

@@ -15,26 +15,15 @@ const screens = [[568, 320], [640, 320], [844, 390], [320, 640], [1280, 800]];
 const fontPairs = [["Liberation Serif", "Liberation Sans"], ["DejaVu Serif", "DejaVu Sans"]];
 
 function useFonts(heading, body) {
-  document.documentElement.style.setProperty("--font-heading", `"${heading}"`);
-  for (const key of document.querySelectorAll(".piano-key")) key.style.fontFamily = `"${body}"`;
+  useFont(heading);
+  for (const key of all(".piano-key")) key.style.fontFamily = `"${body}"`;
 }
 
 const playOut = (keys, length) => play(keys, keys.map(() => length)).then(() => wait(30_000));
 
-function placesOfKeys() {
-  const keys = [...document.querySelectorAll(".piano-key")];
-  return JSON.stringify(keys.map((key) => key.getBoundingClientRect()));
-}
-
 function faultsOfOrdinals() {
-  const boxOf = (element) => element.getBoundingClientRect();
-  const overlap = (a, b) =>
-    a.left < b.right && b.left < a.right && a.top < b.bottom && b.top < a.bottom;
-  const isInside = (a, b) =>
-    b.left <= a.left && a.right <= b.right && b.top <= a.top && a.bottom <= b.bottom;
-
-  const ordinals = [...document.querySelectorAll(".order")];
-  const marks = [...document.querySelectorAll(".piano-key > *, .invitation")];
+  const ordinals = all(".order");
+  const marks = all(".piano-key > *, .invitation");
   const words = ordinals.map((ordinal) => ordinal.textContent).sort().join(" ");
   const faults = words === "1st 2nd 3rd" ? [] : [`the keys say “${words}”`];
   for (const ordinal of ordinals) {
@@ -66,12 +55,12 @@ for (const [device, pointer] of [["a mouse", 4], ["a touch screen", 2]]) {
         for (const [heading, body] of fontPairs) {
           await tab.load();
           await tab.run(useFonts, heading, body);
-          const places = await tab.run(placesOfKeys);
+          const places = await tab.run(() => placesOfKeys());
           for (const [keys, length] of phrases) {
             await tab.run(playOut, keys, length);
             assert.deepEqual(await tab.run(faultsOfOrdinals), [], heading);
             assert.deepEqual(await tab.run(faultsOfWords, heading), [], heading);
-            assert.equal(await tab.run(placesOfKeys), places);
+            assert.equal(await tab.run(() => placesOfKeys()), places);
           }
         }
       });

@@ -28,7 +28,7 @@ async function useButtons(tab, place, letters, { down = [], afterEach = () => {}
 }
 
 const clickUnpressed = (tab, key) =>
-  tab.run((key) => document.querySelectorAll(".piano-key")[key].click(), key);
+  tab.run((key) => all(".piano-key")[key].click(), key);
 
 async function hearOut(tab) {
   await tab.wait(10_000);

@@ -11,7 +11,7 @@ const drawDelays = (count) => Array.from({ length: count }, () => below(500));
 
 // Each note is held for `held`, and followed by a `rest`.
 async function playPhrase(way, notes, delays) {
-  const button = (key) => document.querySelectorAll(".piano-key")[key];
+  const button = (key) => all(".piano-key")[key];
   const onButton = (Kind, type, details) => (key, { at }) =>
     send(button(key), new Kind(type, { ...details, bubbles: true }), at);
   const enter = { key: "Enter", code: "Enter" };
@@ -37,14 +37,13 @@ async function playPhrase(way, notes, delays) {
 
 async function playIdea(delays) {
   slowNotes(delays);
-  document.querySelector(".controls .primary").click();
+  findButton("Show me how").click();
   await wait(30_000);
 }
 
 // A note's style has its degree and its length.
-const readScore = () => [...document.querySelectorAll(".score > .staff .note")].map(
-  (note) => `${note.className} ${note.style.cssText}`,
-);
+const readScore = () =>
+  all(".score > .staff .note").map((note) => `${note.className} ${note.style.cssText}`);
 
 await withTab(async (tab) => {
   await test("he spots a repeat in the first phrase, though the sound is slow to start", async () => {

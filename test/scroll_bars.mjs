@@ -3,13 +3,13 @@
 import assert from "node:assert/strict";
 import { test } from "node:test";
 import { withTab } from "./browser.mjs";
-import { windows } from "./layout.mjs";
+import { windows } from "./sizes.mjs";
 
 const upright = [[320, 640], [390, 750], [390, 1000], [639, 900], [640, 900], [1080, 1920]];
 
 const press = (label, time) => (tab) =>
   tab.run((label, time) => {
-    [...document.querySelectorAll("button")].find((it) => it.textContent === label).click();
+    findButton(label).click();
     return wait(time);
   }, label, time);
 
@@ -28,19 +28,16 @@ const moments = {
   "the new duet": press("New duet", 500),
 };
 
-function placesOfKeys() {
-  scrollTo(0, 0);
-  const keys = [...document.querySelectorAll(".piano-key")];
-  return JSON.stringify(keys.map((key) => key.getBoundingClientRect()));
-}
-
 // Names each window and moment in which a key wasn't as it was before the first tap.
 async function movesInDuet(tab, sizes) {
   async function measure() {
     const places = [];
     for (const [width, height] of sizes) {
       await tab.resize(width, height);
-      places.push(await tab.run(placesOfKeys));
+      places.push(await tab.run(() => {
+        scrollTo(0, 0);
+        return placesOfKeys();
+      }));
     }
 
     return places;

@@ -3,7 +3,8 @@
 import assert from "node:assert/strict";
 import { test } from "node:test";
 import { withTab } from "./browser.mjs";
-import { faultsOfSight, windows } from "./layout.mjs";
+import { faultsOfSight } from "./layout.mjs";
+import { windows } from "./sizes.mjs";
 
 // Each has its keys, and their lengths in milliseconds. They're played as one duet, so the third
 // gets the lowest reply, and by the last the cap and the wig are on the floor.
