@@ -129,6 +129,12 @@ async function openTab(browser, url) {
       return this.run((time) => wait(time), milliseconds);
     },
 
+    // Clicks the button that has these words, with no pointer, and then waits.
+    async click(words, milliseconds) {
+      await this.run((words) => findButton(words).click(), words);
+      await this.wait(milliseconds);
+    },
+
     resize(width, height) {
       const screen = { width, height, deviceScaleFactor: 1, mobile: false };
       return send("Emulation.setDeviceMetricsOverride", screen);

@@ -4,6 +4,7 @@ import assert from "node:assert/strict";
 import { test } from "node:test";
 import { withTab } from "./browser.mjs";
 import { sendMouse } from "./hands.mjs";
+import { evenly, playOut } from "./phrases.mjs";
 
 // For each element, this gives the luminance of the color that most of it has, and the least
 // contrast of any of its words with what's behind them.
@@ -68,7 +69,7 @@ const choices = {
 };
 
 // The mouse stays on the button.
-async function click(tab, label) {
+async function clickWithMouse(tab, label) {
   const place = await tab.run((label) => {
     const { x, y, width, height } = boxOf(findButton(label));
     return { x: x + width / 2, y: y + height / 2 };
@@ -108,7 +109,7 @@ await withTab(async (tab) => {
 
     await test(`in a ${scheme} theme, any key that's held stands out, marked or not`, async () => {
       await tab.load();
-      await tab.run(() => play([4, 2, 0], [300, 300, 300]).then(() => wait(10_000)));
+      await playOut(tab, evenly([4, 2, 0]));
       for (const [key, name] of keyNames.entries()) {
         await tab.run((key) => keyDown(key), key);
         await expectToStandOut(tab, ".piano-key", name);
@@ -118,16 +119,16 @@ await withTab(async (tab) => {
 
     await test(`in a ${scheme} theme, any choice stands out, and each button can be read`, async () => {
       await tab.load();
-      await tab.run(() => play([2], [300]).then(() => wait(10_000)));
+      await playOut(tab, evenly([2]));
       for (const [group, labels] of Object.entries(choices)) {
         for (const label of labels) {
-          await click(tab, label);
+          await clickWithMouse(tab, label);
           await expectToStandOut(tab, `[aria-label='${group}'] button`, label);
         }
       }
 
       for (const label of ["Encore", "Finale"]) {
-        await click(tab, label);
+        await clickWithMouse(tab, label);
         const buttons = await look(tab, ".controls button");
         assert.deepEqual(buttons.filter((button) => button.legibility < 4.5), []);
       }
@@ -140,7 +141,7 @@ await withTab(async (tab) => {
       assert.ok(contrast(paper, meter) >= 3, "the pause's meter can't be seen");
 
       await tab.wait(10_000);
-      await click(tab, "Finale");
+      await clickWithMouse(tab, "Finale");
       await tab.wait(50);
       for (const name of ["sol", "mi", "do", "sol", "mi", "do"]) {
         await expectToStandOut(tab, ".note span", name);

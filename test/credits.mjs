@@ -3,9 +3,9 @@
 import assert from "node:assert/strict";
 import { test } from "node:test";
 import { withTab } from "./browser.mjs";
+import { evenly, playOut } from "./phrases.mjs";
 import { faultsAtEverySize } from "./sizes.mjs";
 
-const evenly = (keys, length) => [keys, keys.map(() => length)];
 const sols = Array(10).fill(4);
 
 // In each duet the last phrase earns a credit, and leaves a question open.
@@ -26,10 +26,7 @@ await withTab(async (tab) => {
   for (const [name, phrases] of Object.entries(duets)) {
     await test(`${name} is clear and in sight`, async () => {
       await tab.load();
-      for (const [keys, lengths] of phrases) {
-        await tab.run((keys, lengths) => play(keys, lengths).then(() => wait(30_000)), keys, lengths);
-      }
-
+      for (const phrase of phrases) await playOut(tab, phrase);
       assert.equal(await tab.run(() => all(".credit, .invitation").length), 2);
       assert.deepEqual(await faultsAtEverySize(tab), []);
     });

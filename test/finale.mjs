@@ -4,9 +4,8 @@ import assert from "node:assert/strict";
 import { test } from "node:test";
 import { withTab } from "./browser.mjs";
 import { faultsOfSight, faultsOfWords } from "./layout.mjs";
+import { evenly, playOut } from "./phrases.mjs";
 import { faultsAtEverySize, fonts } from "./sizes.mjs";
-
-const playOut = (keys, length) => play(keys, keys.map(() => length)).then(() => wait(30_000));
 
 function tapFinale() {
   const button = findButton("Finale");
@@ -14,14 +13,14 @@ function tapFinale() {
   button.click();
 }
 
-// Each has its phrases, and the length of their notes in milliseconds.
 const duets = {
-  "the narrowest pair": [Array(10).fill([7]), 80],
-  "the widest pair, from the highest note to the lowest": [[[7, 3, 5, 7, 0]], 1000],
+  "the narrowest pair": Array(10).fill(evenly([7], 80)),
+  "the widest pair, from the highest note to the lowest": [evenly([7, 3, 5, 7, 0], 1000)],
 };
 
-// These are the ticket's cases 1, 3 and 6.
-const cases = [
+// The first two take up his question, without a repeat and with one. The third has four themes, so
+// its finale leaves one out.
+const wholeDuets = [
   [[4, 2, 0], [2, 3, 4, 2, 1, 0]],
   [[4, 2, 0], [2, 3, 4, 7, 6, 7, 6, 5]],
   [[0, 2, 4], [7, 6, 5], [0, 3, 1], [4, 4, 2], [5, 5, 3, 1]],
@@ -38,10 +37,10 @@ function lookAtKeys() {
 }
 
 await withTab(async (tab) => {
-  for (const [name, [phrases, length]] of Object.entries(duets)) {
+  for (const [name, phrases] of Object.entries(duets)) {
     await test(`at a curtain call, ${name} is clear and in sight`, async () => {
       await tab.load();
-      for (const keys of phrases) await tab.run(playOut, keys, length);
+      for (const phrase of phrases) await playOut(tab, phrase);
       await tab.run(tapFinale);
       await tab.run(() => wait(30_000).then(() => scrollTo(0, 0)));
       assert.ok(await tab.run(() => document.querySelector(".curtain-call") !== null));
@@ -52,7 +51,7 @@ await withTab(async (tab) => {
   for (const [width, height] of [[568, 320], [844, 390], [320, 640], [1280, 800]]) {
     await test(`at ${width} by ${height}, nothing is covered and no key moves`, async () => {
       await tab.resize(width, height);
-      for (const phrases of cases) {
+      for (const phrases of wholeDuets) {
         await tab.load();
         const { places } = await tab.run(lookAtKeys);
         async function look() {
@@ -62,14 +61,14 @@ await withTab(async (tab) => {
         }
 
         for (const keys of phrases) {
-          await tab.run(playOut, keys, 300);
+          await playOut(tab, evenly(keys));
           await look();
         }
 
         // This sees each pair, and then the curtain call.
         await tab.run(tapFinale);
         for (const time of [100, 1800, 1800, 10_000]) {
-          await tab.run((time) => wait(time), time);
+          await tab.wait(time);
           await look();
         }
       }

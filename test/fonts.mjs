@@ -4,12 +4,11 @@ import assert from "node:assert/strict";
 import { test } from "node:test";
 import { withTab } from "./browser.mjs";
 import { faultsOfWords } from "./layout.mjs";
+import { evenly, playOut } from "./phrases.mjs";
 import { fonts, widths } from "./sizes.mjs";
 
-const evenly = (keys, length) => [keys, keys.map(() => length)];
 const ramble = [0, 0, 1, 3, 6, 2, 7, 1, 5, 0, 7, 5, 7, 6, 7, 6];
 
-// Each has its keys, and their lengths in milliseconds.
 const phrases = [
   // The narrowest echoes, before each kind of ending.
   evenly([3], 80),
@@ -50,14 +49,14 @@ await withTab(async (tab) => {
     for (const font of fonts) assert.ok(await tab.run(isInstalled, font), `${font} is missing`);
 
     const faults = [];
-    for (const [keys, lengths] of phrases) {
+    for (const phrase of phrases) {
       await tab.load();
-      await tab.run((keys, lengths) => play(keys, lengths).then(() => wait(30_000)), keys, lengths);
+      await playOut(tab, phrase);
       for (const width of widths) {
         await tab.resize(width, width < 360 ? 560 : 800);
         await Promise.all(fonts.map(async (font) => {
           const found = await tab.run(faultsOfWords, font);
-          faults.push(...found.map((fault) => `${font}, keys ${keys}: ${fault} at ${width} wide`));
+          faults.push(...found.map((fault) => `${font}, keys ${phrase[0]}: ${fault} at ${width} wide`));
         }));
       }
     }

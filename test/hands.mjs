@@ -1,11 +1,11 @@
 // Plays by the browser's own input, so that it decides which events the page gets, and in what order.
 
-// `type` is "keyDown" or "keyUp".
-export function sendDigit(tab, type, digit) {
-  return tab.send("Input.dispatchKeyEvent", { type, code: `Digit${digit}`, key: `${digit}` });
+// Sends the digit that plays a key. `type` is "keyDown" or "keyUp".
+export function sendKey(tab, type, key) {
+  return tab.send("Input.dispatchKeyEvent", { type, code: `Digit${key + 1}`, key: `${key + 1}` });
 }
 
-// The box of a key, which is a degree from 0 to 7, and its middle.
+// The box of a key, and its middle.
 export function findKey(tab, key) {
   return tab.run((key) => {
     const { left, right, top, bottom } = boxOf(all(".piano-key")[key]);
@@ -27,12 +27,12 @@ export function sendMouse(tab, type, { x, y }, button, down, pointerType = "mous
   return tab.send("Input.dispatchMouseEvent", { type, x, y, button, buttons, pointerType, clickCount: 1 });
 }
 
-// Taps the digits 300 ms apart, and stops as the last one lifts.
-export async function tapDigits(tab, digits) {
-  for (const [i, digit] of digits.entries()) {
+// Taps the keys 300 ms apart, and stops as the last one lifts.
+export async function tapKeys(tab, keys) {
+  for (const [i, key] of keys.entries()) {
     if (i > 0) await tab.wait(300);
-    await sendDigit(tab, "keyDown", digit);
-    await sendDigit(tab, "keyUp", digit);
+    await sendKey(tab, "keyDown", key);
+    await sendKey(tab, "keyUp", key);
   }
 }
 

@@ -4,14 +4,8 @@ import assert from "node:assert/strict";
 import { test } from "node:test";
 import { withTab } from "./browser.mjs";
 import { faultsOfSight, faultsOfWords } from "./layout.mjs";
+import { evenly, playOut } from "./phrases.mjs";
 import { faultsAtEverySize, fonts } from "./sizes.mjs";
-
-async function beginFinale(keys) {
-  await play(keys, keys.map(() => 300));
-  await wait(30_000);
-  findButton("Finale").click();
-  await wait(50);
-}
 
 // This asks more than `overlap` does, since a note may not even meet a label's edge.
 function coveredLabels() {
@@ -29,7 +23,8 @@ await withTab(async (tab) => {
       await tab.resize(width, height);
       for (const keys of [[0, 2, 0], [0, 1, 2, 1, 0], [0]]) {
         await tab.load();
-        await tab.run(beginFinale, keys);
+        await playOut(tab, evenly(keys));
+        await tab.click("Finale", 50);
         const drop = await tab.run(() => document.querySelector(".role-echo .long").textContent);
         assert.equal(drop, "7 steps lower");
 
@@ -48,22 +43,21 @@ await withTab(async (tab) => {
   // Five long notes fill his side, so no note can be lower than this row or beyond its ends.
   await test("at any size, every label is clear of a whole row of the lowest note", async () => {
     await tab.load();
-    await tab.run(() => play([0, 0, 0, 0, 0], [1000, 1000, 1000, 1000, 1000]));
-    await tab.run(beginFinale, []);
-    await tab.wait(30_000);
+    await playOut(tab, evenly([0, 0, 0, 0, 0], 1000));
+    await tab.click("Finale", 30_000);
     assert.deepEqual(await faultsAtEverySize(tab), []);
   });
 
   await test("in a wide font at 1024 by 600, the advice stays on the paper", async () => {
     await tab.resize(1024, 600);
     await tab.load();
-    await tab.run(() => play([4, 2, 0], [300, 300, 300]).then(() => wait(30_000)));
+    await playOut(tab, evenly([4, 2, 0]));
     assert.deepEqual(await tab.run(faultsOfWords, "DejaVu Serif"), []);
   });
 
   await test("at any size, the longest advice is clear and on the paper", async () => {
     await tab.load();
-    await tab.run(() => play([4, 4, 4, 4, 0], [100, 200, 400, 800, 300]).then(() => wait(30_000)));
+    await playOut(tab, [[4, 4, 4, 4, 0], [100, 200, 400, 800, 300]]);
     assert.deepEqual(await faultsAtEverySize(tab), []);
 
     // From these sizes up, a wide font is at its full size.

@@ -3,7 +3,8 @@
 import assert from "node:assert/strict";
 import { test } from "node:test";
 import { withTab } from "./browser.mjs";
-import { findKey, readDuet, sendDigit, sendMouse, sendTouch, tapDigits } from "./hands.mjs";
+import { findKey, readDuet, sendKey, sendMouse, sendTouch, tapKeys } from "./hands.mjs";
+import { fa, mi, re, sol } from "./phrases.mjs";
 
 const elsewhere = "data:text/html,Elsewhere";
 
@@ -11,9 +12,9 @@ await withTab(async (tab) => {
   await test("after Back and Forward, no key is down and he answers the next phrase", async () => {
     await tab.visit(elsewhere);
     await tab.load();
-    await sendDigit(tab, "keyDown", 3);
+    await sendKey(tab, "keyDown", mi);
     await tab.go(-1);
-    await sendDigit(tab, "keyUp", 3);
+    await sendKey(tab, "keyUp", mi);
     await tab.go(1);
 
     // The harp's note shows that the browser kept the page, and didn't load it again.
@@ -24,7 +25,7 @@ await withTab(async (tab) => {
     assert.equal(before.phrase, "mi");
     assert.equal(before.exchanges, 1);
 
-    await tapDigits(tab, [5, 4, 2]);
+    await tapKeys(tab, [sol, fa, re]);
     await tab.wait(12_000);
     const after = await tab.run(readDuet);
     assert.equal(after.clarinet[before.clarinet.length] - after.harp.at(-1), 1900);
@@ -35,13 +36,13 @@ await withTab(async (tab) => {
 
 // Each holds mi, and never lets it go.
 const holds = {
-  "a digit": (tab) => sendDigit(tab, "keyDown", 3),
+  "a digit": (tab) => sendKey(tab, "keyDown", mi),
   async Enter(tab) {
-    await tab.run(() => all(".piano-key")[2].focus());
+    await tab.run((key) => all(".piano-key")[key].focus(), mi);
     await tab.send("Input.dispatchKeyEvent", { type: "keyDown", code: "Enter", key: "Enter" });
   },
-  "a mouse": async (tab) => sendMouse(tab, "mousePressed", await findKey(tab, 2), "left", ["left"]),
-  "a finger": async (tab) => sendTouch(tab, "touchStart", await findKey(tab, 2)),
+  "a mouse": async (tab) => sendMouse(tab, "mousePressed", await findKey(tab, mi), "left", ["left"]),
+  "a finger": async (tab) => sendTouch(tab, "touchStart", await findKey(tab, mi)),
 };
 
 // Each leaves the page, and comes back to it.

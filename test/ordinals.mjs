@@ -4,9 +4,10 @@ import assert from "node:assert/strict";
 import { test } from "node:test";
 import { withTab } from "./browser.mjs";
 import { faultsOfWords } from "./layout.mjs";
+import { evenly, playOut } from "./phrases.mjs";
 
-// Each has its keys and their length in milliseconds, and ends at home.
-const phrases = [[[4, 2, 0], 700], [[2, 3, 4, 2, 1, 0], 800], [[0], 300], [[0], 300]];
+// Each ends at home.
+const phrases = [evenly([4, 2, 0], 700), evenly([2, 3, 4, 2, 1, 0], 800), evenly([0]), evenly([0])];
 
 // A key's name is at its full size again from 640 wide.
 const screens = [[568, 320], [640, 320], [844, 390], [320, 640], [1280, 800]];
@@ -18,8 +19,6 @@ function useFonts(heading, body) {
   useFont(heading);
   for (const key of all(".piano-key")) key.style.fontFamily = `"${body}"`;
 }
-
-const playOut = (keys, length) => play(keys, keys.map(() => length)).then(() => wait(30_000));
 
 function faultsOfOrdinals() {
   const ordinals = all(".order");
@@ -56,8 +55,8 @@ for (const [device, pointer] of [["a mouse", 4], ["a touch screen", 2]]) {
           await tab.load();
           await tab.run(useFonts, heading, body);
           const places = await tab.run(() => placesOfKeys());
-          for (const [keys, length] of phrases) {
-            await tab.run(playOut, keys, length);
+          for (const phrase of phrases) {
+            await playOut(tab, phrase);
             assert.deepEqual(await tab.run(faultsOfOrdinals), [], heading);
             assert.deepEqual(await tab.run(faultsOfWords, heading), [], heading);
             assert.equal(await tab.run(() => placesOfKeys()), places);

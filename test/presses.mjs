@@ -3,9 +3,8 @@
 import assert from "node:assert/strict";
 import { test } from "node:test";
 import { withTab } from "./browser.mjs";
-import { findKey, readDuet, sendDigit, sendMouse, sendTouch } from "./hands.mjs";
-
-const [lowDo, mi, sol] = [0, 2, 4];
+import { findKey, readDuet, sendKey, sendMouse, sendTouch } from "./hands.mjs";
+import { lowDo, mi, sol } from "./phrases.mjs";
 
 // The browser sends a touch's click a little after it lifts.
 async function touch(tab, place, roll = 0) {
@@ -176,14 +175,14 @@ await withTab(async (tab) => {
     const place = await findKey(tab, mi);
     await sendMouse(tab, "mousePressed", place, "left", ["left"]);
     await tab.wait(300);
-    await sendDigit(tab, "keyDown", 3);
+    await sendKey(tab, "keyDown", mi);
     await tab.wait(300);
     await sendMouse(tab, "mouseReleased", place, "left", []);
     await tab.wait(5000);
     const { harp, down, remark } = await tab.run(readDuet);
     assert.deepEqual({ harp, down, remark }, { harp: [0, 300], down: ["mi"], remark: "I am all ears." });
 
-    await sendDigit(tab, "keyUp", 3);
+    await sendKey(tab, "keyUp", mi);
     await tab.wait(10_000);
     const { clarinet, reply } = await tab.run(readDuet);
     assert.deepEqual([clarinet[0], reply], [5600 + 1900, "re re ti do"]);

@@ -7,25 +7,19 @@ import { windows } from "./sizes.mjs";
 
 const upright = [[320, 640], [390, 750], [390, 1000], [639, 900], [640, 900], [1080, 1920]];
 
-const press = (label, time) => (tab) =>
-  tab.run((label, time) => {
-    findButton(label).click();
-    return wait(time);
-  }, label, time);
-
 // These go from a new duet to the next one.
 const moments = {
   "his bow": (tab) => tab.run(() => play([4, 2, 0], [300, 300, 0]).then(() => wait(1300))),
   "his first note": (tab) => tab.wait(600),
   "his question": (tab) => tab.wait(10_000),
-  "the finale": press("Finale", 100),
+  "the finale": (tab) => tab.click("Finale", 100),
   "the curtain call": (tab) => tab.wait(10_000),
   "a long list": (tab) =>
     tab.run(async () => {
       for (let i = 0; i < 30; i++) await play([i % 8], [100]).then(() => wait(2000));
     }),
-  "the dialog": press("Start over", 500),
-  "the new duet": press("New duet", 500),
+  "the dialog": (tab) => tab.click("Start over", 500),
+  "the new duet": (tab) => tab.click("New duet", 500),
 };
 
 // Names each window and moment in which a key wasn't as it was before the first tap.

@@ -4,11 +4,11 @@ import assert from "node:assert/strict";
 import { test } from "node:test";
 import { withTab } from "./browser.mjs";
 import { faultsOfSight } from "./layout.mjs";
+import { evenly, playOut } from "./phrases.mjs";
 import { windows } from "./sizes.mjs";
 
-// Each has its keys, and their lengths in milliseconds. They're played as one duet, so the third
-// gets the lowest reply, and by the last the cap and the wig are on the floor.
-const evenly = (keys, length) => [keys, keys.map(() => length)];
+// These are played as one duet, so the third gets the lowest reply, and by the last the cap and the
+// wig are on the floor.
 const phrases = [
   evenly([7, 6, 7, 6, 5], 300),
   evenly([7], 80),
@@ -24,8 +24,8 @@ await withTab(async (tab) => {
   await test("in any wide window, the figures, the score and the keys are all in sight", async () => {
     const faults = new Set();
     await tab.load();
-    for (const [keys, lengths] of phrases) {
-      await tab.run((keys, lengths) => play(keys, lengths).then(() => wait(40_000)), keys, lengths);
+    for (const phrase of phrases) {
+      await playOut(tab, phrase);
       for (const [width, height] of windows) {
         await tab.resize(width, height);
         for (const font of ["Liberation Serif", "DejaVu Serif"]) {
