@@ -1,5 +1,5 @@
-import test_tabs { css, open_tab, wait }
-import ./helpers { play_letters }
+import test_tabs { css, open_tab }
+import ./helpers { hear_out }
 
 with test_tabs
 
@@ -11,9 +11,9 @@ test "on any screen, the keys stay in view and still, and no two labels collide"
   keys = tab.bounding_box(css(".keyboard"))
   expect keys.y + keys.height <= F64(height)
 
-  for letters in ["aagghhg", "k", "ggggg", "asdasdasdasdasdasdasdasdasd", "f"] {
-    play_letters(tab, letters)
-    wait(10s)
+  ramble = "do re mi ".repeat(9)
+  for phrase in ["do do sol sol la la sol", "DO", "sol sol sol sol sol", ramble, "fa"] {
+    hear_out(tab, phrase)
     expect tab.bounding_box(css(".keyboard")) == keys
     expect not tab.overflows_horizontally(css("html"))
     labels = tab.bounding_boxes(css(".bracket span, .comment > *"))
@@ -36,9 +36,8 @@ test "a phone on its side shows both figures, the whole score and the keys" {
   keys = tab.bounding_boxes(css(".piano-key"))
   expect keys.size == 8 and keys.all(key => key.width >= 44.0 and key.height >= 44.0)
 
-  for letters in ["kjkjh", "asd", "asasa"] {
-    play_letters(tab, letters)
-    wait(10s)
+  for phrase in ["DO ti DO ti la", "do re mi", "do re do re do"] {
+    hear_out(tab, phrase)
     expect tab.bounding_boxes(css(".piano-key")) == keys
 
     // The browser's box for a bent figure is far too large, so the two are compared shape by shape.

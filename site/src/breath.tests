@@ -1,6 +1,6 @@
 // A breath in a phrase. On Polite he bows 1.2 s after a tap, and his first note comes at 1.9 s.
 import test_tabs { BrowserTab, css, open_tab, wait }
-import ./helpers { Silence, clarinet_pitches, play_letters }
+import ./helpers { Silence, clarinet_pitches, key_of, sing }
 import ./sound { Sound }
 
 with test_tabs, Sound = Silence {}
@@ -9,9 +9,9 @@ const exchanges = css(".history li")
 const lines = css(".comment > *")
 const remark = css(".remark")
 
-// Taps the letters, and waits until `time` after the last.
-fn play_and_breathe(tab: BrowserTab, letters: Str, time: Duration) {
-  play_letters(tab, letters)
+// Taps the phrase, and waits until `time` after the last.
+fn play_and_breathe(tab: BrowserTab, phrase: Str, time: Duration) {
+  sing(tab, phrase)
   wait(time - 300ms)
 }
 
@@ -24,10 +24,10 @@ test "a key during his bow continues the phrase, and he hears a repeat across th
   always(
     () => tab.count(exchanges) == 0 and not tab.has_text(remark, "pardon"),
     () => {
-      play_and_breathe(tab, "asd", 1500ms)
+      play_and_breathe(tab, "do re mi", 1500ms)
       expect tab.count(css(".maestro.bowing")) == 1
       expect tab.texts(lines)[0] == "You’re on mi, away from home."
-      play_and_breathe(tab, "asd", 1890ms)
+      play_and_breathe(tab, "do re mi", 1890ms)
     },
   )
 
@@ -44,7 +44,7 @@ test "seven slow taps are one phrase" {
   always(
     () => tab.count(css(".head .cap")) == 1,
     () => {
-      for letter in "asdasdg".chars { play_and_breathe(tab, "{letter}", 1400ms) }
+      for name in "do re mi do re mi sol".words() { play_and_breathe(tab, name, 1400ms) }
       wait(20s)
     },
   )
@@ -57,11 +57,11 @@ test "seven slow taps are one phrase" {
 
 test "a bow that comes to nothing uses up no question or descent" {
   tab = open_tab("/")
-  play_and_breathe(tab, "dsa", 1500ms)
-  play_and_breathe(tab, "sd", 20s)
+  play_and_breathe(tab, "mi re do", 1500ms)
+  play_and_breathe(tab, "re mi", 20s)
   expect tab.count(exchanges) == 1
   expect tab.texts(lines)[0] == "You stopped on mi, so he brings it home."
-  play_and_breathe(tab, "dsa", 20s)
+  play_and_breathe(tab, "mi re do", 20s)
   if each(false, true) { tab.reload() }
   expect tab.texts(exchanges) == ["2. You bring it home", "1. He brings it home"]
   expect tab.texts(lines)[0] == "You came home, so he leaves a question on sol."
@@ -70,19 +70,19 @@ test "a bow that comes to nothing uses up no question or descent" {
 
 test "a key just before his first note joins the phrase" {
   tab = open_tab("/")
-  play_and_breathe(tab, "asd", 1850ms)
-  play_and_breathe(tab, "g", 20s)
+  play_and_breathe(tab, "do re mi", 1850ms)
+  play_and_breathe(tab, "sol", 20s)
   expect tab.count(exchanges) == 1 and phrase_shown(tab) == "do re mi sol"
 }
 
 test "a key just after his first note interrupts him, and he begs your pardon only once" {
   tab = open_tab("/")
-  play_and_breathe(tab, "asd", 2s)
-  tab.press("g")
+  play_and_breathe(tab, "do re mi", 2s)
+  tab.press(key_of("sol"))
   expect clarinet_pitches().size == 1 and tab.texts(remark) == ["Oh, pardon me! After you."]
   if each(false, true) {
     wait(1500ms)
-    tab.press("g")
+    tab.press(key_of("sol"))
     expect tab.texts(remark) == ["I am all ears."]
   }
 
@@ -95,14 +95,14 @@ test "a key during his bow to “Show me how” drops the demonstration" {
   tab.click("Show me how")
   wait(3600ms)
   expect tab.count(css(".maestro.bowing")) == 1
-  play_and_breathe(tab, "gd", 20s)
+  play_and_breathe(tab, "sol mi", 20s)
   expect tab.count(exchanges) == 1 and phrase_shown(tab) == "sol mi"
 }
 
 test "a reload keeps a phrase only once he has played a note" {
   (time, kept) = each((1500ms, 0), (2s, 1))
   tab = open_tab("/")
-  play_and_breathe(tab, "asd", time)
+  play_and_breathe(tab, "do re mi", time)
   tab.reload()
   expect tab.count(exchanges) == kept
 }
@@ -110,19 +110,19 @@ test "a reload keeps a phrase only once he has played a note" {
 test "during his bow, the buttons don't break into the phrase" {
   button = each("Show me how", "Encore", "1. He brings it home")
   tab = open_tab("/")
-  play_and_breathe(tab, "h", 20s)
+  play_and_breathe(tab, "la", 20s)
   tab.focus(button)
-  play_and_breathe(tab, "as", 1500ms)
+  play_and_breathe(tab, "do re", 1500ms)
   expect tab.is_disabled(button)
   tab.press("enter")
-  play_and_breathe(tab, "d", 20s)
+  play_and_breathe(tab, "mi", 20s)
   expect tab.count(exchanges) == 2 and phrase_shown(tab) == "do re mi"
 }
 
 test "during his bow, more patience gives you the longer pause, and less doesn't hurry him" {
   (patience, first_note) = each(("Saintly", 3100ms), ("Eager", 1900ms))
   tab = open_tab("/")
-  play_and_breathe(tab, "asd", 1500ms)
+  play_and_breathe(tab, "do re mi", 1500ms)
   tab.click(patience)
   wait(first_note - 1510ms)
   expect clarinet_pitches().is_empty()

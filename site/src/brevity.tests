@@ -1,6 +1,6 @@
 // Slow phrases and his shorter replies, as the player meets them on the page.
 import test_tabs { BrowserTab, css, open_tab, wait }
-import ./helpers { Silence, harp_pitches, notes_of, numbered_keys, play_letters, play_notes }
+import ./helpers { Silence, harp_pitches, notes_of, numbered_keys, play_notes }
 import ./sound { Sound }
 
 with test_tabs, Sound = Silence {}
@@ -89,7 +89,7 @@ test "his question's keys are marked from its last note, and 1, 2 and 3 still pl
   expect numbered_keys(tab) == ""
   wait(100ms)
   expect numbered_keys(tab) == "1st mi, 2nd fa, 3rd sol"
-  play_letters(tab, "123")
+  for digit in ["1", "2", "3"] { tab.press(digit) }
   expect harp_pitches()[3..] == [65, 67, 69]
 }
 

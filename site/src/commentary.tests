@@ -1,5 +1,5 @@
 import test_tabs { css, open_tab, wait }
-import ./helpers { Silence, even_notes, play_letters, play_notes, timed_notes }
+import ./helpers { Silence, hear_out, in_rhythm, notes_of, play_notes, sing, wait_out_reply }
 import ./sound { Sound }
 
 with test_tabs, Sound = Silence {}
@@ -9,9 +9,9 @@ const lines = css(".comment > *")
 test "he finishes an unfinished phrase, as the page says he will" {
   tab = open_tab("/")
   expect tab.texts(lines)[0] == "Play a few notes, then pause."
-  play_letters(tab, "kasd dfg")
+  sing(tab, "DO do re mi - mi fa sol")
   expect tab.texts(lines)[0] == "You’re on sol, away from home."
-  wait(10s)
+  wait_out_reply()
   expect tab.texts(lines) == [
     "You stopped on sol, so he brings it home.",
     "He echoes “mi fa sol” 1, 2 and 3 steps lower. He heard you play that shape twice.",
@@ -20,9 +20,9 @@ test "he finishes an unfinished phrase, as the page says he will" {
 
 test "he questions a settled phrase, as the page says he will" {
   tab = open_tab("/")
-  play_letters(tab, "gdsa")
+  sing(tab, "sol mi re do")
   expect tab.texts(lines) == ["You’re home.", "Stop here and he’ll ask you a new question."]
-  wait(10s)
+  wait_out_reply()
   expect tab.texts(lines) == [
     "You came home, so he leaves a question on sol.",
     "He echoes “sol mi re do” 1 and 2 steps lower. Play a little shape twice in a row, and he’ll spot it.",
@@ -31,19 +31,16 @@ test "he questions a settled phrase, as the page says he will" {
 
 test "a lone note and a much repeated pair each get their own words" {
   tab = open_tab("/")
-  play_letters(tab, "f")
-  wait(10s)
+  hear_out(tab, "fa")
   expect tab.texts(lines)[1].ends_with("Give him a few more notes to work with.")
-  play_letters(tab, "aagghhg")
-  wait(10s)
+  hear_out(tab, "do do sol sol la la sol")
   expect tab.texts(lines)[1]
     == "He echoes “la la” 2, 3 and 4 steps lower. He heard you play that shape 3 times."
 }
 
 test "the cuckoo's call, played twice, is bracketed, counted and echoed" {
   tab = open_tab("/")
-  play_letters(tab, "gd gd sa")
-  wait(10s)
+  hear_out(tab, "sol mi - sol mi - re do")
   expect tab.texts(css(".note.role-motif")) == ["sol", "mi"]
   expect tab.texts(css(".note.role-motif ~ .note.role-borrowed")) == ["sol", "mi"]
   expect tab.texts(css(".note.role-echo")).join(" ") == "fa re mi do re ti"
@@ -54,8 +51,7 @@ test "the cuckoo's call, played twice, is bracketed, counted and echoed" {
 
 test "a pair that's played twice is heard in a phrase of five notes" {
   tab = open_tab("/")
-  play_letters(tab, "asasd")
-  wait(10s)
+  hear_out(tab, "do re do re mi")
   expect tab.texts(css(".note.role-echo")).join(" ") == "ti do la ti sol la"
   expect tab.texts(css(".note.role-ending")).join(" ") == "ti do"
   expect tab.texts(lines)[1]
@@ -64,15 +60,15 @@ test "a pair that's played twice is heard in a phrase of five notes" {
 
 test "when he finds no repeat, he says how to make one" {
   (notes, shape) = each(
-    (even_notes([4, 2]), "sol mi"),
-    (even_notes([0, 1, 2, 3, 4]), "do re mi fa sol"),
-    (even_notes([4, 2, 7, 4, 2, 3]), "sol mi do sol"),
-    (timed_notes([4, 2, 4, 2, 1, 0], [200, 300, 600, 300, 300, 300]), "sol mi sol mi"),
+    (notes_of("sol mi"), "sol mi"),
+    (notes_of("do re mi fa sol"), "do re mi fa sol"),
+    (notes_of("sol mi DO sol mi fa"), "sol mi do sol"),
+    (in_rhythm("sol mi sol mi re do", [200, 300, 600, 300, 300, 300]), "sol mi sol mi"),
   )
 
   tab = open_tab("/")
   play_notes(tab, notes)
-  wait(10s)
+  wait_out_reply()
   detail = tab.texts(lines)[1]
   expect detail.starts_with("He echoes “{shape}” ")
   expect detail.ends_with(" lower. Play a little shape twice in a row, and he’ll spot it.")
@@ -81,7 +77,8 @@ test "when he finds no repeat, he says how to make one" {
 test "the longest advice stays on the paper, on any screen" {
   set_time_limit(120s)
   tab = open_tab("/")
-  play_notes(tab, timed_notes([4, 4, 4, 4, each(0, 4)], [100, 200, 400, 800, 300]))
+  last = each("do", "sol")
+  play_notes(tab, in_rhythm("sol sol sol sol {last}", [100, 200, 400, 800, 300]))
   wait(20s)
   expect tab.texts(lines)[1].ends_with("he’ll spot it.")
   spilled = [320, 360, 375, 390, 639, 640, 660, 700, 1024, 1366].filter(width => {

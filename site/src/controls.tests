@@ -1,5 +1,5 @@
 import test_tabs { css, open_tab, wait }
-import ./helpers { Silence, clarinet_pitches, harp_pitches }
+import ./helpers { Silence, clarinet_pitches, harp_pitches, hear_out, key_of }
 import ./sound { Sound }
 
 with test_tabs, Sound = Silence {}
@@ -9,15 +9,14 @@ test "a mood retunes both instruments, and outlasts a reload" {
   tab.click("Wistful")
   tab.reload()
   expect tab.texts(css("[aria-pressed=true]")) == ["Wistful", "Polite"]
-  tab.press("h")
-  wait(10s)
+  hear_out(tab, "la")
   expect harp_pitches() == [73] and clarinet_pitches() == [72, 70, 68, 67, 65]
 }
 
 test "his patience sets how long a pause ends the phrase" {
   (patience, pause) = each(("Eager", 700ms), ("Polite", 1200ms), ("Saintly", 2400ms))
   tab = open_tab("/")
-  tab.press("h")
+  tab.press(key_of("la"))
   tab.click(patience)
   expect (tab.attribute(css(".meter div"), "style") else "").contains(" {pause.ms()}ms")
   wait(pause - 50ms)

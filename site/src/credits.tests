@@ -1,7 +1,7 @@
 // Taking up his question and bringing back a theme, as the player meets them on the page.
 import test_tabs { BrowserTab, css, wait }
 import ./helpers {
-  Silence, after_phrases, clarinet_pitches, hear_out, numbered_keys, play_letters, sing,
+  Silence, after_phrases, clarinet_pitches, hear_out, key_of, numbered_keys, sing, wait_out_reply,
 }
 import ./sound { Sound }
 
@@ -22,7 +22,7 @@ test "a phrase that opens with his question takes it up, and he borrows those no
     },
   )
 
-  wait(10s)
+  wait_out_reply()
   shown = tab.texts(css(".note, .bracket, .credit, .comment > *, .history li"))
   if each(false, true) { tab.reload() }
   expect tab.texts(css(".note, .bracket, .credit, .comment > *, .history li")) == shown
@@ -47,7 +47,7 @@ test "a question that he never finished can't be taken up" {
   wait(2s)
   expect clarinet_pitches().size == 2
   always(() => tab.count(css(".order, .invitation")) == 0, () => sing(tab, "mi fa sol mi re do"))
-  wait(10s)
+  wait_out_reply()
   expect detail(tab) == "He echoes “mi fa sol mi” 2 and 3 steps lower. {advice}"
 }
 
@@ -68,7 +68,7 @@ test "the keys that lit for his question are numbered from its last note, and th
     () => {
       tab.click("Encore")
       wait(1s)
-      tab.press("d")
+      tab.press(key_of("mi"))
     },
   )
 }
@@ -99,8 +99,7 @@ test "a repeat is still the main motif, and the question is credited too" {
 test "a theme comes back on other keys and in a new rhythm, but only at the opening" {
   tab = after_phrases(["do mi sol do mi sol sol"])
   blown = clarinet_pitches().size
-  play_letters(tab, "s fhgds")
-  wait(10s)
+  hear_out(tab, "re - fa la sol mi re")
   expect detail(tab)
     == "He echoes “re fa la” 2, 3 and 4 steps lower. You brought back the theme from exchange 1."
   expect Sound.play_clarinet.calls[blown..blown + 9].map(call => call.args.length)

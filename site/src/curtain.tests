@@ -1,7 +1,8 @@
 // The finale and its curtain call, as the player meets them on the page.
 import test_tabs { BrowserTab, css, wait }
 import ./helpers {
-  Silence, after_phrases, clarinet_pitches, harp_pitches, hear_out, numbered_keys, sing,
+  Silence, after_phrases, clarinet_pitches, harp_pitches, hear_out, key_of, numbered_keys, sing,
+  wait_out_reply,
 }
 import ./sound { Sound }
 
@@ -19,6 +20,7 @@ fn after_five_exchanges() -> BrowserTab {
 fn after_a_question_taken_up() -> BrowserTab { after_phrases(["sol mi do", "mi fa sol mi re do"]) }
 
 test "the harp plays three themes, and the clarinet brings each one home" {
+  set_time_limit(120s)
   tab = after_five_exchanges()
   (plucked, blown) = (harp_pitches().size, clarinet_pitches().size)
   tab.click("Finale")
@@ -79,7 +81,7 @@ test "a key hushes a finale, and takes up the question that was open before it" 
   tab.click("Finale")
   wait(1s)
   hushes = Sound.hush_clarinet.calls.size
-  tab.press("d")
+  tab.press(key_of("mi"))
   expect Sound.hush_clarinet.calls.size == hushes + 1 and tab.is_visible("I am all ears.")
   always(
     () => tab.count(curtain_call) == 0,
@@ -87,7 +89,7 @@ test "a key hushes a finale, and takes up the question that was open before it" 
       wait(300ms)
       sing(tab, "do re sol")
       expect clarinet_pitches()[blown..] == [60]
-      wait(10s)
+      wait_out_reply()
     },
   )
 

@@ -19,22 +19,33 @@ pub fn steps_of(notes: [Note]) -> List<Int> {
   List.filled_by(notes.size - 1, i => notes[i + 1].degree - notes[i].degree)
 }
 
-// Taps each letter's key, 300 milliseconds apart. A space is a rest.
-pub fn play_letters(tab: BrowserTab, letters: Str) {
-  for letter in letters.chars {
-    if letter != ' ' { tab.press("{letter}") }
-    wait(300ms)
-  }
-}
+const key_names: List<Text> = ["do", "re", "mi", "fa", "sol", "la", "ti", "DO"]
 
-// Taps a phrase that's written as "do mi sol DO", and stops 300 milliseconds after the last tap.
-pub fn sing(tab: BrowserTab, phrase: Str) { play_notes(tab, notes_of(phrase)) }
+fn degree_of(name: Str) -> Int { key_names.find(name) else panic("{name} isn't a key") }
 
+// The computer's key that plays a note, for `tab.press` and its like.
+pub fn key_of(name: Str) -> Text { "{degree_of(name) + 1}" }
+
+// A phrase is written as "do mi - sol DO". DO is the high do, and a dash is a beat's rest.
 pub fn notes_of(phrase: Str, apart: Int = 300) -> List<Note> {
-  names: List<Text> = ["do", "re", "mi", "fa", "sol", "la", "ti", "DO"]
-  degrees = phrase.words().list().map(name => names.find(name) else panic("{name} isn't a key"))
-  degrees.map(degree => Note { degree, length: apart })
+  var notes = List<Note>()
+  for name in phrase.words() {
+    if name == "-" {
+      notes[notes.size - 1].length += apart
+    } else {
+      notes.push(Note { degree: degree_of(name), length: apart })
+    }
+  }
+
+  notes
 }
+
+pub fn in_rhythm(phrase: Str, lengths: [Int]) -> List<Note> {
+  timed_notes(degrees_of(notes_of(phrase)), lengths)
+}
+
+// Taps a phrase, and stops 300 milliseconds after the last tap.
+pub fn sing(tab: BrowserTab, phrase: Str) { play_notes(tab, notes_of(phrase)) }
 
 // Opens a new duet and plays the phrases, hearing out each reply.
 pub fn after_phrases(phrases: [Str]) -> BrowserTab {
@@ -45,8 +56,11 @@ pub fn after_phrases(phrases: [Str]) -> BrowserTab {
 
 pub fn hear_out(tab: BrowserTab, phrase: Str) {
   sing(tab, phrase)
-  wait(10s)
+  wait_out_reply()
 }
+
+// His longest pause, his bow and his longest reply come to 15.6 s.
+pub fn wait_out_reply() { wait(16s) }
 
 // Each numbered key, as in "1st mi", from left to right.
 pub fn numbered_keys(tab: BrowserTab) -> Text {

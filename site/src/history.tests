@@ -1,8 +1,8 @@
 import random
 import test_tabs { BrowserTab, css, open_tab, wait }
 import ./helpers {
-  Silence, after_phrases, clarinet_pitches, harp_pitches, hear_out, numbered_keys, play_letters,
-  sing,
+  Silence, after_phrases, clarinet_pitches, harp_pitches, hear_out, key_of, numbered_keys, sing,
+  wait_out_reply,
 }
 import ./sound { Sound }
 
@@ -11,17 +11,15 @@ with test_tabs, Sound = Silence {}
 // The reply to "sol mi" is cut after two notes by "la", which is answered in full.
 fn after_two_exchanges() -> BrowserTab {
   tab = open_tab("/")
-  play_letters(tab, "gd")
+  sing(tab, "sol mi")
   wait(2s)
-  tab.press("h")
-  wait(10s)
+  hear_out(tab, "la")
   tab
 }
 
 test "each exchange is listed with who brought it home, and a sketch of its notes" {
   tab = after_two_exchanges()
-  tab.press("k")
-  wait(10s)
+  hear_out(tab, "DO")
   expect tab.texts(css(".history li"))
     == ["3. You bring it home", "2. He brings it home", "1. He gives way"]
   tops = [1, 2, 3, 4, 5, 6].map(
@@ -53,10 +51,9 @@ test "after a replay the score stays on it, and the keys show the question that'
 
 test "a phrase that came home is listed so, though he gave way" {
   tab = open_tab("/")
-  play_letters(tab, "gda")
+  sing(tab, "sol mi do")
   wait(1700ms)
-  tab.press("h")
-  wait(10s)
+  hear_out(tab, "la")
   tab.click("1. You bring it home")
   wait(10s)
   expect tab.is_visible("He gave way before he could finish.")
@@ -75,14 +72,14 @@ test "an encore gives way to a key, and to Stop" {
   tab.click("Encore")
   wait(700ms)
   hushes = Sound.hush_clarinet.calls.size
-  if each(true, false) { tab.key_down("a") } else { tab.click("Stop") }
+  if each(true, false) { tab.key_down(key_of("do")) } else { tab.click("Stop") }
   wait(20s)
   expect clarinet_pitches()[7..] == [70] and Sound.hush_clarinet.calls.size == hushes + 1
 }
 
 test "nothing can be replayed over the player's phrase" {
   tab = after_two_exchanges()
-  tab.press("a")
+  tab.press(key_of("do"))
   expect tab.is_disabled("Encore") and tab.is_disabled("1. He gives way")
 }
 
@@ -92,7 +89,7 @@ test "starting over asks first, and silences a reply that's coming or under way"
   tab.click("Start over")
   tab.click("Cancel")
   expect tab.count(css(".history li")) == 2
-  tab.press("d")
+  tab.press(key_of("mi"))
   wait(time)
   tab.click("Start over")
   tab.click("New duet")
@@ -116,7 +113,7 @@ test "starting over forgets the duet, and keeps the mood and his patience" {
   expect clarinet_pitches().size == blown
   wait(20ms)
   expect clarinet_pitches().size == blown + 1
-  wait(10s)
+  wait_out_reply()
   expect tab.count(css(".credit")) == 0
     and tab.texts(css(".comment > *")) == [
       "You came home, so he leaves a question on sol.",
@@ -136,14 +133,14 @@ fn play_duet(seed: Int, has_reloads: Bool) -> (List<Text>, List<Int>) {
   tab = open_tab("/")
   for round in 0..2 {
     for _ in 0..=rng.below(4) {
-      tab.press("{[1, 3, 4, 8][rng.below(4)]}")
+      tab.press(key_of(["do", "mi", "fa", "DO"][rng.below(4)]))
       wait([100ms, 300ms, 900ms][rng.below(3)])
     }
 
     // His reply is heard out, or else cut short by a key, a replay or a new duet.
     wait(1900ms)
     match (seed + round) % 4 {
-      1 => tab.press("h")
+      1 => tab.press(key_of("la"))
       2 => tab.click(css(".history li:last-child button"))
       3 => for button in ["Start over", "New duet"] { tab.click(button) }
       else => {}
@@ -154,8 +151,7 @@ fn play_duet(seed: Int, has_reloads: Bool) -> (List<Text>, List<Int>) {
   }
 
   // A reload turns the score to the latest exchange, so the other tab has to turn there too.
-  tab.press("k")
-  wait(10s)
+  hear_out(tab, "DO")
   shown = tab.texts(css(".remark, .note, .unheard span, .comment > *, .history li"))
   (plucked, blown) = (harp_pitches().size, clarinet_pitches().size)
   tab.press_in("Encore", "enter")
@@ -184,23 +180,21 @@ test "a saved duet that's damaged gives way to a new one" {
     is_heard: false,
   )
   tab.reload()
-  tab.press("k")
-  wait(10s)
+  hear_out(tab, "DO")
   expect tab.texts(css(".history li")) == ["1. You bring it home"]
 }
 
 test "a duet that can't be saved goes on, and the page says so" {
   tab = after_two_exchanges()
   tab.set_storage_full(true)
-  tab.press("k")
-  wait(10s)
+  hear_out(tab, "DO")
   expect tab.count(css(".history li")) == 3
   expect tab.is_visible("Your changes couldn't be saved on this device.")
 }
 
 test "a reload in his reply keeps the phrase, and an encore wakes the sound before it begins" {
   tab = open_tab("/")
-  tab.press("h")
+  tab.press(key_of("la"))
   wait(2s)
   tab.reload()
   wakes = Sound.wake.calls.size

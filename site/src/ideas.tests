@@ -1,5 +1,5 @@
 import test_tabs { becomes_true, css, open_tab, wait }
-import ./helpers { Silence, harp_pitches }
+import ./helpers { Silence, harp_pitches, hear_out, key_of }
 import ./motif { main_motif }
 import ./sound { Sound }
 
@@ -54,7 +54,7 @@ test "an idea gives way to the player, even during its pause" with test_tabs, So
   tab = open_tab("/")
   tab.click("Show me how")
   wait(each(600ms, 2600ms))
-  tab.press("h")
+  tab.press(key_of("la"))
   wait(15s)
   expect tab.texts(css(".note")).join(" ") == "la sol fa mi re do"
   expect tab.count(css(".history li")) == 1 and tab.count(css(".piano-key.down")) == 0
@@ -62,8 +62,7 @@ test "an idea gives way to the player, even during its pause" with test_tabs, So
 
 test "starting over ends an idea" with test_tabs, Sound = Silence {} {
   tab = open_tab("/")
-  tab.press("h")
-  wait(10s)
+  hear_out(tab, "la")
   tab.click("Show me how")
   tab.click("Start over")
   tab.click("New duet")
@@ -74,7 +73,7 @@ test "starting over ends an idea" with test_tabs, Sound = Silence {} {
 test "an idea doesn't break into the player's phrase" with test_tabs, Sound = Silence {} {
   tab = open_tab("/")
   tab.focus("Show me how")
-  tab.press("h")
+  tab.press(key_of("la"))
   tab.press("enter")
   wait(15s)
   expect harp_pitches() == [74]

@@ -1,4 +1,6 @@
 import test_tabs { css, open_tab, wait }
+import ./helpers { Silence, harp_pitches, key_of }
+import ./sound { Sound }
 
 with test_tabs
 
@@ -11,6 +13,13 @@ test "letters and digits hold their keys down" {
   expect tab.texts(down) == ["mi", "ti"]
   tab.key_up("d")
   expect tab.texts(down) == ["ti"]
+}
+
+test "the row from A to K plays the eight keys, and so does the row from 1 to 8"
+    with Sound = Silence {} {
+  tab = open_tab("/")
+  for key in each("asdfghjk", "12345678").chars { tab.press("{key}") }
+  expect harp_pitches() == [65, 67, 69, 70, 72, 74, 76, 77]
 }
 
 test "a shortcut of the browser's isn't a note" {
@@ -40,7 +49,7 @@ test "an interrupted touch lets go of every key" {
 
 test "the keys light up with his reply, even where it goes below them" {
   tab = open_tab("/")
-  tab.press("s")
+  tab.press(key_of("re"))
   wait(2s)
   for name in ["do", "ti", "la", "ti", "do"] {
     expect tab.name_of(css(".piano-key.shown")) == name
@@ -53,7 +62,7 @@ test "the keys light up with his reply, even where it goes below them" {
 
 test "Command lets go of a key, whose release a Mac would never report" {
   tab = open_tab("/")
-  tab.key_down("d")
+  tab.key_down(key_of("mi"))
   tab.key_down("meta")
   expect tab.count(down) == 0
 }
@@ -92,7 +101,7 @@ test "the keys stay still when he mentions the cap on a narrow phone" {
   tab.resize(320, 700)
   keys = tab.bounding_box(css(".keyboard"))
   for _ in 0..5 {
-    tab.press("d")
+    tab.press(key_of("mi"))
     wait(6s)
   }
 
@@ -102,7 +111,7 @@ test "the keys stay still when he mentions the cap on a narrow phone" {
 
 test "a context menu lets go of a key, whose release it may take" {
   tab = open_tab("/")
-  tab.key_down("d")
+  tab.key_down(key_of("mi"))
   wait(200ms)
   tab.right_click(css(".stage"))
   expect tab.count(down) == 0

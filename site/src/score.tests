@@ -1,6 +1,6 @@
 import random
 import test_tabs { BrowserTab, css, open_tab, wait }
-import ./helpers { Silence, play_letters, play_notes, timed_notes }
+import ./helpers { Silence, hear_out, in_rhythm, key_of, play_notes, sing, wait_out_reply }
 import ./phrase { Note }
 import ./sound { Sound }
 
@@ -8,10 +8,10 @@ with test_tabs, Sound = Silence {}
 
 test "notes appear as they're played, and the reply and its brackets after a pause" {
   tab = open_tab("/")
-  play_letters(tab, "asd dfg")
+  sing(tab, "do re mi - mi fa sol")
   expect tab.texts(css(".note")).join(" ") == "do re mi mi fa sol"
   expect tab.count(css(".bracket")) == 0
-  wait(10s)
+  wait_out_reply()
   expect tab.texts(css(".note.role-borrowed")).join(" ") == "mi fa sol"
   expect tab.texts(css(".note.role-echo")).join(" ") == "re mi fa do re mi ti do re"
   expect tab.texts(css(".note.role-ending")).join(" ") == "ti do"
@@ -21,8 +21,7 @@ test "notes appear as they're played, and the reply and its brackets after a pau
 
 test "each note is drawn at the height of its degree, under its bracket" {
   tab = open_tab("/")
-  play_letters(tab, "gk")
-  wait(10s)
+  hear_out(tab, "sol DO")
   lines = tab.bounding_boxes(css(".home-line"))
   step = (lines[1].y - lines[0].y) / 7.0
   notes = tab.bounding_boxes(css(".note"))
@@ -38,22 +37,22 @@ test "each note is drawn at the height of its degree, under its bracket" {
 
 test "the reply fills in as it sounds, until a new phrase takes its place" {
   tab = open_tab("/")
-  play_letters(tab, "gd")
+  sing(tab, "sol mi")
   wait(1s)
   expect tab.count(css(".unheard")) == 8 and tab.count(css(".sounding")) == 0
   wait(1s)
   expect tab.count(css(".unheard")) == 6 and tab.texts(css(".sounding")) == ["re"]
-  tab.press("j")
+  tab.press(key_of("ti"))
   expect tab.texts(css(".note")) == ["ti"]
 }
 
 test "the reply that's drawn during his bow is the one that he plays" {
   tab = open_tab("/")
-  for letters in ["dsa", "gd", "dsa"] {
-    play_letters(tab, letters)
+  for phrase in ["mi re do", "sol mi", "mi re do"] {
+    sing(tab, phrase)
     wait(1s)
     drawn = tab.texts(css(".note, .bracket"))
-    wait(10s)
+    wait_out_reply()
     expect tab.texts(css(".note, .bracket")) == drawn
   }
 }
@@ -61,18 +60,19 @@ test "the reply that's drawn during his bow is the one that he plays" {
 test "on a phone, the brackets say the same in fewer letters" {
   tab = open_tab("/")
   tab.resize(390, 800)
-  play_letters(tab, "gd")
-  wait(10s)
+  hear_out(tab, "sol mi")
   expect tab.bounding_boxes(css(".bracket span")).all(label => label.width < 70.0)
   expect tab.texts(css(".bracket")) == ["borrowed", "↓1", "↓2", "↓3", "home"]
 }
 
 test "on a phone, “borrowed” is clear of the note after it and the bracket before it" {
-  (letters, borrowed) = each(("asdasdg", "do re mi"), ("dsasddd sss dgg", "re re re"))
+  (phrase, borrowed) = each(
+    ("do re mi do re mi sol", "do re mi"),
+    ("mi re do re mi mi mi - re re re - mi sol sol", "re re re"),
+  )
   tab = open_tab("/")
   tab.resize(390, 800)
-  play_letters(tab, letters)
-  wait(10s)
+  hear_out(tab, phrase)
   expect tab.texts(css(".note.role-borrowed")).join(" ") == borrowed
   expect_clear_labels(tab)
 }
@@ -94,14 +94,14 @@ test "labels are clear over the narrowest brackets" {
   set_time_limit(120s)
   notes = each(
     // A quick ending, after one or two slow echoes that are higher than it.
-    timed_notes([0, 3, 1, 7, 2], [80, 1000, 1000, 1000, 1000]),
-    timed_notes([0, 3, 1, 5, 4], [80, 1000, 1000, 1000, 1000]),
-    timed_notes([0, 3, 1, 7, 2], [80, 600, 600, 600, 600]),
-    timed_notes([0, 3, 1, 5, 4], [80, 600, 600, 600, 600]),
+    in_rhythm("do fa re DO mi", [80, 1000, 1000, 1000, 1000]),
+    in_rhythm("do fa re la sol", [80, 1000, 1000, 1000, 1000]),
+    in_rhythm("do fa re DO mi", [80, 600, 600, 600, 600]),
+    in_rhythm("do fa re la sol", [80, 600, 600, 600, 600]),
     // A quick pair at each end of a slow phrase, and then beside a much wider playing of itself.
-    timed_notes([6, 5, 6, 5, 7, 0, 3, 3, 1], [80, 80, 80, 80, 1000, 1000, 1000, 1000, 1000]),
-    timed_notes([0, 0, 1, 3, 6, 2, 7, 1, 5, 0, 7, 5, 7, 6, 7, 6], [80; 16]),
-    timed_notes([4, 2, 4, 2, 3], [110, 1000, 80, 80, 1000]),
+    in_rhythm("ti la ti la DO do fa fa re", [80, 80, 80, 80, 1000, 1000, 1000, 1000, 1000]),
+    in_rhythm("do do re fa ti mi DO re la do DO la DO ti DO ti", [80; 16]),
+    in_rhythm("sol mi sol mi fa", [110, 1000, 80, 80, 1000]),
   )
 
   tab = open_tab("/")

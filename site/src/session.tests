@@ -1,14 +1,14 @@
 import random
 import test_tabs { BrowserTab, css, open_tab, wait }
-import ./helpers { Silence, clarinet_pitches, harp_pitches, play_letters }
+import ./helpers { Silence, clarinet_pitches, harp_pitches, key_of, sing, wait_out_reply }
 
 with test_tabs, Sound = Silence {}
 
 test "a phrase on the harp is answered on the clarinet, in its own rhythm" {
   tab = open_tab("/")
-  play_letters(tab, "asd dfg")
+  sing(tab, "do re mi - mi fa sol")
   expect harp_pitches() == [65, 67, 69, 69, 70, 72]
-  wait(10s)
+  wait_out_reply()
   expect clarinet_pitches() == [67, 69, 70, 65, 67, 69, 64, 65, 67, 64, 65]
   lengths = Sound.play_clarinet.calls.map(call => call.args.length)
   expect lengths == [300, 300, 600, 300, 300, 600, 300, 300, 600, 300, 900]
@@ -28,7 +28,7 @@ test "a first duet has the same degrees and the same comment in any mood" {
     wait(300ms)
   }
 
-  wait(10s)
+  wait_out_reply()
   expect harp_pitches() == harp and clarinet_pitches() == clarinet
   expect Sound.play_clarinet.calls.map(call => call.args.length) == List.filled(10, 300) + [900]
   expect tab.texts(css(".note.role-echo, .note.role-ending")).join(" ")
@@ -41,16 +41,16 @@ test "a first duet has the same degrees and the same comment in any mood" {
 
 test "a key hushes him in the middle of a note, and he waits for as long as it's held" {
   tab = open_tab("/")
-  play_letters(tab, "gd")
+  sing(tab, "sol mi")
   wait(2s)
   expect clarinet_pitches() == [70, 67]
   hushes = Sound.hush_clarinet.calls.size
-  tab.key_down("h")
+  tab.key_down(key_of("la"))
   expect Sound.hush_clarinet.calls.size == hushes + 1
-  tab.key_repeat("h")
+  tab.key_repeat(key_of("la"))
   wait(30s)
   expect clarinet_pitches() == [70, 67] and harp_pitches() == [72, 69, 74]
-  tab.key_up("h")
+  tab.key_up(key_of("la"))
   wait(30s)
   expect clarinet_pitches() == [70, 67, 70, 69, 67, 65]
 }
@@ -69,10 +69,10 @@ test "a click, a tap, Enter, Space and a screen reader each play a key once" {
 
 test "leaving the window lets go of a key" {
   tab = open_tab("/")
-  tab.key_down("h")
+  tab.key_down(key_of("la"))
   tab.hide()
   tab.show()
-  wait(10s)
+  wait_out_reply()
   expect clarinet_pitches() == [72, 70, 69, 67, 65]
 }
 

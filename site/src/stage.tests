@@ -1,5 +1,5 @@
 import test_tabs { BrowserTab, css, open_tab, wait }
-import ./helpers { Silence, after_phrases, hear_out, play_letters }
+import ./helpers { Silence, after_phrases, hear_out, key_of, sing, wait_out_reply }
 import ./sound { Sound }
 
 with test_tabs, Sound = Silence {}
@@ -15,32 +15,32 @@ fn scene(tab: BrowserTab) -> Text {
 test "he listens, bows, plays, and bows again" {
   tab = open_tab("/")
   expect scene(tab) == "bowing, bowing: After you."
-  play_letters(tab, "gd")
+  sing(tab, "sol mi")
   expect scene(tab) == "playing, listening: I am all ears."
   wait(1s)
   expect scene(tab) == "bowing, bowing: Allow me to see it home."
   wait(1s)
   expect scene(tab) == "listening, playing: Allow me to see it home."
-  wait(10s)
+  wait_out_reply()
   expect scene(tab) == "bowing, bowing: No, no. After you."
 }
 
 test "he begs your pardon when you come in" {
   tab = open_tab("/")
-  play_letters(tab, "sa")
+  sing(tab, "re do")
   wait(2s)
   expect scene(tab) == "listening, playing: Home! But may I ask…"
-  tab.key_down("d")
+  tab.key_down(key_of("mi"))
   expect scene(tab) == "playing, listening: Oh, pardon me! After you."
 }
 
 test "he doesn't beg your pardon when you begin in silence" {
   tab = open_tab("/")
-  play_letters(tab, "gd")
+  sing(tab, "sol mi")
   wait(2s)
   tab.click("Encore")
   wait(1m)
-  tab.key_down("d")
+  tab.key_down(key_of("mi"))
   expect scene(tab) == "playing, listening: I am all ears."
 }
 
@@ -50,8 +50,7 @@ test "both heads sink with each exchange, until the cap and then the wig fall of
   tab.set_reduced_motion(true)
   var before = tab.bounding_boxes(css(".shut-eye"))
   for exchange in 1..=12 {
-    tab.press("d")
-    wait(10s)
+    hear_out(tab, "mi")
     eyes = tab.bounding_boxes(css(".shut-eye"))
     expect eyes[0].y > before[0].y + 1.0 and eyes[1].y > before[1].y + 1.0
     expect (tab.count(css(".fallen .cap")) == 1) == (exchange >= 5)
@@ -77,11 +76,10 @@ test "a reply that's cut short deepens the bow, an encore doesn't, and a new due
   set_time_limit(120s)
   tab = open_tab("/")
   expect bow_angle(tab) == "5"
-  play_letters(tab, "gd")
+  sing(tab, "sol mi")
   wait(2s)
   expect bow_angle(tab) == "30"
-  tab.press("h")
-  wait(10s)
+  hear_out(tab, "la")
   expect tab.is_visible("1. He gives way") and bow_angle(tab) == "47"
   tab.click("Encore")
   wait(1s)
@@ -96,8 +94,7 @@ test "a reply that's cut short deepens the bow, an encore doesn't, and a new due
 test "a finale deepens no bow and earns no rose, and its curtains meet behind the figures" {
   tab = open_tab("/")
   tab.set_reduced_motion(true)
-  tab.press("d")
-  wait(10s)
+  hear_out(tab, "mi")
   tab.click("Finale")
   wait(10s)
   expect scene(tab) == "bowing, bowing: Bravo! They adore you!"
@@ -109,7 +106,7 @@ test "a finale deepens no bow and earns no rose, and its curtains meet behind th
 test "a bow that comes to nothing can be seen, but deepens no other and earns no rose" {
   tab = open_tab("/")
   for _ in 0..3 {
-    tab.press("d")
+    tab.press(key_of("mi"))
     wait(1500ms)
     expect scene(tab) == "bowing, bowing: Allow me to see it home."
     expect bow_angle(tab) == "30" and tab.count(css(".rose")) == 0
