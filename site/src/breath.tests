@@ -1,6 +1,6 @@
 // A breath in a phrase. On Polite he bows 1.2 s after a tap, and his first note comes at 1.9 s.
 import test_tabs { BrowserTab, css, open_tab, wait }
-import ./helpers { Silence, clarinet_pitches, key_of, sing }
+import ./helpers { Silence, clarinet_pitches, detail, key_of, sing }
 import ./sound { Sound }
 
 with test_tabs, Sound = Silence {}
@@ -35,7 +35,7 @@ test "a key during his bow continues the phrase, and he hears a repeat across th
   expect tab.count(exchanges) == 1 and clarinet_pitches().size == 1
   wait(20s)
   expect tab.count(exchanges) == 1
-  expect tab.texts(lines)[1]
+  expect detail(tab)
     == "He echoes “do re mi” 1 and 2 steps lower. He heard you play that shape twice."
 }
 
@@ -51,8 +51,7 @@ test "seven slow taps are one phrase" {
 
   expect tab.texts(exchanges) == ["1. He brings it home"]
   expect phrase_shown(tab) == "do re mi do re mi sol"
-  expect tab.texts(lines)[1]
-    == "He echoes “do re mi” 1 step lower. He heard you play that shape twice."
+  expect detail(tab) == "He echoes “do re mi” 1 step lower. He heard you play that shape twice."
 }
 
 test "a bow that comes to nothing uses up no question or descent" {
@@ -65,7 +64,7 @@ test "a bow that comes to nothing uses up no question or descent" {
   if each(false, true) { tab.reload() }
   expect tab.texts(exchanges) == ["2. You bring it home", "1. He brings it home"]
   expect tab.texts(lines)[0] == "You came home, so he leaves a question on sol."
-  expect tab.texts(lines)[1].starts_with("He echoes “mi re do” 2, 3 and 4 steps lower.")
+  expect detail(tab).starts_with("He echoes “mi re do” 2, 3 and 4 steps lower.")
 }
 
 test "a key just before his first note joins the phrase" {

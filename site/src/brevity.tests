@@ -1,24 +1,18 @@
 // Slow phrases and his shorter replies, as the player meets them on the page.
 import test_tabs { BrowserTab, css, open_tab, wait }
-import ./helpers { Silence, harp_pitches, notes_of, numbered_keys, play_notes }
+import ./helpers {
+  Silence, advice, degree_at, detail, harp_pitches, notes_of, numbered_keys, play_notes,
+}
 import ./sound { Sound }
 
 with test_tabs, Sound = Silence {}
-
-const advice = "Play a little shape twice in a row, and he’ll spot it."
-
-// F major, from an octave below the keys.
-const pitches = [53, 55, 57, 58, 60, 62, 64, 65, 67, 69, 70, 72, 74, 76, 77]
 
 // The degree and length of each note that he plays in `steps` and the half minute after.
 fn listen(steps: fn()) -> List<(Int, Int)> {
   blown = Sound.play_clarinet.calls.size
   steps()
   wait(30s)
-  Sound.play_clarinet.calls[blown..].map(call => {
-    place = pitches.find(call.args.pitch) else panic("{call.args.pitch} isn't in the scale")
-    (place - 7, call.args.length)
-  })
+  Sound.play_clarinet.calls[blown..].map(call => (degree_at(call.args.pitch), call.args.length))
 }
 
 fn reply_to(tab: BrowserTab, phrase: Str, apart: Int) -> List<(Int, Int)> {
@@ -32,8 +26,6 @@ fn echoes(degrees: [Int], length: Int) -> List<(Int, Int)> {
 fn ending(degrees: [Int]) -> List<(Int, Int)> {
   List.filled_by(degrees.size, i => (degrees[i], if i == degrees.size - 1 { 1500 } else { 500 }))
 }
-
-fn detail(tab: BrowserTab) -> Text { tab.texts(css(".comment span")).join("") }
 
 test "a slow phrase gets one echo and the way home, and the page shows just that" {
   tab = open_tab("/")

@@ -1,5 +1,7 @@
 import test_tabs { css, open_tab, wait }
-import ./helpers { Silence, hear_out, in_rhythm, notes_of, play_notes, sing, wait_out_reply }
+import ./helpers {
+  Silence, advice, detail, hear_out, in_rhythm, notes_of, play_notes, sing, wait_out_reply,
+}
 import ./sound { Sound }
 
 with test_tabs, Sound = Silence {}
@@ -25,16 +27,16 @@ test "he questions a settled phrase, as the page says he will" {
   wait_out_reply()
   expect tab.texts(lines) == [
     "You came home, so he leaves a question on sol.",
-    "He echoes “sol mi re do” 1 and 2 steps lower. Play a little shape twice in a row, and he’ll spot it.",
+    "He echoes “sol mi re do” 1 and 2 steps lower. {advice}",
   ]
 }
 
 test "a lone note and a much repeated pair each get their own words" {
   tab = open_tab("/")
   hear_out(tab, "fa")
-  expect tab.texts(lines)[1].ends_with("Give him a few more notes to work with.")
+  expect detail(tab).ends_with("Give him a few more notes to work with.")
   hear_out(tab, "do do sol sol la la sol")
-  expect tab.texts(lines)[1]
+  expect detail(tab)
     == "He echoes “la la” 2, 3 and 4 steps lower. He heard you play that shape 3 times."
 }
 
@@ -45,7 +47,7 @@ test "the cuckoo's call, played twice, is bracketed, counted and echoed" {
   expect tab.texts(css(".note.role-motif ~ .note.role-borrowed")) == ["sol", "mi"]
   expect tab.texts(css(".note.role-echo")).join(" ") == "fa re mi do re ti"
   expect tab.texts(css(".note.role-ending")).join(" ") == "mi fa sol"
-  expect tab.texts(lines)[1]
+  expect detail(tab)
     == "He echoes “sol mi” 1, 2 and 3 steps lower. He heard you play that shape twice."
 }
 
@@ -54,7 +56,7 @@ test "a pair that's played twice is heard in a phrase of five notes" {
   hear_out(tab, "do re do re mi")
   expect tab.texts(css(".note.role-echo")).join(" ") == "ti do la ti sol la"
   expect tab.texts(css(".note.role-ending")).join(" ") == "ti do"
-  expect tab.texts(lines)[1]
+  expect detail(tab)
     == "He echoes “do re” 1, 2 and 3 steps lower. He heard you play that shape twice."
 }
 
@@ -69,9 +71,8 @@ test "when he finds no repeat, he says how to make one" {
   tab = open_tab("/")
   play_notes(tab, notes)
   wait_out_reply()
-  detail = tab.texts(lines)[1]
-  expect detail.starts_with("He echoes “{shape}” ")
-  expect detail.ends_with(" lower. Play a little shape twice in a row, and he’ll spot it.")
+  expect detail(tab).starts_with("He echoes “{shape}” ")
+  expect detail(tab).ends_with(" lower. {advice}")
 }
 
 test "the longest advice stays on the paper, on any screen" {
@@ -80,12 +81,12 @@ test "the longest advice stays on the paper, on any screen" {
   last = each("do", "sol")
   play_notes(tab, in_rhythm("sol sol sol sol {last}", [100, 200, 400, 800, 300]))
   wait(20s)
-  expect tab.texts(lines)[1].ends_with("he’ll spot it.")
+  expect detail(tab).ends_with(advice)
   spilled = [320, 360, 375, 390, 639, 640, 660, 700, 1024, 1366].filter(width => {
     tab.resize(width, 700)
     paper = tab.bounding_box(css(".score"))
-    advice = tab.bounding_box(css(".comment span"))
-    advice.y + advice.height > paper.y + paper.height
+    words = tab.bounding_box(css(".comment span"))
+    words.y + words.height > paper.y + paper.height
   })
 
   expect spilled == []

@@ -1,15 +1,12 @@
 // Taking up his question and bringing back a theme, as the player meets them on the page.
-import test_tabs { BrowserTab, css, wait }
+import test_tabs { css, wait }
 import ./helpers {
-  Silence, after_phrases, clarinet_pitches, hear_out, key_of, numbered_keys, sing, wait_out_reply,
+  Silence, advice, after_phrases, clarinet_pitches, detail, hear_out, key_of, numbered_keys, sing,
+  wait_out_reply,
 }
 import ./sound { Sound }
 
 with test_tabs, Sound = Silence {}
-
-const advice = "Play a little shape twice in a row, and he’ll spot it."
-
-fn detail(tab: BrowserTab) -> Text { tab.texts(css(".comment span")).join("") }
 
 test "a phrase that opens with his question takes it up, and he borrows those notes" {
   tab = after_phrases(["sol mi do"])

@@ -1,8 +1,8 @@
 // The finale and its curtain call, as the player meets them on the page.
 import test_tabs { BrowserTab, css, wait }
 import ./helpers {
-  Silence, after_phrases, clarinet_pitches, harp_pitches, hear_out, key_of, numbered_keys, sing,
-  wait_out_reply,
+  Silence, after_phrases, clarinet_pitches, detail, harp_pitches, hear_out, key_of, numbered_keys,
+  sing, wait_out_reply,
 }
 import ./sound { Sound }
 
@@ -10,7 +10,6 @@ with test_tabs, Sound = Silence {}
 
 const buttons = css(".actions button")
 const curtain_call = css(".curtain-call")
-const detail = css(".comment span")
 
 fn after_five_exchanges() -> BrowserTab {
   after_phrases(["do mi sol", "DO ti la", "do fa re", "sol sol mi", "la la fa re"])
@@ -29,8 +28,7 @@ test "the harp plays three themes, and the clarinet brings each one home" {
   expect tab.count(curtain_call) == 0
   wait(100ms)
   expect tab.count(curtain_call) == 1
-    and tab.texts(detail)
-      == ["It had 5 exchanges, no question taken up and 1 theme brought back. Play on!"]
+    and detail(tab) == "It had 5 exchanges, no question taken up and 1 theme brought back. Play on!"
   expect harp_pitches()[plucked..] == [65, 69, 72, 77, 76, 74, 74, 74, 70]
   expect clarinet_pitches()[blown..] == [58, 62, 65, 69, 67, 65, 69, 69, 65]
   expect Sound.play_clarinet.calls[blown..].map(call => call.args.length)
@@ -104,7 +102,7 @@ test "a key opens the curtains, and the same duet goes on" {
   expect harp_pitches()[plucked..] == [72, 69, 65, 69, 70, 72]
   expect clarinet_pitches()[blown..] == [60, 57, 53, 62, 64, 65]
   expect tab.count(curtain_call) == 1 and numbered_keys(tab) == "2nd do, 3rd re, 1st mi"
-  expect tab.texts(detail)[0].contains("2 exchanges, 1 question taken up and no theme brought back")
+  expect detail(tab).contains("2 exchanges, 1 question taken up and no theme brought back")
   sing(tab, "mi")
   expect tab.count(curtain_call) == 0
   hear_out(tab, "do re sol")
@@ -113,8 +111,7 @@ test "a key opens the curtains, and the same duet goes on" {
 
 fn expect_third_exchange(tab: BrowserTab) {
   expect tab.count(css(".history li")) == 3
-  expect tab.texts(detail)
-    == ["He echoes “mi do re” 1, 3 and 5 steps lower. You took up his question."]
+  expect detail(tab) == "He echoes “mi do re” 1, 3 and 5 steps lower. You took up his question."
 }
 
 test "anything else that's played opens the curtains, and so does a reload or starting over" {
@@ -126,7 +123,7 @@ test "anything else that's played opens the curtains, and so does a reload or st
   expect tab.count(curtain_call) == 1
   if step == "reload" { tab.reload() } else { tab.click(step) }
   if step == "Start over" { tab.click("New duet") }
-  expect tab.count(curtain_call) == 0 and not tab.has_text(detail, "taken up")
+  expect tab.count(curtain_call) == 0 and not detail(tab).contains("taken up")
 }
 
 test "Stop ends a finale, and a finale and an encore take over from each other" {

@@ -80,7 +80,7 @@ test "a single echo that lands on the high ti comes home within the keys" {
   expect degrees_of(reply) == [3, 1, 4, 6, 5, 7]
 }
 
-// The ticket's rule, slowly: compose the whole reply, time it, and start again with an echo fewer.
+// README.md's rule, slowly: compose the whole reply, time it, and start again with an echo fewer.
 fn modeled_reply(shape: [Note], round: Int, asked: Question?) -> List<Note> {
   var drops: List<Int> = [[1, 2, 3], [2, 3, 4], [1, 3, 5]][round % 3]
   if shape.size > 3 or time_of(shape) > 1300 { _ = drops.pop() }

@@ -36,7 +36,7 @@ test "a theme has the rhythm that he last borrowed, and only his very last note 
     == [600, 100, 200, 600, 100, 200, 300, 300, 300, 300, 300, 2000]
 }
 
-// The ticket's rules, slowly, with none of finale.stet's code.
+// README.md's rules, slowly, with none of finale.stet's code.
 test "the finale is what a slow model says" (seed: u32) {
   rounds = random_duet(seed).rounds
   var borrowings = Map<List<Int>, List<Int>>()

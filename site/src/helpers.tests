@@ -62,6 +62,12 @@ pub fn hear_out(tab: BrowserTab, phrase: Str) {
 // His longest pause, his bow and his longest reply come to 15.6 s.
 pub fn wait_out_reply() { wait(16s) }
 
+// What the comment says after its headline.
+pub fn detail(tab: BrowserTab) -> Text { tab.texts(css(".comment span")).join("") }
+
+// How it ends if he found no repeat.
+pub const advice = "Play a little shape twice in a row, and he’ll spot it."
+
 // Each numbered key, as in "1st mi", from left to right.
 pub fn numbered_keys(tab: BrowserTab) -> Text {
   names = tab.texts(css(".order + span"))
@@ -127,3 +133,10 @@ pub Silence is Sound {
 pub fn harp_pitches() -> List<Int> { Sound.play_harp.calls.map(call => call.args.pitch) }
 
 pub fn clarinet_pitches() -> List<Int> { Sound.play_clarinet.calls.map(call => call.args.pitch) }
+
+// F major, from an octave below the keys.
+const sunny_pitches = [53, 55, 57, 58, 60, 62, 64, 65, 67, 69, 70, 72, 74, 76, 77]
+
+pub fn degree_at(pitch: Int) -> Int {
+  (sunny_pitches.find(pitch) else panic("{pitch} isn't in the scale")) - 7
+}

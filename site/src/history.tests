@@ -1,8 +1,8 @@
 import random
 import test_tabs { BrowserTab, css, open_tab, wait }
 import ./helpers {
-  Silence, after_phrases, clarinet_pitches, harp_pitches, hear_out, key_of, numbered_keys, sing,
-  wait_out_reply,
+  Silence, advice, after_phrases, clarinet_pitches, harp_pitches, hear_out, key_of, numbered_keys,
+  sing, wait_out_reply,
 }
 import ./sound { Sound }
 
@@ -117,7 +117,7 @@ test "starting over forgets the duet, and keeps the mood and his patience" {
   expect tab.count(css(".credit")) == 0
     and tab.texts(css(".comment > *")) == [
       "You came home, so he leaves a question on sol.",
-      "He echoes “sol mi do” 1, 2 and 3 steps lower. Play a little shape twice in a row, and he’ll spot it.",
+      "He echoes “sol mi do” 1, 2 and 3 steps lower. {advice}",
     ]
 }
 

@@ -1,5 +1,5 @@
 import test_tabs { becomes_true, css, open_tab, wait }
-import ./helpers { Silence, harp_pitches, hear_out, key_of }
+import ./helpers { Silence, detail, harp_pitches, hear_out, key_of }
 import ./motif { main_motif }
 import ./sound { Sound }
 
@@ -46,8 +46,8 @@ test "the six ideas come round again, and a finale recalls three of them"
   }
 
   wait(10s)
-  expect tab.texts(css(".comment span"))
-    == ["It had 7 exchanges, no question taken up and 2 themes brought back. Play on!"]
+  expect detail(tab)
+    == "It had 7 exchanges, no question taken up and 2 themes brought back. Play on!"
 }
 
 test "an idea gives way to the player, even during its pause" with test_tabs, Sound = Silence {} {

@@ -44,7 +44,7 @@ test "a pair is no theme, and nor is an opening that he didn't borrow" {
   expect last_credit(["do fa re la la la la", "do fa re"]) is none
 }
 
-// The ticket's rules, slowly, with none of memory.stet's code. A theme is looked up by its steps.
+// README.md's rules, slowly, with none of memory.stet's code. A theme is looked up by its steps.
 test "each credit, and what he borrows, is what a slow model says" (seed: u32) {
   var themes = Map<List<Int>, Int>(), question: List<Int>? = none
   for i, round in random_duet(seed).rounds {

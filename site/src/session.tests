@@ -1,6 +1,8 @@
 import random
 import test_tabs { BrowserTab, css, open_tab, wait }
-import ./helpers { Silence, clarinet_pitches, harp_pitches, key_of, sing, wait_out_reply }
+import ./helpers {
+  Silence, clarinet_pitches, degree_at, harp_pitches, key_of, sing, wait_out_reply,
+}
 
 with test_tabs, Sound = Silence {}
 
@@ -76,13 +78,6 @@ test "leaving the window lets go of a key" {
   expect clarinet_pitches() == [72, 70, 69, 67, 65]
 }
 
-// F major, from an octave below the keys.
-const pitches = [53, 55, 57, 58, 60, 62, 64, 65, 67, 69, 70, 72, 74, 76, 77]
-
-fn degrees_heard(heard: [Int]) -> List<Int> {
-  heard.map(pitch => (pitches.find(pitch) else panic("{pitch} isn't in the scale")) - 7)
-}
-
 // Plays the keys in an uneven rhythm, often holding several at once, and then lets them all go.
 fn play_loosely(tab: BrowserTab, keys: [Int], edit rng: random.Rng) {
   var down = Set<Int>()
@@ -111,13 +106,13 @@ test "the brief's three rules hold in a duet of held keys, interruptions and enc
 
     // He has been silent since the first key, and stays so through his pause and his bow.
     wait(1890ms)
-    expect degrees_heard(harp_pitches()[plucked..]) == keys and clarinet_pitches().size == blown
+    expect harp_pitches()[plucked..].map(degree_at) == keys and clarinet_pitches().size == blown
     wait(20ms)
     expect clarinet_pitches().size == blown + 1
     if rng.below(3) == 0 { continue }
 
     wait(30s)
-    reply = degrees_heard(clarinet_pitches()[blown..])
+    reply = clarinet_pitches()[blown..].map(degree_at)
     steps = List.filled_by(keys.size - 1, i => (keys[i], keys[i + 1]))
     expect steps.any(((from, to)) => from > reply[0] and to - from == reply[1] - reply[0])
     expect (reply[reply.size - 1] % 7 == 0) == (keys[keys.size - 1] % 7 != 0)
