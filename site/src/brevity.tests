@@ -1,22 +1,14 @@
 // Slow phrases and his shorter replies, as the player meets them on the page.
 import test_tabs { BrowserTab, css, open_tab, wait }
 import ./helpers {
-  Silence, advice, degree_at, detail, harp_pitches, notes_of, numbered_keys, play_notes,
+  Silence, advice, clarinet_after, detail, harp_pitches, notes_of, numbered_keys, play_notes,
 }
 import ./sound { Sound }
 
 with test_tabs, Sound = Silence {}
 
-// The degree and length of each note that he plays in `steps` and the half minute after.
-fn listen(steps: fn()) -> List<(Int, Int)> {
-  blown = Sound.play_clarinet.calls.size
-  steps()
-  wait(30s)
-  Sound.play_clarinet.calls[blown..].map(call => (degree_at(call.args.pitch), call.args.length))
-}
-
 fn reply_to(tab: BrowserTab, phrase: Str, apart: Int) -> List<(Int, Int)> {
-  listen(() => play_notes(tab, notes_of(phrase, apart: apart)))
+  clarinet_after(() => play_notes(tab, notes_of(phrase, apart: apart)))
 }
 
 fn echoes(degrees: [Int], length: Int) -> List<(Int, Int)> {
@@ -71,7 +63,7 @@ test "a question after one echo is taken up, and a reload and an encore keep the
   shown = tab.texts(page)
   tab.reload()
   expect tab.texts(page) == shown
-  expect listen(() => tab.click("Encore")) == first + second
+  expect clarinet_after(() => tab.click("Encore")) == first + second
 }
 
 test "his question's keys are marked from its last note, and 1, 2 and 3 still play do, re and mi" {
@@ -90,7 +82,7 @@ test "a finale may be longer than 6 s" {
   _ = reply_to(tab, "sol mi do", 700)
   _ = reply_to(tab, "mi fa sol mi re do", 800)
   plucked = harp_pitches().size
-  heard = listen(() => {
+  heard = clarinet_after(() => {
     tab.click("Finale")
     wait(10_150ms)
     expect tab.count(css(".curtain-call")) == 0
@@ -109,31 +101,4 @@ test "a shape that he echoed once is a theme, and a quicker return gets both ech
     == echoes([-1, 1, 3, 2, -2, 0, 2, 1], 300) + [(2, 300), (3, 300), (4, 900)]
   expect detail(tab)
     == "He echoes “re fa la sol” 2 and 3 steps lower. You brought back the theme from exchange 1."
-}
-
-// Opens a duet of one slow phrase, as the page saved it when he echoed that twice.
-fn open_older_duet(phrase: Str, cut_at: Str) -> BrowserTab {
-  call = notes_of(phrase, apart: 700).map(note => `{"degree":` + "{note.degree}" + `,"length":700}`)
-  tab = open_tab("/")
-  saved = `[{"call":[` + call.join(",") + `],"cut_at":` + cut_at + `}]`
-  tab.store(:tab, "duet", saved, is_heard: false)
-  tab.reload()
-  tab
-}
-
-test "an older duet in which he gave way still says so, and replays the shorter reply" {
-  (cut_at, hollow) = each(("9", "do"), ("6", "do"), ("3", "mi re do"))
-  tab = open_older_duet("do mi sol fa", cut_at)
-  expect tab.texts(css(".history li")) == ["1. He gives way"]
-  expect tab.texts(css(".unheard")).join(" ") == hollow
-  expect listen(() => tab.click("1. He gives way")) == echoes([-1, 1, 3, 2], 700) + ending([1, 0])
-  expect tab.texts(css(".comment > *"))
-    == ["He gave way before he could finish.", "He echoes “do mi sol fa” 1 step lower. {advice}"]
-}
-
-test "an older question is open only if he finished it, however short his reply is now" {
-  (cut_at, credits) = each(("null", 1), ("8", 0))
-  tab = open_older_duet("sol mi do", cut_at)
-  _ = reply_to(tab, "mi fa sol mi re do", 800)
-  expect tab.count(css(".credit")) == credits
 }

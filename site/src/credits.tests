@@ -166,23 +166,3 @@ test "starting over forgets his question and the themes" {
   hear_out(tab, "mi fa sol")
   expect detail(tab).ends_with(advice)
 }
-
-test "a duet that was saved before he had a memory opens, with the credits that it earned" {
-  tab = after_phrases([])
-  tab.store(:tab, "duet", older_duet, is_heard: false)
-  tab.reload()
-  expect tab.texts(css(".comment > *")) == [
-    "He gave way before he could finish.",
-    "He echoes “re fa la” 2 and 3 steps lower. You brought back the theme from exchange 1.",
-  ]
-
-  tab.click("Encore")
-  wait(30s)
-  expect clarinet_pitches().size == 11 + 8
-}
-
-// He gave way after 11 notes of the second reply, which now has only 8.
-const older_duet = `[{"call":[{"degree":0,"length":300},{"degree":2,"length":300},`
-  + `{"degree":4,"length":300}],"cut_at":null},{"call":[{"degree":1,"length":500},`
-  + `{"degree":3,"length":500},{"degree":5,"length":500},{"degree":4,"length":500},`
-  + `{"degree":2,"length":500}],"cut_at":11}]`

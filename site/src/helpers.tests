@@ -134,6 +134,14 @@ pub fn harp_pitches() -> List<Int> { Sound.play_harp.calls.map(call => call.args
 
 pub fn clarinet_pitches() -> List<Int> { Sound.play_clarinet.calls.map(call => call.args.pitch) }
 
+// The degree and length of each note that he plays in `steps` and the half minute after.
+pub fn clarinet_after(steps: fn()) -> List<(Int, Int)> {
+  blown = Sound.play_clarinet.calls.size
+  steps()
+  wait(30s)
+  Sound.play_clarinet.calls[blown..].map(call => (degree_at(call.args.pitch), call.args.length))
+}
+
 // F major, from an octave below the keys.
 const sunny_pitches = [53, 55, 57, 58, 60, 62, 64, 65, 67, 69, 70, 72, 74, 76, 77]
 

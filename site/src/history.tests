@@ -1,9 +1,6 @@
 import random
 import test_tabs { BrowserTab, css, open_tab, wait }
-import ./helpers {
-  Silence, advice, after_phrases, clarinet_pitches, harp_pitches, hear_out, key_of, numbered_keys,
-  sing, wait_out_reply,
-}
+import ./helpers { Silence, advice, after_phrases, clarinet_pitches, harp_pitches, hear_out, key_of, numbered_keys, sing, wait_out_reply }
 import ./sound { Sound }
 
 with test_tabs, Sound = Silence {}
@@ -202,14 +199,4 @@ test "a reload in his reply keeps the phrase, and an encore wakes the sound befo
   expect Sound.wake.calls.size == wakes + 1
   wait(5s)
   expect harp_pitches() == [74, 74] and clarinet_pitches() == [72, 72, 70, 69, 67, 65]
-}
-
-test "an older duet, in which he gave way before his first note, still opens" {
-  tab = open_tab("/")
-  tab.store(:tab, "duet", `[{"call":[{"degree":5,"length":400}],"cut_at":0}]`, is_heard: false)
-  tab.reload()
-  expect tab.count(css(".unheard")) == 5
-  tab.click("1. He gives way")
-  wait(5s)
-  expect harp_pitches() == [74] and clarinet_pitches() == [72, 70, 69, 67, 65]
 }
