@@ -95,6 +95,34 @@ kbd {
   }
 }
 
+/* In the sideways layout of style.css, the keyboard is --keys high. */
+@media (width >= 568px) and (height < 30.625rem), (568px <= width < 40rem) and (height < 32.5rem) {
+  .keyboard { width: 100%; border-top-width: 4px; }
+
+  /* There's no gap above the keys here, so the ribbon lies on the edge of the stage. */
+  .invitation { left: 0; translate: none; }
+  .invitation small { display: none; }
+
+  /* A short key has its house or its ordinal beside its name. */
+  .piano-key {
+    display: grid;
+    grid-template-columns: auto auto;
+    place-content: center;
+    place-items: center;
+    gap: 0;
+    height: calc(var(--keys) - 4px);
+    padding-bottom: 6px;
+  }
+
+  span { grid-column: 2; padding-inline: 3px; }
+  kbd { grid-column: 1 / -1; }
+}
+
+/* On the narrowest of those keys, a name in a wide font is set smaller to leave room for "3rd". */
+@media (568px <= width < 40rem) and (height < 32.5rem) {
+  span { font-size-adjust: ch-width 0.5; }
+}
+
 /* A high-contrast theme would drop the colors above, so the keys take the theme's own. Unlit keys
    do too, since Chromium doesn't repaint what's on a key when its forced-color-adjust changes. */
 @media (forced-colors: active) {

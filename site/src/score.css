@@ -295,3 +295,24 @@
     color: Canvas;
   }
 }
+
+/* In the sideways layout of style.css, the score is --top-row high. */
+@media (width >= 568px) and (height < 30.625rem), (568px <= width < 40rem) and (height < 32.5rem) {
+  /* The staff has what's left by the padding and the comment. */
+  .score { --staff-height: calc(var(--top-row) - 62px); padding: 6px 6px 0; }
+  .staff { margin-left: 0.8rem; }
+  .home-line span { translate: 2px -50%; rotate: 180deg; writing-mode: vertical-rl; }
+
+  .comment {
+    position: static;
+    width: auto;
+    height: auto;
+    margin: 8px 0 0 1rem;
+    font-size: clamp(12px, 1.5vw, 14px);
+    font-size-adjust: ch-width 0.5;
+    line-height: 1.2;
+    text-align: center;
+  }
+
+  .score:has(.credit) .comment { translate: none; font-size: clamp(11px, 1.4vw, 13px); line-height: 1.15; }
+}

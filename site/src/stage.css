@@ -192,3 +192,42 @@ svg {
 
   .remark::before { inset: calc(100% - 1px) 1rem auto auto; height: 8px; clip-path: polygon(0 0, 80% 0, 100% 100%); }
 }
+
+/* In the sideways layout of style.css, the stage is a booth beside the score, --top-row high. */
+@media (width >= 568px) and (height < 30.625rem), (568px <= width < 40rem) and (height < 32.5rem) {
+  .stage {
+    container-type: inline-size;
+    grid-template: auto minmax(0, 1fr) auto / minmax(0, 1fr);
+    justify-items: center;
+    height: auto;
+    padding: 26px 0 10px;
+    background:
+      radial-gradient(55% 9% at 50% 92%, #ffd98a70, transparent),
+      linear-gradient(transparent 83%, #2c1812 83%, #6a3f26 85%, #4a2a1a),
+      radial-gradient(85% 65% at 50% 72%, #9a6a66, #55324a 55%, #2b1729);
+  }
+
+  hgroup { padding: 0; text-align: center; }
+  hgroup p { display: none; }
+  h1 { font-size: min(13cqw, 0.085 * var(--top-row)); }
+  h1 em { display: block; }
+  svg { order: 1; width: min(112%, 0.9 * var(--top-row)); max-width: none; }
+
+  .remark {
+    align-self: end;
+    justify-self: end;
+    margin: 0 9cqw;
+    padding: 0.3em 0.7em;
+    border-radius: 0.9em;
+    font-size: min(7.5cqw, 0.053 * var(--top-row));
+    font-size-adjust: ch-width 0.5;
+    text-align: center;
+    white-space: normal;
+  }
+
+  .remark::before {
+    inset: calc(100% - 1px) 22cqw auto auto;
+    height: 8px;
+    clip-path: polygon(0 0, 80% 0, 100% 100%);
+  }
+}
