@@ -1,5 +1,7 @@
 import test_tabs { css, open_tab, wait }
-import ./helpers { Silence, advice, detail, hear_out, in_rhythm, notes_of, play_notes, sing, wait_out_reply }
+import ./helpers {
+  Silence, advice, detail, hear_out, in_rhythm, notes_of, play_notes, sing, wait_out_reply,
+}
 import ./sound { Sound }
 
 with test_tabs, Sound = Silence {}

@@ -1,8 +1,10 @@
 .score {
-  /* A step is the height of one degree. The staff has fourteen, with 36px above them for brackets
-     and 18px below for the lowest note and the two names. */
-  --staff-height: calc(clamp(150px, 26.25dvh, 270px) + 36px);
-  --step: calc((var(--staff-height) - 36px - 18px) / 14);
+  /* A step is the height of one degree, and the staff has fourteen. The room above them is for
+     brackets, and the room below is for the lowest note and the two names. */
+  --headroom: 36px;
+  --footroom: 18px;
+  --staff-height: calc(clamp(150px, 26.25dvh, 270px) + var(--headroom));
+  --step: calc((var(--staff-height) - var(--headroom) - var(--footroom)) / 14);
   --credit: #6b3a9c;
   position: relative;
   padding: 0.5rem 0.75rem 0.75rem;
@@ -20,12 +22,12 @@
   position: relative;
   height: var(--staff-height);
   margin-left: 2.25rem;
-  background: linear-gradient(#33222b0f 1px, transparent 0) 0 36px / 100% var(--step);
+  background: linear-gradient(#33222b0f 1px, transparent 0) 0 var(--headroom) / 100% var(--step);
 }
 
 .home-line, .note, .bracket {
   position: absolute;
-  top: calc(36px + (7 - var(--degree)) * var(--step));
+  top: calc(var(--headroom) + (7 - var(--degree)) * var(--step));
 }
 
 .home-line {
@@ -54,7 +56,7 @@
 /* The names are below the lowest note, so that no note can cover one. */
 .bar-line span {
   position: absolute;
-  top: calc(36px + 14 * var(--step) + 12px);
+  top: calc(var(--headroom) + 14 * var(--step) + 12px);
   line-height: 1.2;
 }
 
@@ -176,7 +178,7 @@
 .credit {
   container-type: inline-size;
   position: absolute;
-  top: calc(36px + 7 * var(--step) + 12px);
+  top: calc(var(--headroom) + 7 * var(--step) + 12px);
   height: 5px;
   border: 2px solid;
   border-top: 0;
@@ -206,7 +208,7 @@
 
 .pause {
   position: absolute;
-  top: calc(36px + 2.5 * var(--step));
+  top: calc(var(--headroom) + 2.5 * var(--step));
   right: 0;
   color: var(--faded-ink);
   font: italic clamp(0.95rem, 2vw, 1.2rem) var(--font-heading);
@@ -231,56 +233,16 @@
   from { scale: 0 1; }
 }
 
-/* Its height is fixed, so that the keys never move under a finger. */
-.comment {
-  height: 2.6em;
-  margin-top: 0.6rem;
-  font: min(15px, 2.15vw) / 1.25 var(--font-heading);
-  text-align: center;
-}
-
-.comment strong {
-  display: block;
-  font-size: 1.08em;
-}
-
-/* A credit may need one more line, in the same space. */
-.score:has(.credit) .comment {
-  translate: 0 -2px;
-  font-size-adjust: ch-width 0.5;
-  line-height: 1.05;
-}
-
-.score:has(.credit) .comment span {
-  display: block;
-}
-
-/* There's no line to spare here, so a wide font is set smaller. */
-@media (width < 52rem), (64rem <= width < 72rem) and (height < 47rem) {
-  .comment { font-size-adjust: ch-width 0.5; }
-}
-
-/* The player's notes never go below home, which leaves that corner free as far as “You”. */
-@media (width >= 64rem) {
-  .comment {
-    position: absolute;
-    top: calc(36px + 9.2 * var(--step));
-    left: 4rem;
-    width: calc(43% - 5rem);
-    margin: 0;
-    text-align: left;
-  }
-
-  .score:has(.credit) .comment {
-    top: calc(36px + 8.1 * var(--step) + 34px);
-    font-size: min(15px, 1.15 * var(--step));
-    line-height: 1.15;
-  }
-}
-
 @media (width < 40rem) {
-  .comment { height: 3.8em; font-size: min(14px, 3.7vw); }
   .score { padding-inline: 0.4rem; }
+  .staff { margin-left: 0.8rem; }
+  .home-line span { translate: 2px -50%; rotate: 180deg; writing-mode: vertical-rl; }
+}
+
+/* In the sideways layout of style.css, the score is --top-row high. The staff has what's left by
+   the padding and the comment. */
+@media (width >= 568px) and (height < 30.625rem), (568px <= width < 40rem) and (height < 32.5rem) {
+  .score { --staff-height: calc(var(--top-row) - 62px); padding: 6px 6px 0; }
   .staff { margin-left: 0.8rem; }
   .home-line span { translate: 2px -50%; rotate: 180deg; writing-mode: vertical-rl; }
 }
@@ -296,23 +258,94 @@
   }
 }
 
-/* In the sideways layout of style.css, the score is --top-row high. */
-@media (width >= 568px) and (height < 30.625rem), (568px <= width < 40rem) and (height < 32.5rem) {
-  /* The staff has what's left by the padding and the comment. */
-  .score { --staff-height: calc(var(--top-row) - 62px); padding: 6px 6px 0; }
-  .staff { margin-left: 0.8rem; }
-  .home-line span { translate: 2px -50%; rotate: 180deg; writing-mode: vertical-rl; }
+/* The comment has four layouts, and a window gets just one of them, so none overrides another. Each
+   says where the comment goes, and how it makes room for a credit, which may need one more line.
+   Where there's no line to spare, font-size-adjust sets a wide font smaller. */
 
+.comment {
+  font: var(--size) / var(--leading) var(--font-heading);
+}
+
+.comment strong {
+  display: block;
+  font-size: 1.08em;
+}
+
+.score:has(.credit) .comment span {
+  display: block;
+}
+
+/* 1. In the sideways layout of style.css, it has what's left of the paper under the staff. */
+@media (width >= 568px) and (height < 30.625rem), (568px <= width < 40rem) and (height < 32.5rem) {
   .comment {
-    position: static;
-    width: auto;
-    height: auto;
+    --size: clamp(12px, 1.5vw, 14px);
+    --leading: 1.2;
     margin: 8px 0 0 1rem;
-    font-size: clamp(12px, 1.5vw, 14px);
     font-size-adjust: ch-width 0.5;
-    line-height: 1.2;
     text-align: center;
   }
 
-  .score:has(.credit) .comment { translate: none; font-size: clamp(11px, 1.4vw, 13px); line-height: 1.15; }
+  .score:has(.credit) .comment { --size: clamp(11px, 1.4vw, 13px); --leading: 1.15; }
+}
+
+/* In any other window its height is fixed, so that the keys never move under a finger. */
+@media not (((width >= 568px) and (height < 30.625rem)) or ((568px <= width < 40rem) and (height < 32.5rem))) {
+  .score:has(.credit) .comment { translate: 0 -2px; font-size-adjust: ch-width 0.5; }
+
+  /* 2. In a narrow one, it has three lines under the staff. */
+  @media (width < 40rem) {
+    .comment {
+      --size: min(14px, 3.7vw);
+      --leading: 1.25;
+      height: 3.8em;
+      margin-top: 0.6rem;
+      font-size-adjust: ch-width 0.5;
+      text-align: center;
+    }
+
+    .score:has(.credit) .comment { --leading: 1.05; }
+  }
+
+  /* 3. In one of middling width, it has two. */
+  @media (40rem <= width < 64rem) {
+    .comment {
+      --size: min(15px, 2.15vw);
+      --leading: 1.25;
+      height: 2.6em;
+      margin-top: 0.6rem;
+      text-align: center;
+    }
+
+    .score:has(.credit) .comment { --leading: 1.05; }
+
+    @media (width < 52rem) {
+      .comment { font-size-adjust: ch-width 0.5; }
+    }
+  }
+
+  /* 4. In a wide one, it's on the staff. The player's notes never go below home, which leaves that
+     corner free as far as “You”. */
+  @media (width >= 64rem) {
+    .comment {
+      --size: min(15px, 2.15vw);
+      --leading: 1.25;
+      position: absolute;
+      top: calc(var(--headroom) + 9.2 * var(--step));
+      left: 4rem;
+      width: calc(43% - 5rem);
+      height: 2.6em;
+      margin: 0;
+      text-align: left;
+    }
+
+    .score:has(.credit) .comment {
+      --size: min(15px, 1.15 * var(--step));
+      --leading: 1.15;
+      top: calc(var(--headroom) + 8.1 * var(--step) + 34px);
+    }
+
+    @media (width < 72rem) and (height < 47rem) {
+      .comment { font-size-adjust: ch-width 0.5; }
+    }
+  }
 }
