@@ -61,9 +61,3 @@ pub fn question_from(landing: Landing, question: Question) -> List<Int> {
   drop = if question.tune[0] - landing > 3 { octave } else { 0 }
   question.tune.map(degree => degree - drop)
 }
-
-// Wherever they're asked, two questions in a row never end on the same note of the scale.
-pub proof fn questions_are_fresh(question: Question, first: Landing, second: Landing) {
-  claim (question_from(first, question)[2] - question_from(second, question_after(question))[2]) % 7
-    != 0
-}

@@ -59,13 +59,10 @@ fn spans_of(exchange: Exchange) -> List<Span> {
       and span.end == result[playings + i + 1].start
   }
 
-  claim result[last].role == :ending
-    and result[last].end == exchange.call.size + exchange.reply.size
+  claim result[last].role == :ending and result[last].end == exchange.note_count()
 
   // No bracket is empty or runs off the notes, and no note is under two.
-  claim every span in result {
-    0 <= span.start < span.end <= exchange.call.size + exchange.reply.size
-  }
+  claim every span in result { 0 <= span.start < span.end <= exchange.note_count() }
 
   claim every i in 1..result.size { result[i - 1].end <= result[i].start }
 
@@ -90,7 +87,7 @@ fn spans_of(exchange: Exchange) -> List<Span> {
   ending = Span {
     role: :ending,
     start: exchange.call.size + exchange.ending_start,
-    end: exchange.call.size + exchange.reply.size,
+    end: exchange.note_count(),
     label: if exchange.was_settled() { "new question" } else { "way home" },
     short_label: if exchange.was_settled() { "ask" } else { "home" },
   }

@@ -57,7 +57,6 @@ pub type Exchange {
   claim @echoes.size <= 3 and @ending_start == @echoes.size * @motif.size
   claim 2 <= @reply.size - @ending_start <= 3
   // An unfinished phrase gets a settled ending, and a settled one gets a question, which rises.
-  claim @ending_start < @reply.size
   claim is_home(last_degree(@reply)) == not is_home(last_degree(@call))
   claim if is_home(last_degree(@call)) { last_degree(@reply) > @reply[@reply.size - 2].degree }
   claim if is_home(last_degree(@call)) { @reply.size == @ending_start + 3 }
@@ -174,8 +173,13 @@ pub fn Exchange.shape(self) -> [Note] {
   @call[@motif.start..@motif.start + @motif.size]
 }
 
-// The call and then the reply, as they're heard.
-pub fn Exchange.notes(self) -> List<Note> { @call + @reply }
+// How many notes the call and the reply have between them.
+pub fn Exchange.note_count(self) -> Int {
+  claim result == @call.size + @reply.size
+  claim never panics
+
+  @call.size + @reply.size
+}
 
 // How many degrees each echo drops.
 fn descent(round: Size) -> (Int, Int, Int) {

@@ -65,13 +65,13 @@ fn Duet.place_in_reply(self) -> Int? {
 pub fn Duet.notes_heard(self) -> Int {
   // At rest, some of a reply is unheard just if he gave way.
   claim if @turn is not :performing(_) and @rounds.get(@current) is some(round) {
-    (result < round.exchange.call.size + round.exchange.reply.size) == (round.cut_at is not none)
+    (result < round.exchange.note_count()) == (round.cut_at is not none)
   }
 
   if @turn is :performing(performance) { return performance.playhead.played }
   round = @rounds.get(@current) else return 0
   exchange = round.exchange
-  cut_at = round.cut_at else return exchange.call.size + exchange.reply.size
+  cut_at = round.cut_at else return exchange.note_count()
 
   // An older page may have saved his place in a longer reply. He still never reached its last note.
   exchange.call.size + min(cut_at, exchange.reply.size - 1)

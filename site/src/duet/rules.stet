@@ -26,7 +26,7 @@ pub spec fn is_in_mid_reply(duet: Duet) -> Bool {
   duet.turn is :performing(reply)
     and reply.occasion == :reply
     and duet.rounds.get(duet.current) is some(round)
-    and reply.playhead.played < round.exchange.call.size + round.exchange.reply.size
+    and reply.playhead.played < round.exchange.note_count()
 }
 
 // The rest is what one call of `advance` does in each turn. It makes `after` from `before`, and
@@ -72,7 +72,7 @@ spec fn plays_round_in_order(before: Duet, after: Duet, cue: Cue?, now: Int) -> 
   exchange = before.rounds[before.current].exchange
   if now < was.playhead.due {
     cue is none and identical(after, before)
-  } else if was.playhead.played < exchange.call.size + exchange.reply.size {
+  } else if was.playhead.played < exchange.note_count() {
     after.turn is :performing(next)
       and next.occasion == was.occasion
       and after.current == before.current
