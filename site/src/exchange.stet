@@ -135,21 +135,15 @@ pub fn answer(call: Phrase, round: Size, question: Question, credit: Credit? = n
 
   motif = main_motif(call, credited: credit?.size())
   run = call[motif.start..motif.start + motif.size]
-  (first, second, third) = descent(round)
   asked = if is_home(last_degree(call)) { some(question) } else { none }
+  var reply = List<Note>(), echoes = List<Echo>()
+  for i, drop in drops_that_fit(run, round, asked) {
+    // The sizes show that the lists stay small, so that the duet's proofs know that this returns.
+    invariant echoes.size == i and reply.size == i * run.size
+    invariant every echo in echoes { is_echoed(run, reply, echo) }
 
-  // The first echo stays even if it doesn't fit, or the reply would have nothing of the player's.
-  var reply = lowered(run, first)
-  var echoes: List<Echo> = [Echo { start: 0, drop: first }]
-  has_third = is_brief(run) and fits(run, 3, third, asked)
-  if has_third or fits(run, 2, second, asked) {
-    echoes.push(Echo { start: reply.size, drop: second })
-    reply.extend(lowered(run, second))
-  }
-
-  if has_third {
-    echoes.push(Echo { start: reply.size, drop: third })
-    reply.extend(lowered(run, third))
+    echoes.push(Echo { start: reply.size, drop })
+    reply.extend(lowered(run, drop))
   }
 
   prove time_of(reply) == echoes.size * time_of(run)
@@ -175,10 +169,20 @@ pub fn Exchange.shape(self) -> [Note] {
 
 // How many notes the call and the reply have between them.
 pub fn Exchange.note_count(self) -> Int {
-  claim result == @call.size + @reply.size
+  claim result == (@call + @reply).size
   claim never panics
 
   @call.size + @reply.size
+}
+
+// How far each of his echoes drops. He plays as many as there's time for.
+fn drops_that_fit(run: [Note], round: Size, asked: Question?) -> List<Int> {
+  (first, second, third) = descent(round)
+  if is_brief(run) and fits(run, 3, third, asked) { return [first, second, third] }
+  if fits(run, 2, second, asked) { return [first, second] }
+
+  // The first echo stays even if it doesn't fit, or the reply would have nothing of the player's.
+  [first]
 }
 
 // How many degrees each echo drops.
