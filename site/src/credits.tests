@@ -48,6 +48,15 @@ test "a question that he never finished can't be taken up" {
   expect detail(tab) == "He echoes “mi fa sol mi” 2 and 3 steps lower. {advice}"
 }
 
+test "a reload in the middle of his reply leaves its question open" {
+  tab = after_phrases([])
+  sing(tab, "sol mi do")
+  wait(2s)
+  expect numbered_keys(tab) == ""
+  tab.reload()
+  expect numbered_keys(tab) == "1st mi, 2nd fa, 3rd sol"
+}
+
 test "the keys that lit for his question are numbered from its last note, and through a replay" {
   tab = after_phrases([])
   sing(tab, "do")

@@ -1,6 +1,9 @@
 // The finale and its curtain call, as the player meets them on the page.
 import test_tabs { BrowserTab, css, wait }
-import ./helpers { Silence, after_phrases, clarinet_pitches, detail, harp_pitches, hear_out, key_of, numbered_keys, sing, wait_out_reply }
+import ./helpers {
+  Silence, after_phrases, clarinet_pitches, detail, harp_pitches, hear_out, key_of, numbered_keys,
+  sing, wait_out_reply,
+}
 import ./sound { Sound }
 
 with test_tabs, Sound = Silence {}

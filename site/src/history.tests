@@ -1,6 +1,9 @@
 import random
 import test_tabs { BrowserTab, css, open_tab, wait }
-import ./helpers { Silence, advice, after_phrases, clarinet_pitches, harp_pitches, hear_out, key_of, numbered_keys, sing, wait_out_reply }
+import ./helpers {
+  Silence, advice, after_phrases, clarinet_pitches, harp_pitches, hear_out, key_of, numbered_keys,
+  sing, wait_out_reply,
+}
 import ./sound { Sound }
 
 with test_tabs, Sound = Silence {}

@@ -1,6 +1,8 @@
 import random
 import test_tabs { BrowserTab, css, open_tab, wait }
-import ./helpers { Silence, clarinet_pitches, degree_at, harp_pitches, key_of, sing, wait_out_reply }
+import ./helpers {
+  Silence, clarinet_pitches, degree_at, harp_pitches, key_of, sing, wait_out_reply,
+}
 
 with test_tabs, Sound = Silence {}
 
